@@ -1,0 +1,20 @@
+// Carries out requests. Nothing here waits, so its tests need no server.
+import ./listing
+import ./protocol { Command, Query }
+import ./state { State }
+
+// Returns the reply.
+pub fn run(edit state: State, command: Command) -> Text {
+  match command {
+    :set_recipe(recipe, ingredients) => state.set_recipe(recipe, ingredients)
+  }
+
+  "OK\n"
+}
+
+// Returns the reply.
+pub fn answer(state: State, query: Query) -> Text {
+  match query {
+    :list => listing.text_of(state)
+  }
+}

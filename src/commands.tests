@@ -1,0 +1,70 @@
+import ./household { after }
+
+// ## Recipes
+
+test "ingredients add up across recipes and units" {
+  home = after([
+    "RECIPE chili: 500 g beef, 2 each onion, 1 each onion",
+    "recipe Burgers: 1 kg Beef, 1 each onion",
+  ])
+  expect home.list() == ["BUY 1500 g beef", "BUY 4 each onion"]
+}
+
+test "a total is rounded up once, and not for each recipe" {
+  expect after(["RECIPE a: 8 oz beef", "RECIPE b: 4 oz beef, 4 oz beef"]).list()
+    == ["BUY 454 g beef"]
+}
+
+test "weights, volumes and counts stay apart" {
+  expect after(["RECIPE a: 1 cup corn, 2 each corn", "RECIPE b: 100 g corn"]).list()
+    == ["BUY 100 g corn", "BUY 237 ml corn", "BUY 2 each corn"]
+}
+
+test "a recipe that's sent again replaces the old one" {
+  home = after(["RECIPE a: 1 g salt, 2 g tea", "RECIPE b: 10 g salt", "RECIPE a: 3 g salt"])
+  expect home.list() == ["BUY 13 g salt"]
+}
+
+// ## Rejections and limits
+
+test "a rejected request is told why, and changes nothing" {
+  var home = after(["RECIPE soup: 1 l stock"])
+  list = home.list()
+  for (line, reason) in [
+    ("", "unknown_command"),
+    ("EAT soup", "unknown_command"),
+    ("LIST all", "bad_syntax"),
+    ("RECIPE soup", "bad_syntax"),
+    ("RECIPE soup:", "bad_syntax"),
+    ("RECIPE : 1 g salt", "bad_name"),
+    ("RECIPE soup: 1 g salt, 2 g", "bad_name"),
+    ("RECIPE soup: 1 g salt, some g tea", "bad_number"),
+    ("RECIPE soup: 1 pinch salt", "bad_unit"),
+    ("RECIPE soup: 1001 l stock", "too_large"),
+  ] {
+    expect home.send(line) == "ERR {reason}"
+    expect home.list() == list
+  }
+}
+
+fn recipe_of_many(recipe: Str, count: Size) -> Text {
+  "RECIPE {recipe}: " + List.filled_by(count, i => "1 g {recipe}{i}").join(", ")
+}
+
+test "a recipe has up to 100 ingredients, and a household up to 2,000 items" {
+  var home = after([])
+  expect home.send(recipe_of_many("a", 101)) == "ERR full"
+  for i in 0..20 { home.tell([recipe_of_many("r{i}-", 100)]) }
+
+  expect home.send("RECIPE b: 1 g r0-0, 1 g salt") == "ERR full"
+  home.tell([recipe_of_many("r0-", 99), "RECIPE b: 1 g r0-0, 1 g salt"])
+}
+
+test "an item has up to 200 shares" {
+  var home = after([])
+  for i in 0..200 { home.tell(["RECIPE r{i}: 1 g salt"]) }
+
+  expect home.send("RECIPE more: 1 g salt") == "ERR full"
+  home.tell(["RECIPE r0: 2 g salt"])
+  expect home.list() == ["BUY 201 g salt"]
+}

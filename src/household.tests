@@ -1,0 +1,38 @@
+// A household for tests, which handles requests as talk.stet does, but without a server.
+import ./commands
+import ./listing
+import ./protocol
+import ./state { State }
+
+pub type Household { pub state: State = State.new() }
+
+// A household that has had these requests.
+pub fn after(lines: [Str]) -> Household {
+  var home = Household {}
+  home.tell(lines)
+  home
+}
+
+// Returns the reply, without its last newline.
+pub fn Household.send(edit self, line: Str) -> Text {
+  var draft = copy @state
+  reply = match protocol.parse(line) {
+    :query(query) => commands.answer(draft, query)
+    :command(command) => commands.run(edit draft, command)
+  } catch reason {
+    return "ERR {reason.name}"
+  }
+
+  @state = draft
+  reply.trim_end()
+}
+
+// Sends requests that have to succeed.
+pub fn Household.tell(edit self, lines: [Str]) {
+  for line in lines { expect @send(line) == "OK" }
+}
+
+// The lines of the list, without its heading.
+pub fn Household.list(self) -> List<Text> {
+  listing.text_of(@state).lines()[1..].map(line => "{line}")
+}

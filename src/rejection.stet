@@ -1,0 +1,9 @@
+// Why a request was rejected. The phone gets "ERR" and the case's name, and nothing changes.
+pub type Rejection =
+  | unknown_command
+  | bad_syntax
+  | bad_name
+  | bad_number
+  | bad_unit
+  | too_large  // An amount is over the limit.
+  | full       // There would be too many of something.

@@ -1,0 +1,59 @@
+// The stored data, and the changes that can be made to it. A change edits a draft, which is
+// discarded if it's rejected, so it doesn't have to undo its earlier edits.
+import server/saved_state
+import server/store
+import ./item { Item, Source }
+import ./names { Name }
+import ./quantity { Quantity }
+import ./rejection { Rejection }
+
+const max_items = 2_000
+
+pub data Ingredient { item: Name, quantity: Quantity }
+
+pub type State { pub readonly items: store.Table<Name, Item> = store.Table(max_rows: max_items) }
+
+pub State is store.Tables
+
+pub State is saved_state.Stored {
+  fn rules(_before: State, _after: State, edit _tx: saved_state.Tx) {}
+}
+
+pub const database = saved_state.Database<State>.new()
+
+pub fn State.new() -> State { State {} }
+
+// ## Items
+
+// An item that nobody has mentioned is blank.
+pub fn State.item(self, name: Name) -> Item { @items.get(name) else Item {} }
+
+pub fn State.edit_item(edit self, name: Name, make_edit: fn(edit Item) fails Rejection) {
+  var item = @item(name)
+  make_edit(edit item)
+  if item == Item {} { return @items.remove(name) }
+  if @items.size() >= max_items and not @items.has(name) { fail Rejection.full }
+  @items.put(name, item)
+}
+
+// ## Recipes
+
+// A recipe is only stored as its shares, so there's no second copy that could disagree with them.
+fn State.items_needed_by(self, source: Source) -> List<Name> {
+  @items.all()
+    .to_list()
+    .filter(((_, item)) => item.shares.any(share => share.source == source))
+    .map(((name, _)) => name)
+}
+
+// Adds a recipe, or replaces the one that has this name.
+pub fn State.set_recipe(edit self, recipe: Name, ingredients: [Ingredient]) {
+  source = Source.recipe(recipe)
+  var names = Set.of(@items_needed_by(source))
+  for ingredient in ingredients { names.add(ingredient.item) }
+
+  for name in names {
+    quantities = ingredients.filter(each => each.item == name).map(each => each.quantity)
+    @edit_item(name, item => item.set_shares(source, quantities))
+  }
+}
