@@ -15,6 +15,11 @@ test "a total is rounded up once, and not for each recipe" {
     == ["BUY 454 g beef"]
 }
 
+test "fractions add up exactly" {
+  expect after(["RECIPE a: 1/3 each lime, 1/3 each lime", "RECIPE b: 1 1/3 each lime"]).list()
+    == ["BUY 2 each lime"]
+}
+
 test "weights, volumes and counts stay apart" {
   expect after(["RECIPE a: 1 cup corn, 2 each corn", "RECIPE b: 100 g corn"]).list()
     == ["BUY 100 g corn", "BUY 237 ml corn", "BUY 2 each corn"]

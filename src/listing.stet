@@ -1,5 +1,5 @@
 // Writes the list that phones are sent.
-import ./quantity { Measure }
+import ./quantity { Measure, Quantity }
 import ./state { State }
 
 pub fn text_of(state: State) -> Text {
@@ -8,7 +8,8 @@ pub fn text_of(state: State) -> Text {
     for measure in Measure.all {
       shares = item.shares.filter(share => share.quantity.unit.measure == measure)
       unit = measure.base_unit
-      number = shares.sum(share => share.quantity.ticks()).ceil_div(unit.ticks)
+      step = Quantity.one(unit).ticks()
+      number = (shares.sum(share => i128(share.quantity.ticks())) + step - 1) / step
       if number > 0 { lines.push("BUY {number} {unit.name} {name}") }
     }
   }

@@ -11,6 +11,9 @@ test "units have their legal sizes, exactly" {
     ("1 pint", "2 cup"),
     ("1 quart", "2 pint"),
     ("1 gallon", "4 quart"),
+    ("1/3 tbsp", "1 tsp"),
+    ("1 1/2 lb", "24 oz"),
+    ("0.001 kg", "1 g"),
   ] {
     expect ticks_of(one) == ticks_of(other)
     expect parse_start(one).0.unit.measure == parse_start(other).0.unit.measure
