@@ -7,6 +7,7 @@ import ./state { State }
 pub fn run(edit state: State, command: Command) -> Text {
   match command {
     :set_recipe(recipe, ingredients) => state.set_recipe(recipe, ingredients)
+    :drop_recipe(recipe) => state.drop_recipe(recipe)
   }
 
   "OK\n"

@@ -30,6 +30,18 @@ test "a recipe that's sent again replaces the old one" {
   expect home.list() == ["BUY 13 g salt"]
 }
 
+test "dropping a recipe removes exactly its share" {
+  var home = after(["RECIPE a: 1 lb beef, 1 each egg", "RECIPE b: 100 g beef, 2 each egg"])
+  list = home.list()
+  home.tell(["RECIPE c: 1 lb beef, 1/3 each egg, 1 g salt, 1 oz beef", "DROP C"])
+  expect home.list() == list
+
+  home.tell(["DROP a"])
+  expect home.list() == ["BUY 100 g beef", "BUY 2 each egg"]
+  home.tell(["DROP b"])
+  expect home.state.items.size() == 0
+}
+
 // ## Rejections and limits
 
 test "a rejected request is told why, and changes nothing" {
@@ -46,6 +58,7 @@ test "a rejected request is told why, and changes nothing" {
     ("RECIPE soup: 1 g salt, some g tea", "bad_number"),
     ("RECIPE soup: 1 pinch salt", "bad_unit"),
     ("RECIPE soup: 1001 l stock", "too_large"),
+    ("DROP stock", "missing"),
   ] {
     expect home.send(line) == "ERR {reason}"
     expect home.list() == list

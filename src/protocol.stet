@@ -10,13 +10,16 @@ pub type Request = query(Query) | command(Command)
 
 pub type Query = | list
 
-pub type Command = | set_recipe(recipe: Name, ingredients: List<Ingredient>)
+pub type Command =
+  | set_recipe(recipe: Name, ingredients: List<Ingredient>)
+  | drop_recipe(recipe: Name)
 
 pub fn parse(line: [u8]) -> Request {
   text = line.utf8() else fail Rejection.bad_syntax
   (word, rest) = first_word(text)
   match word.upper_ascii() {
     "RECIPE" => :command(parse_recipe(rest))
+    "DROP" => :command(:drop_recipe(names.parse(rest)))
     "LIST" => without_arguments(rest, :query(:list))
     else => fail Rejection.unknown_command
   }

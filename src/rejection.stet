@@ -6,4 +6,5 @@ pub type Rejection =
   | bad_number
   | bad_unit
   | too_large  // An amount is over the limit.
+  | missing    // There's no such thing to remove.
   | full       // There would be too many of something.

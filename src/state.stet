@@ -57,3 +57,8 @@ pub fn State.set_recipe(edit self, recipe: Name, ingredients: [Ingredient]) {
     @edit_item(name, item => item.set_shares(source, quantities))
   }
 }
+
+pub fn State.drop_recipe(edit self, recipe: Name) {
+  if @items_needed_by(:recipe(recipe)).is_empty() { fail Rejection.missing }
+  @set_recipe(recipe, [])
+}
