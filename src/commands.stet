@@ -8,6 +8,8 @@ pub fn run(edit state: State, command: Command) -> Text {
   match command {
     :set_recipe(recipe, ingredients) => state.set_recipe(recipe, ingredients)
     :drop_recipe(recipe) => state.drop_recipe(recipe)
+    :set_pantry(name, quantity) => state.edit_item(name, item => item.set_pantry(quantity))
+    :set_package(name, package) => state.edit_item(name, item => { item.package = package })
   }
 
   "OK\n"

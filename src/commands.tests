@@ -7,27 +7,27 @@ test "ingredients add up across recipes and units" {
     "RECIPE chili: 500 g beef, 2 each onion, 1 each onion",
     "recipe Burgers: 1 kg Beef, 1 each onion",
   ])
-  expect home.list() == ["BUY 1500 g beef", "BUY 4 each onion"]
+  expect home.list() == ["BUY 1500 g beef, loose", "BUY 4 each onion, loose"]
 }
 
 test "a total is rounded up once, and not for each recipe" {
   expect after(["RECIPE a: 8 oz beef", "RECIPE b: 4 oz beef, 4 oz beef"]).list()
-    == ["BUY 454 g beef"]
+    == ["BUY 454 g beef, loose"]
 }
 
 test "fractions add up exactly" {
   expect after(["RECIPE a: 1/3 each lime, 1/3 each lime", "RECIPE b: 1 1/3 each lime"]).list()
-    == ["BUY 2 each lime"]
+    == ["BUY 2 each lime, loose"]
 }
 
 test "weights, volumes and counts stay apart" {
   expect after(["RECIPE a: 1 cup corn, 2 each corn", "RECIPE b: 100 g corn"]).list()
-    == ["BUY 100 g corn", "BUY 237 ml corn", "BUY 2 each corn"]
+    == ["BUY 100 g corn, loose", "BUY 237 ml corn, loose", "BUY 2 each corn, loose"]
 }
 
 test "a recipe that's sent again replaces the old one" {
   home = after(["RECIPE a: 1 g salt, 2 g tea", "RECIPE b: 10 g salt", "RECIPE a: 3 g salt"])
-  expect home.list() == ["BUY 13 g salt"]
+  expect home.list() == ["BUY 13 g salt, loose"]
 }
 
 test "dropping a recipe removes exactly its share" {
@@ -37,9 +37,34 @@ test "dropping a recipe removes exactly its share" {
   expect home.list() == list
 
   home.tell(["DROP a"])
-  expect home.list() == ["BUY 100 g beef", "BUY 2 each egg"]
+  expect home.list() == ["BUY 100 g beef, loose", "BUY 2 each egg, loose"]
   home.tell(["DROP b"])
   expect home.state.items.size() == 0
+}
+
+// ## The pantry and packages
+
+test "the pantry is subtracted before rounding up to packages" {
+  var home = after(["PACK 1 kg flour", "RECIPE bread: 700 g flour", "RECIPE pie: 600 g flour"])
+  expect home.list() == ["BUY 2 kg flour, 2 x 1 kg"]
+  home.tell(["HAVE 299 g flour"])
+  expect home.list() == ["BUY 2 kg flour, 2 x 1 kg"]
+  home.tell(["HAVE 300 g flour"])
+  expect home.list() == ["BUY 1 kg flour, 1 x 1 kg"]
+  home.tell(["HAVE 5 lb flour"])
+  expect home.list().is_empty()
+  home.tell(["HAVE 0 g flour", "PACK none flour"])
+  expect home.list() == ["BUY 1300 g flour, loose"]
+}
+
+test "an exact fit takes no extra package" {
+  home = after(["PACK 1/3 cup cream", "RECIPE a: 15 tbsp cream, 3 tsp cream"])
+  expect home.list() == ["BUY 1 cup cream, 3 x 1/3 cup"]
+}
+
+test "a weight in the pantry or on a package says nothing about a volume" {
+  home = after(["PACK 1 kg rice", "HAVE 5 kg rice", "RECIPE a: 1 cup rice"])
+  expect home.list() == ["BUY 237 ml rice, loose"]
 }
 
 // ## Rejections and limits
@@ -59,6 +84,10 @@ test "a rejected request is told why, and changes nothing" {
     ("RECIPE soup: 1 pinch salt", "bad_unit"),
     ("RECIPE soup: 1001 l stock", "too_large"),
     ("DROP stock", "missing"),
+    ("RECIPE soup: 0 l stock", "bad_number"),
+    ("PACK 0 l stock", "bad_number"),
+    ("PACK none", "bad_name"),
+    ("HAVE 1 l stock, 1 g salt", "bad_name"),
   ] {
     expect home.send(line) == "ERR {reason}"
     expect home.list() == list
@@ -84,5 +113,5 @@ test "an item has up to 200 shares" {
 
   expect home.send("RECIPE more: 1 g salt") == "ERR full"
   home.tell(["RECIPE r0: 2 g salt"])
-  expect home.list() == ["BUY 201 g salt"]
+  expect home.list() == ["BUY 201 g salt, loose"]
 }

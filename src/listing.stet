@@ -1,20 +1,24 @@
 // Writes the list that phones are sent.
-import ./quantity { Measure, Quantity }
+import ./balance { Balance }
+import ./names { Name }
+import ./quantity { Measure }
 import ./state { State }
 
 pub fn text_of(state: State) -> Text {
   var lines = List<Text>()
   for (name, item) in state.items.all().to_list() {
     for measure in Measure.all {
-      shares = item.shares.filter(share => share.quantity.unit.measure == measure)
-      unit = measure.base_unit
-      step = Quantity.one(unit).ticks()
-      number = (shares.sum(share => i128(share.quantity.ticks())) + step - 1) / step
-      if number > 0 { lines.push("BUY {number} {unit.name} {name}") }
+      line = balance.of_line(item, measure)
+      if line.to_buy > 0 { lines.push(buy_line(name, line)) }
     }
   }
 
   block("LIST", lines)
+}
+
+fn buy_line(name: Name, line: Balance) -> Text {
+  packages: Text = if line.is_packaged { "{line.to_buy} x {line.step.text()}" } else { "loose" }
+  "BUY {line.step.text_times(line.to_buy)} {name}, {packages}"
 }
 
 // A heading with a count, and then that many lines.

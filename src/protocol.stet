@@ -1,6 +1,6 @@
 // Parses a line into a request. README.md lists the commands.
 import ./names { Name }
-import ./quantity
+import ./quantity { Positive, Quantity }
 import ./rejection { Rejection }
 import ./state { Ingredient }
 
@@ -13,6 +13,8 @@ pub type Query = | list
 pub type Command =
   | set_recipe(recipe: Name, ingredients: List<Ingredient>)
   | drop_recipe(recipe: Name)
+  | set_pantry(item: Name, quantity: Quantity)
+  | set_package(item: Name, package: Positive?)
 
 pub fn parse(line: [u8]) -> Request {
   text = line.utf8() else fail Rejection.bad_syntax
@@ -20,6 +22,8 @@ pub fn parse(line: [u8]) -> Request {
   match word.upper_ascii() {
     "RECIPE" => :command(parse_recipe(rest))
     "DROP" => :command(:drop_recipe(names.parse(rest)))
+    "HAVE" => :command(parse_pantry(rest))
+    "PACK" => :command(parse_package(rest))
     "LIST" => without_arguments(rest, :query(:list))
     else => fail Rejection.unknown_command
   }
@@ -43,8 +47,29 @@ fn parse_recipe(text: Str) -> Command {
   :set_recipe(names.parse(name), parts.map(part => parse_ingredient(part)))
 }
 
+// 300 g flour, which may also be 0 g
+fn parse_pantry(text: Str) -> Command {
+  (amount, name) = quantity.parse_start(text)
+  :set_pantry(names.parse(name), amount)
+}
+
+// 1 kg flour
+fn parse_package(text: Str) -> Command {
+  if parse_none(text) is some(name) { return :set_package(name, none) }
+  Ingredient { item, quantity: amount } = parse_ingredient(text)
+  :set_package(item, amount)
+}
+
+// "none flour" clears one of flour's settings.
+fn parse_none(text: Str) -> Name? {
+  (word, name) = first_word(text)
+  if word.equals_no_case_ascii("none") { names.parse(name) } else { none }
+}
+
 // 500 g beef
 fn parse_ingredient(text: Str) -> Ingredient {
   (amount, name) = quantity.parse_start(text)
-  Ingredient { item: names.parse(name), quantity: amount }
+  Ingredient { item: names.parse(name), quantity: positive(amount) }
 }
+
+fn positive(amount: Quantity) -> Positive { Positive.of(amount) else fail Rejection.bad_number }

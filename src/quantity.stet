@@ -43,9 +43,22 @@ pub type Ticks = Int where 0 <= it <= max_ticks
 
 pub data Quantity { parts: Ticks, unit: Unit } where i128(parts) * unit.ticks_per_part <= max_ticks
 
+pub type Positive = Quantity where it.parts > 0
+
 pub fn Quantity.one(unit: Unit) -> Quantity { Quantity { parts: numbers.one, unit } }
 
 pub fn Quantity.ticks(self) -> Ticks { @parts * @unit.ticks_per_part }
+
+pub fn Quantity.ticks_in(self, measure: Measure) -> Ticks {
+  if @unit.measure == measure { @ticks() } else { 0 }
+}
+
+// Writes `count` times this quantity, in its own unit.
+pub fn Quantity.text_times(self, count: i128) -> Text {
+  "{numbers.text_of(count * @parts)} {@unit.name}"
+}
+
+pub fn Quantity.text(self) -> Text { @text_times(1) }
 
 // Reads the quantity that begins `text`, as in "2 cup rice", and returns it with the rest.
 pub fn parse_start(text: Str) -> (Quantity, Text) {

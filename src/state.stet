@@ -4,12 +4,12 @@ import server/saved_state
 import server/store
 import ./item { Item, Source }
 import ./names { Name }
-import ./quantity { Quantity }
+import ./quantity { Positive }
 import ./rejection { Rejection }
 
 const max_items = 2_000
 
-pub data Ingredient { item: Name, quantity: Quantity }
+pub data Ingredient { item: Name, quantity: Positive }
 
 pub type State { pub readonly items: store.Table<Name, Item> = store.Table(max_rows: max_items) }
 

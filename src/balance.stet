@@ -1,0 +1,20 @@
+// Works out how much of an item is left to buy. An item has a line on the list for each measure
+// that it's needed in.
+import ./item { Item }
+import ./quantity { Measure, Quantity }
+
+// One line's amounts, counted in steps. A step is a package, or else 1 g, 1 ml or one thing.
+pub data Balance { step: Quantity, is_packaged: Bool, to_buy: i128 }
+
+pub fn of_line(item: Item, line: Measure) -> Balance {
+  package = item.package_for(line)
+  step = package else Quantity.one(line.base_unit)
+  missing = item.needed(line) - item.pantry.get(line)
+  Balance { step, is_packaged: package is not none, to_buy: steps_to_cover(missing, step.ticks()) }
+}
+
+fn steps_to_cover(amount: i128, step: i128) -> i128 {
+  require step > 0
+
+  if amount <= 0 { 0 } else { (amount + step - 1) / step }
+}

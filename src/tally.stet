@@ -1,0 +1,22 @@
+// An amount of each measure, in ticks, kept side by side.
+import ./quantity { max_ticks, Measure }
+
+// The most quantities of one kind that an item has to add up.
+pub const max_terms = 200
+
+pub type Total = i128 where -max_total <= it <= max_total
+const max_total: i128 = i128(max_terms) * max_ticks
+
+pub data Tally { weight: Total = 0, volume: Total = 0, count: Total = 0 }
+
+pub fn Tally.of(amount: fn(Measure) -> Total) -> Tally {
+  Tally { weight: amount(:weight), volume: amount(:volume), count: amount(:count) }
+}
+
+pub fn Tally.get(self, measure: Measure) -> Total {
+  match measure {
+    :weight => @weight
+    :volume => @volume
+    :count => @count
+  }
+}
