@@ -1,5 +1,5 @@
 // Works out how much of an item is left to buy. An item has a line on the list for each measure
-// that it's needed in.
+// that it's needed in, except that a conversion joins two of them.
 import ./item { Item }
 import ./quantity { Measure, Quantity }
 
@@ -7,10 +7,16 @@ import ./quantity { Measure, Quantity }
 pub data Balance { step: Quantity, is_packaged: Bool, to_buy: i128 }
 
 pub fn of_line(item: Item, line: Measure) -> Balance {
+  require item.line_for(line) == line
+
   package = item.package_for(line)
   step = package else Quantity.one(line.base_unit)
-  missing = item.needed(line) - item.pantry.get(line)
-  Balance { step, is_packaged: package is not none, to_buy: steps_to_cover(missing, step.ticks()) }
+  missing = item.tally_worth(line, item.needed()) - item.tally_worth(line, item.pantry)
+  Balance {
+    step,
+    is_packaged: package is not none,
+    to_buy: steps_to_cover(missing, item.worth(line, step)),
+  }
 }
 
 fn steps_to_cover(amount: i128, step: i128) -> i128 {

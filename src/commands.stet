@@ -10,6 +10,8 @@ pub fn run(edit state: State, command: Command) -> Text {
     :drop_recipe(recipe) => state.drop_recipe(recipe)
     :set_pantry(name, quantity) => state.edit_item(name, item => item.set_pantry(quantity))
     :set_package(name, package) => state.edit_item(name, item => { item.package = package })
+    :set_conversion(name, conversion) =>
+      state.edit_item(name, item => { item.conversion = conversion })
   }
 
   "OK\n"

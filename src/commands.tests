@@ -67,6 +67,41 @@ test "a weight in the pantry or on a package says nothing about a volume" {
   expect home.list() == ["BUY 237 ml rice, loose"]
 }
 
+// ## Conversions
+
+test "a conversion joins two measures of one item, for as long as it's there" {
+  var home = after(["RECIPE a: 2 cup flour, 100 g flour, 1 cup sugar, 100 g sugar"])
+  apart = home.list()
+  home.tell(["CONVERT 1 cup = 120 g flour"])
+  expect home.list()
+    == ["BUY 340 g flour, loose", "BUY 100 g sugar, loose", "BUY 237 ml sugar, loose"]
+  home.tell(["CONVERT none flour"])
+  expect home.list() == apart
+}
+
+test "a conversion covers the pantry, and works in both directions to reach the package" {
+  home = after([
+    "CONVERT {each("1 cup = 120 g", "120 g=1 cup")} flour",
+    "PACK 1/4 cup flour",
+    "RECIPE a: 1 cup flour, 90 g flour",
+    "HAVE 30 g flour",
+  ])
+  expect home.list() == ["BUY 1.5 cup flour, 6 x 0.25 cup"]
+}
+
+test "a measure that the conversion doesn't mention stays apart" {
+  home = after(["CONVERT 150 g = 1 each onion", "RECIPE a: 1 each onion, 200 g onion, 1 l onion"])
+  expect home.list() == ["BUY 1000 ml onion, loose", "BUY 3 each onion, loose"]
+}
+
+test "the largest amounts and the steepest conversions don't overflow" {
+  hundred = List.filled(100, "1000 l x").join(", ")
+  var home = after(["RECIPE a: {hundred}", "RECIPE b: {hundred}", "CONVERT 1000 l = 1000 kg x"])
+  expect home.list() == ["BUY 200000000 g x, loose"]
+  home.tell(["CONVERT 1/6000 ml = 1000 kg x", "PACK 1/6000 g x"])
+  expect home.list() == ["BUY 1200000000000000000 g x, 7200000000000000000000 x 1/6000 g"]
+}
+
 // ## Rejections and limits
 
 test "a rejected request is told why, and changes nothing" {
@@ -86,6 +121,10 @@ test "a rejected request is told why, and changes nothing" {
     ("DROP stock", "missing"),
     ("RECIPE soup: 0 l stock", "bad_number"),
     ("PACK 0 l stock", "bad_number"),
+    ("CONVERT 1 l = 3 cup stock", "same_measure"),
+    ("CONVERT 0 l = 1 kg stock", "bad_number"),
+    ("CONVERT 1 l stock = 1 kg stock", "bad_syntax"),
+    ("CONVERT 1 l", "bad_syntax"),
     ("PACK none", "bad_name"),
     ("HAVE 1 l stock, 1 g salt", "bad_name"),
   ] {

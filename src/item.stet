@@ -1,6 +1,6 @@
 // One thing that can be bought, and everything that the household has said about it.
 import ./names { Name }
-import ./quantity { Measure, Positive, Quantity }
+import ./quantity { Measure, Positive, Quantity, Ticks }
 import ./rejection { Rejection }
 import ./tally { max_terms, Tally }
 
@@ -10,17 +10,53 @@ pub type Source = recipe(Name)
 // Each need is kept as it was given, and never merged into a total, so it can be removed exactly.
 pub data Share { source: Source, quantity: Positive }
 
-pub data Item { shares: List<Share> = [], pantry: Tally = Tally {}, package: Positive? = none }
-  where shares.size <= max_terms
+// Says that these two are the same amount of one item, as 1 cup of flour is 120 g.
+pub data Conversion { from: Positive, to: Positive } where from.unit.measure != to.unit.measure
 
-pub fn Item.needed(self, measure: Measure) -> i128 {
-  @shares.sum(share => i128(share.quantity.ticks_in(measure)))
+pub data Item {
+  shares: List<Share> = [],
+  pantry: Tally = Tally {},
+  package: Positive? = none,
+  conversion: Conversion? = none,
+} where shares.size <= max_terms
+
+pub fn Item.needed(self) -> Tally {
+  Tally.of(measure => @shares.sum(share => i128(share.quantity.ticks_in(measure))))
 }
 
 // A package that's sold by weight says nothing about a volume.
 pub fn Item.package_for(self, measure: Measure) -> Positive? {
   package = try @package
   if package.unit.measure == measure { package } else { none }
+}
+
+// The measure of the line that amounts in `measure` are counted on. The two measures of a
+// conversion share a line, which is the package's, or else the one that it converts to.
+pub fn Item.line_for(self, measure: Measure) -> Measure {
+  Conversion { from, to } = @conversion else return measure
+  if measure != from.unit.measure and measure != to.unit.measure { return measure }
+  if @package_for(from.unit.measure) is none { to.unit.measure } else { from.unit.measure }
+}
+
+pub fn Item.lines(self) -> List<Measure> { Measure.all.filter(line => @line_for(line) == line) }
+
+// What one tick of `measure` is worth on a line. Each side of a conversion is multiplied by the
+// other, where dividing would have to round. So worths can only be compared within one line.
+pub fn Item.rate(self, line: Measure, measure: Measure) -> Ticks {
+  if @line_for(measure) != line { return 0 }
+  Conversion { from, to } = @conversion else return 1
+  if measure == from.unit.measure { return to.ticks() }
+  if measure == to.unit.measure { from.ticks() } else { 1 }
+}
+
+pub fn Item.worth(self, line: Measure, quantity: Quantity) -> i128 {
+  i128(quantity.ticks()) * @rate(line, quantity.unit.measure)
+}
+
+pub fn Item.tally_worth(self, line: Measure, tally: Tally) -> i128 {
+  tally.weight * @rate(line, :weight)
+    + tally.volume * @rate(line, :volume)
+    + tally.count * @rate(line, :count)
 }
 
 // Replaces what one source needs. With no quantities, that removes its share.

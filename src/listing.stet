@@ -1,13 +1,12 @@
 // Writes the list that phones are sent.
 import ./balance { Balance }
 import ./names { Name }
-import ./quantity { Measure }
 import ./state { State }
 
 pub fn text_of(state: State) -> Text {
   var lines = List<Text>()
   for (name, item) in state.items.all().to_list() {
-    for measure in Measure.all {
+    for measure in item.lines() {
       line = balance.of_line(item, measure)
       if line.to_buy > 0 { lines.push(buy_line(name, line)) }
     }

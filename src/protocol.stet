@@ -1,4 +1,5 @@
 // Parses a line into a request. README.md lists the commands.
+import ./item { Conversion }
 import ./names { Name }
 import ./quantity { Positive, Quantity }
 import ./rejection { Rejection }
@@ -15,6 +16,7 @@ pub type Command =
   | drop_recipe(recipe: Name)
   | set_pantry(item: Name, quantity: Quantity)
   | set_package(item: Name, package: Positive?)
+  | set_conversion(item: Name, conversion: Conversion?)
 
 pub fn parse(line: [u8]) -> Request {
   text = line.utf8() else fail Rejection.bad_syntax
@@ -24,6 +26,7 @@ pub fn parse(line: [u8]) -> Request {
     "DROP" => :command(:drop_recipe(names.parse(rest)))
     "HAVE" => :command(parse_pantry(rest))
     "PACK" => :command(parse_package(rest))
+    "CONVERT" => :command(parse_conversion(rest))
     "LIST" => without_arguments(rest, :query(:list))
     else => fail Rejection.unknown_command
   }
@@ -56,8 +59,19 @@ fn parse_pantry(text: Str) -> Command {
 // 1 kg flour
 fn parse_package(text: Str) -> Command {
   if parse_none(text) is some(name) { return :set_package(name, none) }
-  Ingredient { item, quantity: amount } = parse_ingredient(text)
-  :set_package(item, amount)
+  Ingredient { item: name, quantity: amount } = parse_ingredient(text)
+  :set_package(name, amount)
+}
+
+// 1 cup = 120 g flour
+fn parse_conversion(text: Str) -> Command {
+  if parse_none(text) is some(name) { return :set_conversion(name, none) }
+  (before, after) = text.cut('=')
+  (from, rest) = quantity.parse_start(before)
+  if not rest.is_empty() { fail Rejection.bad_syntax }
+  Ingredient { item: name, quantity: to } = parse_ingredient(after else fail Rejection.bad_syntax)
+  if from.unit.measure == to.unit.measure { fail Rejection.same_measure }
+  :set_conversion(name, Conversion { from: positive(from), to })
 }
 
 // "none flour" clears one of flour's settings.
