@@ -12,6 +12,7 @@ pub fn run(edit state: State, command: Command) -> Text {
     :set_package(name, package) => state.edit_item(name, item => { item.package = package })
     :set_conversion(name, conversion) =>
       state.edit_item(name, item => { item.conversion = conversion })
+    :set_aisle(name, aisle) => state.edit_item(name, item => { item.aisle = aisle })
   }
 
   "OK\n"

@@ -102,6 +102,28 @@ test "the largest amounts and the steepest conversions don't overflow" {
   expect home.list() == ["BUY 1200000000000000000 g x, 7200000000000000000000 x 1/6000 g"]
 }
 
+// ## Aisles
+
+test "the list goes by aisle and then by name, and ends with what has no aisle" {
+  var home = after([
+    "RECIPE a: 1 g tea, 1 g salt, 1 g anise, 1 g basil, 1 g yeast",
+    "AISLE 10 basil",
+    "AISLE 9 tea",
+    "AISLE 9 salt",
+    "AISLE 0 yeast",
+  ])
+  expect home.list() == [
+    "BUY 1 g yeast, loose, aisle 0",
+    "BUY 1 g salt, loose, aisle 9",
+    "BUY 1 g tea, loose, aisle 9",
+    "BUY 1 g basil, loose, aisle 10",
+    "BUY 1 g anise, loose",
+  ]
+
+  home.tell(["DROP a", "AISLE none yeast", "RECIPE b: 1 g yeast, 1 g basil"])
+  expect home.list() == ["BUY 1 g basil, loose, aisle 10", "BUY 1 g yeast, loose"]
+}
+
 // ## Rejections and limits
 
 test "a rejected request is told why, and changes nothing" {
@@ -125,6 +147,8 @@ test "a rejected request is told why, and changes nothing" {
     ("CONVERT 0 l = 1 kg stock", "bad_number"),
     ("CONVERT 1 l stock = 1 kg stock", "bad_syntax"),
     ("CONVERT 1 l", "bad_syntax"),
+    ("AISLE soups stock", "bad_number"),
+    ("AISLE 10000 stock", "too_large"),
     ("PACK none", "bad_name"),
     ("HAVE 1 l stock, 1 g salt", "bad_name"),
   ] {

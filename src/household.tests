@@ -32,7 +32,7 @@ pub fn Household.tell(edit self, lines: [Str]) {
   for line in lines { expect @send(line) == "OK" }
 }
 
-// The lines of the list, without its heading.
+// The lines of the list, without its heading. ", no aisle" is left off, to keep the tests short.
 pub fn Household.list(self) -> List<Text> {
-  listing.text_of(@state).lines()[1..].map(line => "{line}")
+  listing.text_of(@state).lines()[1..].map(line => "{line.trim_suffix(", no aisle")}")
 }

@@ -13,11 +13,14 @@ pub data Share { source: Source, quantity: Positive }
 // Says that these two are the same amount of one item, as 1 cup of flour is 120 g.
 pub data Conversion { from: Positive, to: Positive } where from.unit.measure != to.unit.measure
 
+pub type Aisle = Int where 0 <= it <= 9_999
+
 pub data Item {
   shares: List<Share> = [],
   pantry: Tally = Tally {},
   package: Positive? = none,
   conversion: Conversion? = none,
+  aisle: Aisle? = none,
 } where shares.size <= max_terms
 
 pub fn Item.needed(self) -> Tally {

@@ -15,7 +15,7 @@ test "a confirmed recipe survives a power failure" {
     expect send("before", "RECIPE soup: 1 l stock\n") == "OK\n"
     power_loss()
     start([])
-    expect send("after", "LIST\n") == "LIST 1\nBUY 1000 ml stock, loose\n"
+    expect send("after", "LIST\n") == "LIST 1\nBUY 1000 ml stock, loose, no aisle\n"
   })
 }
 

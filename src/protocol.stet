@@ -1,5 +1,5 @@
 // Parses a line into a request. README.md lists the commands.
-import ./item { Conversion }
+import ./item { Aisle, Conversion }
 import ./names { Name }
 import ./quantity { Positive, Quantity }
 import ./rejection { Rejection }
@@ -17,6 +17,7 @@ pub type Command =
   | set_pantry(item: Name, quantity: Quantity)
   | set_package(item: Name, package: Positive?)
   | set_conversion(item: Name, conversion: Conversion?)
+  | set_aisle(item: Name, aisle: Aisle?)
 
 pub fn parse(line: [u8]) -> Request {
   text = line.utf8() else fail Rejection.bad_syntax
@@ -27,6 +28,7 @@ pub fn parse(line: [u8]) -> Request {
     "HAVE" => :command(parse_pantry(rest))
     "PACK" => :command(parse_package(rest))
     "CONVERT" => :command(parse_conversion(rest))
+    "AISLE" => :command(parse_aisle(rest))
     "LIST" => without_arguments(rest, :query(:list))
     else => fail Rejection.unknown_command
   }
@@ -72,6 +74,14 @@ fn parse_conversion(text: Str) -> Command {
   Ingredient { item: name, quantity: to } = parse_ingredient(after else fail Rejection.bad_syntax)
   if from.unit.measure == to.unit.measure { fail Rejection.same_measure }
   :set_conversion(name, Conversion { from: positive(from), to })
+}
+
+// 3 flour
+fn parse_aisle(text: Str) -> Command {
+  if parse_none(text) is some(name) { return :set_aisle(name, none) }
+  (word, name) = first_word(text)
+  number = word.parse_digits(10) else fail Rejection.bad_number
+  :set_aisle(names.parse(name), Aisle.of(number) else fail Rejection.too_large)
 }
 
 // "none flour" clears one of flour's settings.

@@ -5,7 +5,7 @@ pub type Rejection =
   | bad_name
   | bad_number
   | bad_unit
-  | too_large     // An amount is over the limit.
+  | too_large     // An amount or an aisle is over the limit.
   | same_measure  // Both sides of a conversion are weights, or volumes, or counts.
   | missing       // There's no such thing to remove.
   | full          // There would be too many of something.
