@@ -1,12 +1,14 @@
-// shopping --listen HOST:PORT [--data DIR]
+// TOKENS=ann:TOKEN,bob:TOKEN shopping --listen HOST:PORT [--data DIR]
 //
 // Serves one household's shopping list. README.md describes the protocol.
 import cli
 import net
 import system
 import tasks
+import server/config
 import server/listener
 import server/saved_state
+import ./names { Name }
 import ./state { database }
 import ./talk
 
@@ -15,13 +17,23 @@ data Options is cli.Cli {
   data: cli.File?,      // the folder that holds the list (data by default)
 }
 
-fn run_listener(address: net.Address) {
+// People's names are sent on the list, so they follow the same rules as other names.
+fn read_tokens() -> config.Tokens {
+  tokens = config.tokens_from_env("TOKENS")
+  if tokens.names().any(name => Name.of(name) is none) {
+    fail config.exit_error(2, "each name in TOKENS must have 1 to 64 bytes, and no comma or colon")
+  }
+
+  tokens
+}
+
+fn run_listener(address: net.Address, tokens: config.Tokens) {
   has_listened = listener.serve(
     address.host,
     address.port,
     talk.options,
     port => Console.line("listening on {address.line_with_port(port)}"),
-    connection => talk.handle_connection(edit connection),
+    connection => talk.handle_connection(edit connection, tokens),
     talk.send_goodbye,
   )
   if not has_listened { tasks.quit(1) }
@@ -32,8 +44,9 @@ fn run_listener(address: net.Address) {
 fn main() {
   system.private_file_modes()  // so that this machine's other users can't read what it saves
   options = cli.read<Options>("shopping")
+  tokens = read_tokens()
   data: Path = options.data?.path() else "data"
   with saved_state.Store = database.open_in(data, saved_state.Options {}) {
-    database.upkeep().run(() => run_listener(options.listen))
+    database.upkeep().run(() => run_listener(options.listen, tokens))
   }
 }

@@ -1,4 +1,4 @@
-// The names of items and recipes. "Olive  Oil" and "olive oil" are the same name.
+// The names of items, recipes and people. "Olive  Oil" and "olive oil" are the same name.
 import unicode
 import ./rejection { Rejection }
 

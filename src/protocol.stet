@@ -34,6 +34,12 @@ pub fn parse(line: [u8]) -> Request {
   }
 }
 
+// Returns the token in a connection's first line.
+pub fn parse_hello(line: [u8]) -> Text? {
+  (word, token) = first_word(try line.utf8())
+  if word.equals_no_case_ascii("HELLO") { token } else { none }
+}
+
 fn first_word(text: Str) -> (Str, Str) {
   (word, rest) = text.trim().cut(' ')
   (word, rest else "")
