@@ -1,13 +1,16 @@
 // Carries out requests. Nothing here waits, so its tests need no server.
 import ./listing
+import ./names { Name }
 import ./protocol { Command, Query }
 import ./state { State }
 
 // Returns the reply.
-pub fn run(edit state: State, command: Command) -> Text {
+pub fn run(edit state: State, person: Name, command: Command) -> Text {
   match command {
     :set_recipe(recipe, ingredients) => state.set_recipe(recipe, ingredients)
     :drop_recipe(recipe) => state.drop_recipe(recipe)
+    :request(wanted) => state.request(person, wanted)
+    :cancel_request(name) => state.cancel_request(person, name)
     :set_pantry(name, quantity) => state.edit_item(name, item => item.set_pantry(quantity))
     :set_package(name, package) => state.edit_item(name, item => { item.package = package })
     :set_conversion(name, conversion) =>

@@ -42,6 +42,23 @@ test "dropping a recipe removes exactly its share" {
   expect home.state.items.size() == 0
 }
 
+// ## Requests
+
+test "each person has one request for an item, which adds to the recipes" {
+  var home = after([
+    "RECIPE ann: 1 l milk",
+    "ann> WANT 500 ml milk",
+    "ann> WANT 200 ml milk",
+    "bob> WANT 30 ml milk",
+  ])
+  expect home.list() == ["BUY 1230 ml milk, loose"]
+  expect home.send("cook> UNWANT milk") == "ERR missing"
+  home.tell(["DROP ann"])
+  expect home.list() == ["BUY 230 ml milk, loose"]
+  home.tell(["ann> UNWANT milk"])
+  expect home.list() == ["BUY 30 ml milk, loose"]
+}
+
 // ## The pantry and packages
 
 test "the pantry is subtracted before rounding up to packages" {

@@ -1,6 +1,7 @@
 // A household for tests, which handles requests as talk.stet does, but without a server.
 import ./commands
 import ./listing
+import ./names
 import ./protocol
 import ./state { State }
 
@@ -13,12 +14,15 @@ pub fn after(lines: [Str]) -> Household {
   home
 }
 
-// Returns the reply, without its last newline.
-pub fn Household.send(edit self, line: Str) -> Text {
+// Returns the reply, without its last newline. A request is from the cook, unless it begins with a
+// name, as in "ann> WANT 1 l milk".
+pub fn Household.send(edit self, text: Str) -> Text {
+  (first, rest) = text.cut_text("> ")
+  (person, line) = if rest is some(request) { (first, request) } else { ("cook", text) }
   var draft = copy @state
   reply = match protocol.parse(line) {
     :query(query) => commands.answer(draft, query)
-    :command(command) => commands.run(edit draft, command)
+    :command(command) => commands.run(edit draft, names.parse(person), command)
   } catch reason {
     return "ERR {reason.name}"
   }

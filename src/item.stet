@@ -5,7 +5,7 @@ import ./rejection { Rejection }
 import ./tally { max_terms, Tally }
 
 // What an item is needed for.
-pub type Source = recipe(Name)
+pub type Source = recipe(Name) | request(person: Name)
 
 // Each need is kept as it was given, and never merged into a total, so it can be removed exactly.
 pub data Share { source: Source, quantity: Positive }
@@ -61,6 +61,8 @@ pub fn Item.tally_worth(self, line: Measure, tally: Tally) -> i128 {
     + tally.volume * @rate(line, :volume)
     + tally.count * @rate(line, :count)
 }
+
+pub fn Item.has_share(self, source: Source) -> Bool { @shares.any(share => share.source == source) }
 
 // Replaces what one source needs. With no quantities, that removes its share.
 pub fn Item.set_shares(edit self, source: Source, quantities: [Positive]) {

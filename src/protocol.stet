@@ -14,6 +14,8 @@ pub type Query = | list
 pub type Command =
   | set_recipe(recipe: Name, ingredients: List<Ingredient>)
   | drop_recipe(recipe: Name)
+  | request(Ingredient)
+  | cancel_request(item: Name)
   | set_pantry(item: Name, quantity: Quantity)
   | set_package(item: Name, package: Positive?)
   | set_conversion(item: Name, conversion: Conversion?)
@@ -25,6 +27,8 @@ pub fn parse(line: [u8]) -> Request {
   match word.upper_ascii() {
     "RECIPE" => :command(parse_recipe(rest))
     "DROP" => :command(:drop_recipe(names.parse(rest)))
+    "WANT" => :command(:request(parse_ingredient(rest)))
+    "UNWANT" => :command(:cancel_request(names.parse(rest)))
     "HAVE" => :command(parse_pantry(rest))
     "PACK" => :command(parse_package(rest))
     "CONVERT" => :command(parse_conversion(rest))

@@ -40,10 +40,7 @@ pub fn State.edit_item(edit self, name: Name, make_edit: fn(edit Item) fails Rej
 
 // A recipe is only stored as its shares, so there's no second copy that could disagree with them.
 fn State.items_needed_by(self, source: Source) -> List<Name> {
-  @items.all()
-    .to_list()
-    .filter(((_, item)) => item.shares.any(share => share.source == source))
-    .map(((name, _)) => name)
+  @items.all().to_list().filter(((_, item)) => item.has_share(source)).map(((name, _)) => name)
 }
 
 // Adds a recipe, or replaces the one that has this name.
@@ -61,4 +58,16 @@ pub fn State.set_recipe(edit self, recipe: Name, ingredients: [Ingredient]) {
 pub fn State.drop_recipe(edit self, recipe: Name) {
   if @items_needed_by(:recipe(recipe)).is_empty() { fail Rejection.missing }
   @set_recipe(recipe, [])
+}
+
+// ## Requests
+
+// Replaces this person's request for the item, so it's safe to send twice.
+pub fn State.request(edit self, person: Name, wanted: Ingredient) {
+  @edit_item(wanted.item, item => item.set_shares(:request(person), [wanted.quantity]))
+}
+
+pub fn State.cancel_request(edit self, person: Name, name: Name) {
+  if not @item(name).has_share(:request(person)) { fail Rejection.missing }
+  @edit_item(name, item => item.set_shares(:request(person), []))
 }

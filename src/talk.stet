@@ -36,7 +36,7 @@ fn serve(edit connection: listener.Connection, person: Name) {
   loop {
     connection.mark_idle()  // A shutdown doesn't wait for a connection that is between requests.
     line = connection.read_line(max_line_size)
-    reply = respond(line) catch e {
+    reply = respond(person, line) catch e {
       match e {
         Rejection(reason) => "ERR {reason.name}\n"
         error.Error(failure) => {
@@ -51,11 +51,11 @@ fn serve(edit connection: listener.Connection, person: Name) {
   }
 }
 
-fn respond(line: [u8]) -> Text {
+fn respond(person: Name, line: [u8]) -> Text {
   match protocol.parse(line) {
     :query(query) => commands.answer(database.state(), query)
     :command(command) =>
-      database.change(rules.no_caller(), (state, _) => commands.run(edit state, command))
+      database.change(rules.no_caller(), (state, _) => commands.run(edit state, person, command))
   }
 }
 
