@@ -1,5 +1,4 @@
 // Carries out requests. Nothing here waits, so its tests need no server.
-import ./listing
 import ./names { Name }
 import ./protocol { Command, Query }
 import ./state { State }
@@ -22,8 +21,8 @@ pub fn run(edit state: State, person: Name, command: Command) -> Text {
 }
 
 // Returns the reply.
-pub fn answer(state: State, query: Query) -> Text {
+pub fn answer(_state: State, query: Query) -> Text {
   match query {
-    :list => listing.text_of(state)
+    :ping => "OK\n"
   }
 }

@@ -149,7 +149,7 @@ test "a rejected request is told why, and changes nothing" {
   for (line, reason) in [
     ("", "unknown_command"),
     ("EAT soup", "unknown_command"),
-    ("LIST all", "bad_syntax"),
+    ("PING me", "bad_syntax"),
     ("RECIPE soup", "bad_syntax"),
     ("RECIPE soup:", "bad_syntax"),
     ("RECIPE : 1 g salt", "bad_name"),

@@ -1,5 +1,5 @@
 // These tests run the real main on a simulated network, disk and clock.
-import server/scenarios { power_loss, start, write_bytes }
+import server/scenarios { checkpoint, close, power_loss, send_sigterm, start, wait, write_bytes }
 
 with scenarios
 
@@ -13,7 +13,9 @@ fn with_server(scenario: fn()) {
 // Sends text on the named connection, which stays open, and returns what arrives within a second.
 fn send(phone: Str, text: Str) -> Text { write_bytes(phone, text, 1s).bytes().utf8_lossy() }
 
-// Opens a new connection that has this person's name, and returns what follows the greeting.
+fn receive(phone: Str) -> Text { send(phone, "") }
+
+// Opens a new connection that has this person's name, and returns the list that it's sent.
 fn sign_in(person: Str) -> Text {
   reply = send(person, "HELLO {token_of(person)}\n")
   reply.strip_prefix("OK {person}\n") else panic("{person} couldn't sign in: {reply}")
@@ -22,28 +24,26 @@ fn sign_in(person: Str) -> Text {
 test "a stranger can't read or change the list" {
   with_server(() => {
     (first_line, reason) = each(
-      ("LIST", "hello_first"),
+      ("PING", "hello_first"),
       ("HELLO", "bad_token"),
       ("HELLO ann", "bad_token"),
       ("HELLO eve-0123456789abcdef", "bad_token"),
     )
-    reply = write_bytes("eve", "{first_line}\nRECIPE cake: 1 kg sugar\nLIST\n", 1s)
+    reply = write_bytes("eve", "{first_line}\nRECIPE cake: 1 kg sugar\n", 1s)
     expect reply.bytes() == "BYE {reason}\n"
     expect reply.is_closed()
 
-    _ = sign_in("ann")
-    expect send("ann", "LIST\n") == "LIST 0\n"
+    expect sign_in("ann") == "LIST 0\n"
   })
 }
 
 test "a confirmed recipe survives a power failure" {
   with_server(() => {
     _ = sign_in("cook")
-    expect send("cook", "RECIPE soup: 1 l stock\n") == "OK\n"
+    expect send("cook", "RECIPE soup: 1 l stock\n").starts_with("OK\n")
     power_loss()
     start([])
-    _ = sign_in("ann")
-    expect send("ann", "LIST\n") == "LIST 1\nBUY 1000 ml stock, loose, no aisle\n"
+    expect sign_in("ann") == "LIST 1\nBUY 1000 ml stock, loose, no aisle\n"
   })
 }
 
@@ -53,5 +53,61 @@ test "a line that's too long ends the connection" {
     reply = write_bytes("cook", "RECIPE {"x".repeat(20_000)}\n", 1s)
     expect reply.bytes() == "BYE too_long\n"
     expect reply.is_closed()
+  })
+}
+
+test "every phone gets the list when it changes, and only then" {
+  with_server(() => {
+    for person in ["ann", "bob", "cook"] { expect sign_in(person) == "LIST 0\n" }
+    wait(1h)
+
+    list = "LIST 1\nBUY 2 each lime, loose, no aisle\n"
+    expect send("cook", "RECIPE pie: 2 each lime\n") == "OK\n{list}"
+    expect receive("ann") == list
+    expect receive("bob") == list
+
+    expect send("cook", "AISLE 3 tea\nDROP tea\nPING\n") == "OK\nERR missing\nOK\n"
+    expect receive("ann") == ""
+  })
+}
+
+test "a backlog is answered in order, and followed by one list" {
+  with_server(() => {
+    _ = sign_in("ann")
+    expect send("ann", "WANT 1 g tea\nSING\nWANT 2 g tea\n")
+      == "OK\nERR unknown_command\nOK\nLIST 1\nBUY 2 g tea, loose, no aisle\n"
+  })
+}
+
+test "a line that's cut off by a lost signal isn't run" {
+  with_server(() => {
+    _ = sign_in("ann")
+    expect send("ann", "WANT 1 g tea") == ""
+    close("ann")
+    expect sign_in("ann") == "LIST 0\n"
+  })
+}
+
+test "a phone that stops reading holds up nobody" {
+  with_server(() => {
+    for person in ["bob", "cook"] { _ = sign_in(person) }
+    for round in 1..=10 {
+      ingredients = List.filled_by(100, i => "{round} g {i} {"x".repeat(60)}").join(", ")
+      expect send("cook", "RECIPE feast: {ingredients}\n")
+        .starts_with("OK\nLIST 100\nBUY {round} g")
+    }
+
+    expect send("cook", "DROP feast\n") == "OK\nLIST 0\n"
+    expect receive("bob").ends_with("LIST 0\n")
+  })
+}
+
+test "a shutdown doesn't wait for an idle phone" {
+  with_server(() => {
+    _ = sign_in("ann")
+    since = checkpoint()
+    send_sigterm()
+    expect since.exit_codes() == [0]
+    expect checkpoint().at - since.at < 1000
   })
 }

@@ -9,7 +9,7 @@ const max_ingredients = 100
 
 pub type Request = query(Query) | command(Command)
 
-pub type Query = | list
+pub type Query = | ping
 
 pub type Command =
   | set_recipe(recipe: Name, ingredients: List<Ingredient>)
@@ -33,7 +33,7 @@ pub fn parse(line: [u8]) -> Request {
     "PACK" => :command(parse_package(rest))
     "CONVERT" => :command(parse_conversion(rest))
     "AISLE" => :command(parse_aisle(rest))
-    "LIST" => without_arguments(rest, :query(:list))
+    "PING" => without_arguments(rest, :query(:ping))
     else => fail Rejection.unknown_command
   }
 }

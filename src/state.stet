@@ -11,11 +11,18 @@ const max_items = 2_000
 
 pub data Ingredient { item: Name, quantity: Positive }
 
-pub type State { pub readonly items: store.Table<Name, Item> = store.Table(max_rows: max_items) }
+pub type State {
+  pub readonly items: store.Table<Name, Item> = store.Table(max_rows: max_items),
+  pub readonly revision: Int = 0,  // Counts changes, so that connections know when to look again.
+}
 
 pub State is store.Tables
 
 pub State is saved_state.Stored {
+  fn add_to_change(before: State, edit after: State, edit _tx: saved_state.Tx) {
+    after.revision = before.revision + 1
+  }
+
   fn rules(_before: State, _after: State, edit _tx: saved_state.Tx) {}
 }
 

@@ -1,4 +1,5 @@
-// Handles one phone's connection. A change gets its reply only once it's safely on disk.
+// Handles one phone's connection. A change gets its reply only once it's safely on disk, and the
+// list shows only what's on disk.
 import error
 import net
 import server/auth_throttle
@@ -6,6 +7,7 @@ import server/config
 import server/listener
 import server/rules
 import ./commands
+import ./listing
 import ./names { Name }
 import ./protocol
 import ./rejection { Rejection }
@@ -14,8 +16,10 @@ import ./state { database }
 const max_hello_size = 512
 const max_line_size = 16 << 10
 
+// A connection keeps the last list that it sent.
 pub const options: listener.Options = listener.Options {
-  request_read_timeout: 60s,
+  read_timeout: 60s,
+  memory_per_connection: 1 << 20,
   shutdown_timeout: 4s,
 }
 
@@ -33,9 +37,13 @@ pub fn handle_connection(edit connection: listener.Connection, tokens: config.To
 
 fn serve(edit connection: listener.Connection, person: Name) {
   connection.send("OK {person}\n")
+  connection.idle_timeout = forever  // A phone may only listen. TCP keepalive drops a dead one.
+  var screen = Screen {}
   loop {
-    connection.mark_idle()  // A shutdown doesn't wait for a connection that is between requests.
-    line = connection.read_line(max_line_size)
+    // A phone that's back in signal sends its backlog at once, and needs just the list after that.
+    if not connection.buffered().has('\n') { screen.refresh(edit connection) }
+
+    line = read_line_or_news(edit connection, screen) else continue
     reply = respond(person, line) catch e {
       match e {
         Rejection(reason) => "ERR {reason.name}\n"
@@ -49,6 +57,34 @@ fn serve(edit connection: listener.Connection, person: Name) {
 
     connection.send(reply)
   }
+}
+
+// What a phone was last sent. One that's slow to read skips to the latest list, so it needs no
+// outbox, and holds up nobody else.
+type Screen { revision: Int? = none, list: Text = "" }
+
+fn Screen.refresh(edit self, edit connection: listener.Connection) {
+  (revision, list) = {
+    state = database.state()
+    if @revision == state.revision { return }
+    (state.revision, listing.text_of(state))
+  }
+
+  if list != @list { connection.send(list) }
+  self = Screen { revision, list }
+}
+
+// Returns none if the list may have changed before a whole line arrives.
+fn read_line_or_news(edit connection: listener.Connection, screen: Screen) -> List<u8>? {
+  connection.mark_idle()  // A shutdown doesn't wait for a connection that is between requests.
+  if connection.buffered().has('\n') { return connection.read_line(max_line_size) }
+
+  shown = screen.revision
+  news = database.watch(state => shown != state.revision) catch _ {
+    fail listener.EndReason.aborted
+  }
+
+  connection.read_line_or(max_line_size, news.key, () => news.is_due())
 }
 
 fn respond(person: Name, line: [u8]) -> Text {
