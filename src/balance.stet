@@ -11,7 +11,9 @@ pub fn of_line(item: Item, line: Measure) -> Balance {
 
   package = item.package_for(line)
   step = package else Quantity.one(line.base_unit)
-  missing = item.tally_worth(line, item.needed()) - item.tally_worth(line, item.pantry)
+  missing = item.tally_worth(line, item.needed())
+    - item.tally_worth(line, item.pantry)
+    - item.tally_worth(line, item.bought())
   Balance {
     step,
     is_packaged: package is not none,

@@ -15,6 +15,7 @@ pub fn run(edit state: State, person: Name, command: Command) -> Text {
     :set_conversion(name, conversion) =>
       state.edit_item(name, item => { item.conversion = conversion })
     :set_aisle(name, aisle) => state.edit_item(name, item => { item.aisle = aisle })
+    :check_off(id, bought) => if not state.check_off(person, id, bought) { return "OK repeat\n" }
   }
 
   "OK\n"

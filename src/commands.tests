@@ -141,6 +141,36 @@ test "the list goes by aisle and then by name, and ends with what has no aisle" 
   expect home.list() == ["BUY 1 g basil, loose, aisle 10", "BUY 1 g yeast, loose"]
 }
 
+// ## Check-offs
+
+test "a check-off covers only what the shopper saw, whether it comes before or after an increase" {
+  var home = after(["PACK 1 l milk", "RECIPE a: 1500 ml milk"])
+  expect home.list() == ["BUY 2 l milk, 2 x 1 l"]
+  (got, more) = ("ann> GOT 1 2 l milk", "RECIPE b: 1 l milk")
+  home.tell(if each(true, false) { [got, more] } else { [more, got] })
+  expect home.to_buy() == ["BUY 1 l milk, 1 x 1 l"]
+}
+
+test "the rest of an opened package covers a small increase" {
+  home = after(["PACK 1 l milk", "WANT 1 cup milk", "ann> GOT 1 1 l milk", "WANT 1 quart milk"])
+  expect home.list().is_empty()
+}
+
+test "a late check-off keeps its amount when the package has changed" {
+  home = after(["PACK 6 each egg", "WANT 8 each egg", "PACK 4 each egg", "ann> GOT 1 6 each egg"])
+  expect home.to_buy() == ["BUY 4 each egg, 1 x 4 each"]
+}
+
+test "a check-off that's sent again counts once, and each person has their own ids" {
+  var home = after(["WANT 9 each egg", "ann> GOT a 2 each egg"])
+  expect home.send("ann> GOT a 2 each egg") == "OK repeat"
+  expect home.send("ann> GOT a 3 each egg") == "ERR id_in_use"
+  expect home.send("ann> GOT a 2 each lime") == "ERR id_in_use"
+  expect home.to_buy() == ["BUY 7 each egg, loose"]
+  home.tell(["bob> GOT a 2 each egg", "ann> GOT A 2 each egg"])
+  expect home.to_buy() == ["BUY 3 each egg, loose"]
+}
+
 // ## Rejections and limits
 
 test "a rejected request is told why, and changes nothing" {
@@ -166,6 +196,10 @@ test "a rejected request is told why, and changes nothing" {
     ("CONVERT 1 l", "bad_syntax"),
     ("AISLE soups stock", "bad_number"),
     ("AISLE 10000 stock", "too_large"),
+    ("GOT", "bad_id"),
+    ("GOT é 1 l stock", "bad_id"),
+    ("GOT 1 l stock", "bad_number"),
+    ("GOT 1 0 l stock", "bad_number"),
     ("PACK none", "bad_name"),
     ("HAVE 1 l stock, 1 g salt", "bad_name"),
   ] {
@@ -194,4 +228,12 @@ test "an item has up to 200 shares" {
   expect home.send("RECIPE more: 1 g salt") == "ERR full"
   home.tell(["RECIPE r0: 2 g salt"])
   expect home.list() == ["BUY 201 g salt, loose"]
+}
+
+test "an item has up to 200 check-offs in a trip" {
+  var home = after([])
+  for i in 0..200 { home.tell(["GOT {i} 1000 kg salt"]) }
+
+  expect home.send("GOT more 1 g salt") == "ERR full"
+  expect home.send("GOT 0 1000 kg salt") == "OK repeat"
 }

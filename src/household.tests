@@ -40,3 +40,5 @@ pub fn Household.tell(edit self, lines: [Str]) {
 pub fn Household.list(self) -> List<Text> {
   listing.text_of(@state).lines()[1..].map(line => "{line.trim_suffix(", no aisle")}")
 }
+
+pub fn Household.to_buy(self) -> List<Text> { @list().filter(line => line.starts_with("BUY ")) }

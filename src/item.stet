@@ -1,5 +1,5 @@
 // One thing that can be bought, and everything that the household has said about it.
-import ./names { Name }
+import ./names { CheckOffId, Name }
 import ./quantity { Measure, Positive, Quantity, Ticks }
 import ./rejection { Rejection }
 import ./tally { max_terms, Tally }
@@ -10,6 +10,9 @@ pub type Source = recipe(Name) | request(person: Name)
 // Each need is kept as it was given, and never merged into a total, so it can be removed exactly.
 pub data Share { source: Source, quantity: Positive }
 
+// A check-off holds an amount, and not a mark that says "done", so it can't cover a later increase.
+pub data Purchase { shopper: Name, id: CheckOffId, quantity: Positive }
+
 // Says that these two are the same amount of one item, as 1 cup of flour is 120 g.
 pub data Conversion { from: Positive, to: Positive } where from.unit.measure != to.unit.measure
 
@@ -17,14 +20,19 @@ pub type Aisle = Int where 0 <= it <= 9_999
 
 pub data Item {
   shares: List<Share> = [],
+  purchases: List<Purchase> = [],
   pantry: Tally = Tally {},
   package: Positive? = none,
   conversion: Conversion? = none,
   aisle: Aisle? = none,
-} where shares.size <= max_terms
+} where shares.size <= max_terms and purchases.size <= max_terms
 
 pub fn Item.needed(self) -> Tally {
   Tally.of(measure => @shares.sum(share => i128(share.quantity.ticks_in(measure))))
+}
+
+pub fn Item.bought(self) -> Tally {
+  Tally.of(measure => @purchases.sum(purchase => i128(purchase.quantity.ticks_in(measure))))
 }
 
 // A package that's sold by weight says nothing about a volume.
@@ -69,6 +77,11 @@ pub fn Item.set_shares(edit self, source: Source, quantities: [Positive]) {
   others = @shares.filter(share => share.source != source)
   if others.size + quantities.size > max_terms { fail Rejection.full }
   @shares = others + quantities.map(quantity => Share { source, quantity })
+}
+
+pub fn Item.add_purchase(edit self, take purchase: Purchase) {
+  if @purchases.size >= max_terms { fail Rejection.full }
+  @purchases.push(purchase)
 }
 
 // Records all that there is at home, so it replaces what was recorded in any measure.

@@ -1,4 +1,5 @@
 // These tests run the real main on a simulated network, disk and clock.
+import tasks
 import server/scenarios { checkpoint, close, power_loss, send_sigterm, start, wait, write_bytes }
 
 with scenarios
@@ -109,5 +110,34 @@ test "a shutdown doesn't wait for an idle phone" {
     send_sigterm()
     expect since.exit_codes() == [0]
     expect checkpoint().at - since.at < 1000
+  })
+}
+
+test "a check-off that comes on a phone's old and new connections at once counts once" {
+  with_server(() => {
+    _ = sign_in("cook")
+    _ = send("cook", "WANT 9 each egg\n")
+    replies = simulate(only: [], () => tasks.map(["old", "new"], phone => {
+      send(phone, "HELLO {token_of("ann")}\nGOT 1 2 each egg\n")
+    }))
+
+    expect replies.map(reply => reply.lines()[1].trim()).sorted() == ["OK", "OK repeat"]
+    expect sign_in("bob").lines()[1] == "BUY 7 each egg, loose, no aisle"
+  })
+}
+
+// This runs many times, with a crash, a power loss, a full disk or a failed sync at each step.
+test "whatever fails, a confirmed check-off is kept, and a resent one counts once" {
+  with_server(() => {
+    for person in ["cook", "ann"] { _ = sign_in(person) }
+    _ = send("cook", "WANT 9 each egg\n")
+    _ = receive("ann")
+    first = simulate(() => send("ann", "GOT 1 2 each egg\n"))
+
+    second = send("new", "HELLO {token_of("ann")}\nGOT 1 2 each egg\n").lines()[1].trim()
+    expect second == "OK repeat" or (second == "OK" and not first.starts_with("OK"))
+    power_loss()
+    start([])
+    expect sign_in("bob").lines()[1] == "BUY 7 each egg, loose, no aisle"
   })
 }

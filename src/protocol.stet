@@ -1,6 +1,6 @@
 // Parses a line into a request. README.md lists the commands.
 import ./item { Aisle, Conversion }
-import ./names { Name }
+import ./names { CheckOffId, Name }
 import ./quantity { Positive, Quantity }
 import ./rejection { Rejection }
 import ./state { Ingredient }
@@ -20,6 +20,7 @@ pub type Command =
   | set_package(item: Name, package: Positive?)
   | set_conversion(item: Name, conversion: Conversion?)
   | set_aisle(item: Name, aisle: Aisle?)
+  | check_off(id: CheckOffId, bought: Ingredient)
 
 pub fn parse(line: [u8]) -> Request {
   text = line.utf8() else fail Rejection.bad_syntax
@@ -33,6 +34,7 @@ pub fn parse(line: [u8]) -> Request {
     "PACK" => :command(parse_package(rest))
     "CONVERT" => :command(parse_conversion(rest))
     "AISLE" => :command(parse_aisle(rest))
+    "GOT" => :command(parse_check_off(rest))
     "PING" => without_arguments(rest, :query(:ping))
     else => fail Rejection.unknown_command
   }
@@ -93,6 +95,14 @@ fn parse_aisle(text: Str) -> Command {
   number = word.parse_digits(10) else fail Rejection.bad_number
   :set_aisle(names.parse(name), Aisle.of(number) else fail Rejection.too_large)
 }
+
+// a17 2 kg flour
+fn parse_check_off(text: Str) -> Command {
+  (id, rest) = first_word(text)
+  :check_off(parse_id(id), parse_ingredient(rest))
+}
+
+fn parse_id(text: Str) -> CheckOffId { CheckOffId.of(text.trim()) else fail Rejection.bad_id }
 
 // "none flour" clears one of flour's settings.
 fn parse_none(text: Str) -> Name? {

@@ -3,9 +3,11 @@ pub type Rejection =
   | unknown_command
   | bad_syntax
   | bad_name
+  | bad_id
   | bad_number
   | bad_unit
   | too_large     // An amount or an aisle is over the limit.
   | same_measure  // Both sides of a conversion are weights, or volumes, or counts.
   | missing       // There's no such thing to remove.
+  | id_in_use     // This person has given that id to a different check-off.
   | full          // There would be too many of something.

@@ -2,17 +2,22 @@
 // discarded if it's rejected, so it doesn't have to undo its earlier edits.
 import server/saved_state
 import server/store
-import ./item { Item, Source }
-import ./names { Name }
+import ./item { Item, Purchase, Source }
+import ./names { CheckOffId, Name }
 import ./quantity { Positive }
 import ./rejection { Rejection }
 
 const max_items = 2_000
+const max_receipts = 1_000_000
 
 pub data Ingredient { item: Name, quantity: Positive }
 
+// Remembers a check-off for good, so that it isn't counted again if its phone resends it.
+data Receipt { bought: Ingredient }
+
 pub type State {
   pub readonly items: store.Table<Name, Item> = store.Table(max_rows: max_items),
+  receipts: store.Table<(Name, CheckOffId), Receipt> = store.Table(max_rows: max_receipts),
   pub readonly revision: Int = 0,  // Counts changes, so that connections know when to look again.
 }
 
@@ -77,4 +82,21 @@ pub fn State.request(edit self, person: Name, wanted: Ingredient) {
 pub fn State.cancel_request(edit self, person: Name, name: Name) {
   if not @item(name).has_share(:request(person)) { fail Rejection.missing }
   @edit_item(name, item => item.set_shares(:request(person), []))
+}
+
+// ## Check-offs
+
+// Returns false if this check-off has been counted before. The item doesn't have to be on the list,
+// since it may have left it while the shopper had no signal.
+pub fn State.check_off(edit self, shopper: Name, id: CheckOffId, bought: Ingredient) -> Bool {
+  if @receipts.get((shopper, id)) is some(receipt) {
+    if receipt.bought != bought { fail Rejection.id_in_use }
+    return false
+  }
+
+  if @receipts.size() >= max_receipts { fail Rejection.full }
+  purchase = Purchase { shopper, id, quantity: bought.quantity }
+  @edit_item(bought.item, item => item.add_purchase(purchase))
+  @receipts.insert((shopper, id), Receipt { bought })
+  true
 }
