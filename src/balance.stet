@@ -1,23 +1,29 @@
-// Works out how much of an item is left to buy. An item has a line on the list for each measure
-// that it's needed in, except that a conversion joins two of them.
+// Works out how much of an item is left to buy, or was bought in excess. An item has a line on the
+// list for each measure that it's needed in, except that a conversion joins two of them.
 import ./item { Item }
 import ./quantity { Measure, Quantity }
 
 // One line's amounts, counted in steps. A step is a package, or else 1 g, 1 ml or one thing.
-pub data Balance { step: Quantity, is_packaged: Bool, to_buy: i128 }
+pub data Balance {
+  step: Quantity,
+  is_packaged: Bool,
+  to_buy: i128,
+  spare: i128,  // How much could go back on the shelf, and still leave enough.
+}
 
 pub fn of_line(item: Item, line: Measure) -> Balance {
   require item.line_for(line) == line
 
   package = item.package_for(line)
   step = package else Quantity.one(line.base_unit)
-  missing = item.tally_worth(line, item.needed())
-    - item.tally_worth(line, item.pantry)
-    - item.tally_worth(line, item.bought())
+  step_worth = item.worth(line, step)
+  lacking = max(item.tally_worth(line, item.needed()) - item.tally_worth(line, item.pantry), 0)
+  bought = item.tally_worth(line, item.bought())
   Balance {
     step,
     is_packaged: package is not none,
-    to_buy: steps_to_cover(missing, item.worth(line, step)),
+    to_buy: steps_to_cover(lacking - bought, step_worth),
+    spare: max(bought - lacking, 0) / step_worth,
   }
 }
 

@@ -16,6 +16,7 @@ pub fn run(edit state: State, person: Name, command: Command) -> Text {
       state.edit_item(name, item => { item.conversion = conversion })
     :set_aisle(name, aisle) => state.edit_item(name, item => { item.aisle = aisle })
     :check_off(id, bought) => if not state.check_off(person, id, bought) { return "OK repeat\n" }
+    :undo(id) => state.undo(person, id)
   }
 
   "OK\n"

@@ -171,6 +171,47 @@ test "a check-off that's sent again counts once, and each person has their own i
   expect home.to_buy() == ["BUY 3 each egg, loose"]
 }
 
+// ## Double purchases
+
+test "a double purchase is shown until one shopper puts theirs back" {
+  var home =
+    after(["PACK 1 l milk", "WANT 1.2 l milk", "bob> GOT 1 2 l milk", "ann> GOT 1 2 l milk"])
+  expect home.list() == ["DOUBLE 2 l milk, ann, bob"]
+  expect home.send("cook> UNDO 1") == "ERR missing"
+
+  home.tell(["bob> UNDO 1", "bob> UNDO 1"])
+  expect home.send("bob> GOT 1 2 l milk") == "OK repeat"
+  expect home.list().is_empty()
+  home.tell(["ann> UNDO 1"])
+  expect home.list() == ["BUY 2 l milk, 2 x 1 l"]
+}
+
+test "a second purchase goes toward what has been added since" {
+  var home = after(["WANT 2 each lime", "ann> GOT 1 2 each lime", "bob> GOT 1 2 each lime"])
+  home.tell(["RECIPE pie: 1 each lime"])
+  expect home.list() == ["DOUBLE 1 each lime, ann, bob"]
+  home.tell(["RECIPE pie: 2 each lime"])
+  expect home.list().is_empty()
+}
+
+test "a late check-off of something that's no longer needed is spare, and not a double" {
+  home =
+    after(["RECIPE a: 2 each lime", "DROP a", "ann> GOT 1 1 each lime", "ann> GOT 2 1 each lime"])
+  expect home.list() == ["SPARE 2 each lime, ann"]
+}
+
+test "what's in the pantry is never spare" {
+  expect after(["HAVE 9 each lime", "WANT 1 each lime", "ann> GOT 1 2 each lime"]).list()
+    == ["SPARE 2 each lime, ann"]
+}
+
+test "a weight and a volume are only a double if there's a conversion" {
+  var home = after(["WANT 100 g rice", "ann> GOT 1 100 g rice", "bob> GOT 1 100 ml rice"])
+  expect home.list() == ["SPARE 100 ml rice, bob"]
+  home.tell(["CONVERT 100 ml = 80 g rice"])
+  expect home.list() == ["DOUBLE 80 g rice, ann, bob"]
+}
+
 // ## Rejections and limits
 
 test "a rejected request is told why, and changes nothing" {

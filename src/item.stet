@@ -51,6 +51,16 @@ pub fn Item.line_for(self, measure: Measure) -> Measure {
 
 pub fn Item.lines(self) -> List<Measure> { Measure.all.filter(line => @line_for(line) == line) }
 
+// Who has bought any of what's counted on a line, in the order of their names.
+pub fn Item.shoppers_of(self, line: Measure) -> List<Name> {
+  var shoppers = List<Name>()
+  for purchase in @purchases {
+    if @line_for(purchase.quantity.unit.measure) == line { shoppers.push_unique(purchase.shopper) }
+  }
+
+  shoppers.sorted()
+}
+
 // What one tick of `measure` is worth on a line. Each side of a conversion is multiplied by the
 // other, where dividing would have to round. So worths can only be compared within one line.
 pub fn Item.rate(self, line: Measure, measure: Measure) -> Ticks {
@@ -82,6 +92,10 @@ pub fn Item.set_shares(edit self, source: Source, quantities: [Positive]) {
 pub fn Item.add_purchase(edit self, take purchase: Purchase) {
   if @purchases.size >= max_terms { fail Rejection.full }
   @purchases.push(purchase)
+}
+
+pub fn Item.remove_purchase(edit self, shopper: Name, id: CheckOffId) {
+  @purchases.retain(purchase => purchase.shopper != shopper or purchase.id != id)
 }
 
 // Records all that there is at home, so it replaces what was recorded in any measure.

@@ -1,19 +1,25 @@
 // Writes the list that phones are sent.
+//
+// Notices are worked out from the state, as the rest is. So a phone that was out of signal misses
+// none, and each goes away once it no longer applies.
 import ./balance { Balance }
 import ./item { Aisle, Item }
 import ./names { Name }
 import ./state { State }
 
 pub fn text_of(state: State) -> Text {
-  var lines = List<Text>()
+  var to_buy = List<Text>(), notices = List<Text>()
   for (name, item) in in_aisle_order(state.items.all().to_list()) {
     for measure in item.lines() {
       line = balance.of_line(item, measure)
-      if line.to_buy > 0 { lines.push(buy_line(name, item.aisle, line)) }
+      if line.to_buy > 0 { to_buy.push(buy_line(name, item.aisle, line)) }
+      if line.spare > 0 {
+        notices.push(spare_line(name, item.shoppers_of(measure), line))
+      }
     }
   }
 
-  block("LIST", lines)
+  block("LIST", to_buy + notices)
 }
 
 // Items with no aisle come last. The sort is stable, so each aisle stays in the order of its names.
@@ -30,6 +36,11 @@ fn buy_line(name: Name, aisle: Aisle?, line: Balance) -> Text {
   packages: Text = if line.is_packaged { "{line.to_buy} x {line.step.text()}" } else { "loose" }
   place: Text = if aisle is some(number) { "aisle {number}" } else { "no aisle" }
   "BUY {line.step.text_times(line.to_buy)} {name}, {packages}, {place}"
+}
+
+fn spare_line(name: Name, shoppers: [Name], line: Balance) -> Text {
+  kind = if shoppers.size > 1 { "DOUBLE" } else { "SPARE" }
+  "{kind} {line.step.text_times(line.spare)} {name}, {shoppers.join(", ")}"
 }
 
 // A heading with a count, and then that many lines.

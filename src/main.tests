@@ -141,3 +141,19 @@ test "whatever fails, a confirmed check-off is kept, and a resent one counts onc
     expect sign_in("bob").lines()[1] == "BUY 7 each egg, loose, no aisle"
   })
 }
+
+test "when two shoppers check off the same thing at once, every phone is told" {
+  with_server(() => {
+    _ = sign_in("cook")
+    _ = send("cook", "WANT 2 each lime\n")
+    for person in ["ann", "bob"] { _ = sign_in(person) }
+
+    seen = simulate(only: [], () => tasks.map(["ann", "bob"], phone => {
+      send(phone, "GOT 1 2 each lime\n") + receive(phone)
+    }))
+
+    for text in seen + [receive("cook")] {
+      expect text.ends_with("LIST 1\nDOUBLE 2 each lime, ann, bob\n")
+    }
+  })
+}

@@ -21,6 +21,7 @@ pub type Command =
   | set_conversion(item: Name, conversion: Conversion?)
   | set_aisle(item: Name, aisle: Aisle?)
   | check_off(id: CheckOffId, bought: Ingredient)
+  | undo(id: CheckOffId)
 
 pub fn parse(line: [u8]) -> Request {
   text = line.utf8() else fail Rejection.bad_syntax
@@ -35,6 +36,7 @@ pub fn parse(line: [u8]) -> Request {
     "CONVERT" => :command(parse_conversion(rest))
     "AISLE" => :command(parse_aisle(rest))
     "GOT" => :command(parse_check_off(rest))
+    "UNDO" => :command(:undo(parse_id(rest)))
     "PING" => without_arguments(rest, :query(:ping))
     else => fail Rejection.unknown_command
   }

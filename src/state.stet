@@ -100,3 +100,9 @@ pub fn State.check_off(edit self, shopper: Name, id: CheckOffId, bought: Ingredi
   @receipts.insert((shopper, id), Receipt { bought })
   true
 }
+
+// Takes back one of this shopper's check-offs. Its receipt stays, so a resend can't bring it back.
+pub fn State.undo(edit self, shopper: Name, id: CheckOffId) {
+  receipt = @receipts.get((shopper, id)) else fail Rejection.missing
+  @edit_item(receipt.bought.item, item => item.remove_purchase(shopper, id))
+}
