@@ -212,6 +212,33 @@ test "a weight and a volume are only a double if there's a conversion" {
   expect home.list() == ["DOUBLE 80 g rice, ann, bob"]
 }
 
+// ## Extras
+
+test "what a check-off didn't cover is an extra, until it's bought" {
+  var home = after(["WANT 2 each lime", "RECIPE pie: 3 each lime"])
+  expect home.list() == ["BUY 5 each lime, loose"]
+  home.tell(["ann> GOT 1 2 each lime"])
+  expect home.list() == ["BUY 3 each lime, loose", "EXTRA 3 each lime"]
+  home.tell(["bob> GOT 1 3 each lime"])
+  expect home.list().is_empty()
+}
+
+test "once a trip has begun, whatever is added to the list is an extra" {
+  var home = after([
+    "PACK 1 kg rice",
+    "HAVE 5 g tea",
+    "RECIPE a: 1 each lime, 1500 g rice, 5 g tea",
+    "ann> GOT 1 1 each lime",
+    "RECIPE a: 1 each lime, 2000 g rice, 5 g tea",
+  ])
+  expect home.list() == ["BUY 2 kg rice, 2 x 1 kg"]
+
+  home.tell(["RECIPE b: 1 g rice, 2 each egg", "HAVE 0 g tea"])
+  expect home.list()[3..] == ["EXTRA 2 each egg", "EXTRA 1 kg rice", "EXTRA 5 g tea"]
+  home.tell(["DROP b", "HAVE 5 g tea"])
+  expect home.list() == ["BUY 2 kg rice, 2 x 1 kg"]
+}
+
 // ## Rejections and limits
 
 test "a rejected request is told why, and changes nothing" {

@@ -2,7 +2,7 @@
 import ./names { CheckOffId, Name }
 import ./quantity { Measure, Positive, Quantity, Ticks }
 import ./rejection { Rejection }
-import ./tally { max_terms, Tally }
+import ./tally { max_terms, Stock, Tally }
 
 // What an item is needed for.
 pub type Source = recipe(Name) | request(person: Name)
@@ -21,7 +21,8 @@ pub type Aisle = Int where 0 <= it <= 9_999
 pub data Item {
   shares: List<Share> = [],
   purchases: List<Purchase> = [],
-  pantry: Tally = Tally {},
+  pantry: Stock = Tally {},
+  lacking_at_start: Tally = Tally {},  // What `lacking` was when the current trip began.
   package: Positive? = none,
   conversion: Conversion? = none,
   aisle: Aisle? = none,
@@ -29,6 +30,12 @@ pub data Item {
 
 pub fn Item.needed(self) -> Tally {
   Tally.of(measure => @shares.sum(share => i128(share.quantity.ticks_in(measure))))
+}
+
+// What's needed beyond the pantry. It's negative in a measure that the pantry has more of.
+pub fn Item.lacking(self) -> Tally {
+  needed = @needed()
+  Tally.of(measure => needed.get(measure) - @pantry.get(measure))
 }
 
 pub fn Item.bought(self) -> Tally {

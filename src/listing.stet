@@ -13,6 +13,10 @@ pub fn text_of(state: State) -> Text {
     for measure in item.lines() {
       line = balance.of_line(item, measure)
       if line.to_buy > 0 { to_buy.push(buy_line(name, item.aisle, line)) }
+      if state.is_shopping and line.extra > 0 {
+        notices.push("EXTRA {line.step.text_times(line.extra)} {name}")
+      }
+
       if line.spare > 0 {
         notices.push(spare_line(name, item.shoppers_of(measure), line))
       }

@@ -18,6 +18,7 @@ data Receipt { bought: Ingredient }
 pub type State {
   pub readonly items: store.Table<Name, Item> = store.Table(max_rows: max_items),
   receipts: store.Table<(Name, CheckOffId), Receipt> = store.Table(max_rows: max_receipts),
+  pub readonly is_shopping: Bool = false,
   pub readonly revision: Int = 0,  // Counts changes, so that connections know when to look again.
 }
 
@@ -95,6 +96,7 @@ pub fn State.check_off(edit self, shopper: Name, id: CheckOffId, bought: Ingredi
   }
 
   if @receipts.size() >= max_receipts { fail Rejection.full }
+  if not @is_shopping { @begin_trip() }
   purchase = Purchase { shopper, id, quantity: bought.quantity }
   @edit_item(bought.item, item => item.add_purchase(purchase))
   @receipts.insert((shopper, id), Receipt { bought })
@@ -105,4 +107,14 @@ pub fn State.check_off(edit self, shopper: Name, id: CheckOffId, bought: Ingredi
 pub fn State.undo(edit self, shopper: Name, id: CheckOffId) {
   receipt = @receipts.get((shopper, id)) else fail Rejection.missing
   @edit_item(receipt.bought.item, item => item.remove_purchase(shopper, id))
+}
+
+// ## Trips
+
+// A trip begins with its first check-off.
+fn State.begin_trip(edit self) {
+  @is_shopping = true
+  for name in @items.all().keys() {
+    @edit_item(name, item => { item.lacking_at_start = item.lacking() })
+  }
 }

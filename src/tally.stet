@@ -9,6 +9,8 @@ const max_total: i128 = i128(max_terms) * max_ticks
 
 pub data Tally { weight: Total = 0, volume: Total = 0, count: Total = 0 }
 
+pub type Stock = Tally where it.weight >= 0 and it.volume >= 0 and it.count >= 0
+
 pub fn Tally.of(amount: fn(Measure) -> Total) -> Tally {
   Tally { weight: amount(:weight), volume: amount(:volume), count: amount(:count) }
 }
