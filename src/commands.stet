@@ -17,6 +17,7 @@ pub fn run(edit state: State, person: Name, command: Command) -> Text {
     :set_aisle(name, aisle) => state.edit_item(name, item => { item.aisle = aisle })
     :check_off(id, bought) => if not state.check_off(person, id, bought) { return "OK repeat\n" }
     :undo(id) => state.undo(person, id)
+    :finish_trip => state.finish_trip()
   }
 
   "OK\n"

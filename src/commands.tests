@@ -239,6 +239,58 @@ test "once a trip has begun, whatever is added to the list is an extra" {
   expect home.list() == ["BUY 2 kg rice, 2 x 1 kg"]
 }
 
+// ## Finishing a trip
+
+test "after a trip, only the leftovers count toward next week" {
+  var home = after([
+    "PACK 1 kg flour",
+    "CONVERT 1 cup = 120 g flour",
+    "HAVE 1 cup flour",
+    "RECIPE bread: 6 cup flour",
+    "ann> WANT 2 l milk",
+    "ann> GOT 1 1 kg flour",
+    "ann> GOT 2 2 l milk",
+    "DONE",
+  ])
+  expect home.send("DROP bread") == "ERR missing"
+  home.tell(["RECIPE pie: 400 g flour", "bob> WANT 2 l milk"])
+  expect home.list() == ["BUY 2000 ml milk, loose"]
+  home.tell(["WANT 1 g flour"])
+  expect home.list()[0] == "BUY 1 kg flour, 1 x 1 kg"
+}
+
+test "what wasn't bought stays on the list, and the notices go" {
+  var home = after([
+    "RECIPE pie: 5 each lime, 1 each egg",
+    "ann> GOT 1 2 each lime",
+    "ann> GOT 2 1 each egg",
+    "bob> GOT 1 1 each egg",
+  ])
+  for _ in 0..2 {
+    home.tell(["DONE"])
+    expect home.list() == ["BUY 3 each lime, loose"]
+  }
+
+  home.tell(["DROP pie", "WANT 9 each lime", "WANT 9 each egg"])
+  expect home.list() == ["BUY 8 each egg, loose", "BUY 7 each lime, loose"]
+}
+
+test "a check-off still counts just once after its trip has ended" {
+  var home = after(["WANT 2 each lime", "WANT 1 g tea", "ann> GOT 1 2 each lime", "DONE"])
+  expect home.send("ann> GOT 1 2 each lime") == "OK repeat"
+  expect home.send("ann> UNDO 1") == "ERR trip_over"
+  expect home.list() == ["BUY 1 g tea, loose"]
+
+  home.tell(["bob> GOT 1 2 each lime", "bob> GOT 2 1 g tea"])
+  expect home.list() == ["SPARE 2 each lime, bob"]
+}
+
+test "a trip can't end with more than the pantry can count" {
+  var home = after(["CONVERT 1 ml = 1000 kg lead", "WANT 1 g lead", "GOT 1 1 l lead"])
+  expect home.send("DONE") == "ERR too_large"
+  home.tell(["UNDO 1", "DONE"])
+}
+
 // ## Rejections and limits
 
 test "a rejected request is told why, and changes nothing" {

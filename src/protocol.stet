@@ -22,6 +22,7 @@ pub type Command =
   | set_aisle(item: Name, aisle: Aisle?)
   | check_off(id: CheckOffId, bought: Ingredient)
   | undo(id: CheckOffId)
+  | finish_trip
 
 pub fn parse(line: [u8]) -> Request {
   text = line.utf8() else fail Rejection.bad_syntax
@@ -37,6 +38,7 @@ pub fn parse(line: [u8]) -> Request {
     "AISLE" => :command(parse_aisle(rest))
     "GOT" => :command(parse_check_off(rest))
     "UNDO" => :command(:undo(parse_id(rest)))
+    "DONE" => without_arguments(rest, :command(:finish_trip))
     "PING" => without_arguments(rest, :query(:ping))
     else => fail Rejection.unknown_command
   }

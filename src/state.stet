@@ -6,6 +6,7 @@ import ./item { Item, Purchase, Source }
 import ./names { CheckOffId, Name }
 import ./quantity { Positive }
 import ./rejection { Rejection }
+import ./unpacking
 
 const max_items = 2_000
 const max_receipts = 1_000_000
@@ -13,11 +14,12 @@ const max_receipts = 1_000_000
 pub data Ingredient { item: Name, quantity: Positive }
 
 // Remembers a check-off for good, so that it isn't counted again if its phone resends it.
-data Receipt { bought: Ingredient }
+data Receipt { bought: Ingredient, trip: Int }
 
 pub type State {
   pub readonly items: store.Table<Name, Item> = store.Table(max_rows: max_items),
   receipts: store.Table<(Name, CheckOffId), Receipt> = store.Table(max_rows: max_receipts),
+  trip: Int = 0,  // How many trips have been finished.
   pub readonly is_shopping: Bool = false,
   pub readonly revision: Int = 0,  // Counts changes, so that connections know when to look again.
 }
@@ -99,13 +101,14 @@ pub fn State.check_off(edit self, shopper: Name, id: CheckOffId, bought: Ingredi
   if not @is_shopping { @begin_trip() }
   purchase = Purchase { shopper, id, quantity: bought.quantity }
   @edit_item(bought.item, item => item.add_purchase(purchase))
-  @receipts.insert((shopper, id), Receipt { bought })
+  @receipts.insert((shopper, id), Receipt { bought, trip: @trip })
   true
 }
 
 // Takes back one of this shopper's check-offs. Its receipt stays, so a resend can't bring it back.
 pub fn State.undo(edit self, shopper: Name, id: CheckOffId) {
   receipt = @receipts.get((shopper, id)) else fail Rejection.missing
+  if receipt.trip != @trip { fail Rejection.trip_over }
   @edit_item(receipt.bought.item, item => item.remove_purchase(shopper, id))
 }
 
@@ -117,4 +120,10 @@ fn State.begin_trip(edit self) {
   for name in @items.all().keys() {
     @edit_item(name, item => { item.lacking_at_start = item.lacking() })
   }
+}
+
+pub fn State.finish_trip(edit self) {
+  @is_shopping = false
+  @trip += 1
+  for name in @items.all().keys() { @edit_item(name, item => unpacking.unpack(edit item)) }
 }
