@@ -1,6 +1,6 @@
-// Carries out requests. Nothing here waits, so its tests need no server.
+// Carries out the requests that change something. Nothing here waits, so its tests need no server.
 import ./names { Name }
-import ./protocol { Command, Query }
+import ./protocol { Command }
 import ./state { State }
 
 // Returns the reply.
@@ -21,11 +21,4 @@ pub fn run(edit state: State, person: Name, command: Command) -> Text {
   }
 
   "OK\n"
-}
-
-// Returns the reply.
-pub fn answer(_state: State, query: Query) -> Text {
-  match query {
-    :ping => "OK\n"
-  }
 }

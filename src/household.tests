@@ -3,6 +3,7 @@ import ./commands
 import ./listing
 import ./names
 import ./protocol
+import ./queries
 import ./state { State }
 
 pub type Household { pub state: State = State.new() }
@@ -21,7 +22,7 @@ pub fn Household.send(edit self, text: Str) -> Text {
   (person, line) = if rest is some(request) { (first, request) } else { ("cook", text) }
   var draft = copy @state
   reply = match protocol.parse(line) {
-    :query(query) => commands.answer(draft, query)
+    :query(query) => queries.answer(draft, query)
     :command(command) => commands.run(edit draft, names.parse(person), command)
   } catch reason {
     return "ERR {reason.name}"

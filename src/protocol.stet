@@ -9,7 +9,7 @@ const max_ingredients = 100
 
 pub type Request = query(Query) | command(Command)
 
-pub type Query = | ping
+pub type Query = ping | recipes | pantry | show(item: Name)
 
 pub type Command =
   | set_recipe(recipe: Name, ingredients: List<Ingredient>)
@@ -39,6 +39,9 @@ pub fn parse(line: [u8]) -> Request {
     "GOT" => :command(parse_check_off(rest))
     "UNDO" => :command(:undo(parse_id(rest)))
     "DONE" => without_arguments(rest, :command(:finish_trip))
+    "RECIPES" => without_arguments(rest, :query(:recipes))
+    "PANTRY" => without_arguments(rest, :query(:pantry))
+    "SHOW" => :query(:show(names.parse(rest)))
     "PING" => without_arguments(rest, :query(:ping))
     else => fail Rejection.unknown_command
   }

@@ -10,6 +10,7 @@ import ./commands
 import ./listing
 import ./names { Name }
 import ./protocol
+import ./queries
 import ./rejection { Rejection }
 import ./state { database }
 
@@ -89,7 +90,7 @@ fn read_line_or_news(edit connection: listener.Connection, screen: Screen) -> Li
 
 fn respond(person: Name, line: [u8]) -> Text {
   match protocol.parse(line) {
-    :query(query) => commands.answer(database.state(), query)
+    :query(query) => queries.answer(database.state(), query)
     :command(command) =>
       database.change(rules.no_caller(), (state, _) => commands.run(edit state, person, command))
   }

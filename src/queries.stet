@@ -1,0 +1,62 @@
+// Answers the requests that only read.
+import ./item { Item }
+import ./listing
+import ./names { Name }
+import ./numbers
+import ./protocol { Query }
+import ./quantity { Measure }
+import ./state { State }
+
+// Returns the reply.
+pub fn answer(state: State, query: Query) -> Text {
+  match query {
+    :ping => "OK\n"
+    :recipes => listing.block("OK", recipes(state))
+    :pantry => listing.block("OK", pantry(state))
+    :show(name) => listing.block("OK", details(name, state.item(name)))
+  }
+}
+
+fn recipes(state: State) -> List<Text> {
+  var found = Set<Name>()
+  for row in state.items.all() {
+    for share in row.value().shares {
+      if share.source is :recipe(recipe) { found.add(recipe) }
+    }
+  }
+
+  found.keys().sorted().map(recipe => "RECIPE {recipe}")
+}
+
+fn pantry(state: State) -> List<Text> {
+  var lines = List<Text>()
+  for row in state.items.all() { lines += pantry_lines(row.key(), row.value()) }
+  lines
+}
+
+// The pantry is shown in g, ml and things, rounded down to hundredths.
+fn pantry_lines(name: Name, item: Item) -> List<Text> {
+  hundredth = numbers.one / 100
+  Measure.all.filter(measure => item.pantry.get(measure) > 0).map(measure => {
+    unit = measure.base_unit
+    parts = item.pantry.get(measure) / unit.ticks_per_part
+    "HAVE {numbers.text_of(parts - parts % hundredth)} {unit.name} {name}"
+  })
+}
+
+fn details(name: Name, item: Item) -> List<Text> {
+  var lines = item.shares.map(share => match share.source {
+    :recipe(recipe) => "RECIPE {recipe}: {share.quantity.text()} {name}"
+    :request(person) => "WANT {share.quantity.text()} {name}, {person}"
+  })
+
+  lines += pantry_lines(name, item)
+  lines += item.purchases.map(got => "GOT {got.id} {got.quantity.text()} {name}, {got.shopper}")
+  if item.package is some(package) { lines.push("PACK {package.text()} {name}") }
+  if item.conversion is some(both) {
+    lines.push("CONVERT {both.from.text()} = {both.to.text()} {name}")
+  }
+
+  if item.aisle is some(aisle) { lines.push("AISLE {aisle} {name}") }
+  lines
+}
