@@ -1,0 +1,145 @@
+#!/usr/bin/env python3
+# Runs the built server on real sockets: a whole trip with a kill in the middle, and then a
+# household at its limits. The test runner sets PROGRAM and PORT.
+import os
+import socket
+import subprocess
+import sys
+import time
+
+PORT = int(os.environ["PORT"])
+COMMAND = [os.environ["PROGRAM"], "--listen", f"127.0.0.1:{PORT}"]
+TOKENS = {person: os.urandom(16).hex() for person in ["cook", "ann", "bob"]}
+server = None
+
+
+def start():
+    global server
+    tokens = ",".join(f"{person}:{token}" for person, token in TOKENS.items())
+    server = subprocess.Popen(COMMAND, env={**os.environ, "TOKENS": tokens}, stdout=subprocess.PIPE)
+    assert server.stdout.readline().startswith(b"listening on"), "the server didn't start"
+
+
+def kill_and_restart():
+    server.kill()
+    server.wait()
+    start()
+
+
+class Phone:
+    def __init__(self, person):
+        self.socket = socket.create_connection(("127.0.0.1", PORT), timeout=60)
+        self.input = self.socket.makefile(encoding="utf-8")
+        assert self.send(f"HELLO {TOKENS[person]}") == [f"OK {person}"]
+        self.receive()
+
+    def lines(self, heading):
+        return [self.input.readline().rstrip("\n") for _ in range(int(heading.split()[1]))]
+
+    # Returns the next reply, or None if a list came first.
+    def receive(self):
+        line = self.input.readline().rstrip("\n")
+        assert line, "the server hung up"
+        if not line.startswith("LIST "):
+            return line
+        self.list = self.lines(line)
+
+    def send(self, *requests):
+        self.socket.sendall("".join(f"{request}\n" for request in requests).encode())
+        replies = []
+        while len(replies) < len(requests):
+            if reply := self.receive():
+                replies.append(reply)
+        return replies
+
+    def tell(self, *requests):
+        assert self.send(*requests) == ["OK"] * len(requests)
+
+    def ask(self, query):
+        return self.lines(self.send(query)[0])
+
+    def wait_for(self, expected):
+        while self.list != expected:
+            self.receive()
+
+
+def check_trip():
+    cook, ann = Phone("cook"), Phone("ann")
+    cook.tell("PACK 1 l milk", "AISLE 2 milk", "RECIPE pancakes: 2 cup milk")
+    ann.wait_for(["BUY 1 l milk, 1 x 1 l, aisle 2"])
+    cook.tell("RECIPE pudding: 1 l milk")
+    ann.tell("GOT 1 1 l milk")
+    cook.wait_for(["BUY 1 l milk, 1 x 1 l, aisle 2", "EXTRA 1 l milk"])
+
+    kill_and_restart()
+    cook, ann, bob = Phone("cook"), Phone("ann"), Phone("bob")
+    assert ann.send("GOT 1 1 l milk") == ["OK repeat"]
+    bob.tell("GOT 1 2 l milk")
+    for phone in [cook, ann, bob]:
+        phone.wait_for(["DOUBLE 1 l milk, ann, bob"])
+
+    cook.tell("DONE", "HAVE 0 l milk", "PACK none milk", "AISLE none milk")
+    ann.wait_for([])
+
+
+def timed(what, action):
+    began = time.monotonic()
+    action()
+    print(f"{what}: {time.monotonic() - began:.2f} s", flush=True)
+
+
+def long_name(number):
+    return f"{number:064}"
+
+
+# 2,000 items with the longest names, each needed in all three measures. The first hundred have 200
+# shares each, and with --full they all do.
+def check_largest_household():
+    recipes_by_group = [200] + [200 if "--full" in sys.argv else 3] * 19
+    cook = Phone("cook")
+    amounts = ["1000 kg", "1000 l", "1000000 each"]
+
+    def plan():
+        for group, recipes in enumerate(recipes_by_group):
+            items = [long_name(100 * group + i) for i in range(100)]
+            cook.tell(*(
+                f"RECIPE {long_name(200 * group + i)}: "
+                + ", ".join(f"{amounts[i % 3]} {item}" for item in items)
+                for i in range(recipes)
+            ))
+
+    timed(f"{sum(recipes_by_group)} recipes", plan)
+    assert cook.send("WANT 1 g salt", f"WANT 1 g {long_name(0)}") == ["ERR full"] * 2
+    assert len(cook.ask("RECIPES")) == sum(recipes_by_group)
+    assert len(cook.ask(f"SHOW {long_name(0)}")) == 200
+
+    phones = [Phone("ann") for _ in range(10)]
+    assert len(phones[0].list) == 6000
+    expected = phones[0].list[1:]
+
+    def check_off():
+        phones[0].tell(*(f"GOT x{i} 1000 kg {long_name(0)}" for i in range(67)))
+        for phone in phones:
+            phone.wait_for(expected)
+
+    timed("67 check-offs, sent to 10 phones", check_off)
+    timed("a restart", kill_and_restart)
+    cook = Phone("cook")
+    assert cook.list == expected
+    timed("DONE", lambda: cook.tell("DONE"))
+    assert cook.ask("PANTRY") == [f"HAVE 67000000 g {long_name(0)}"]
+    timed("DROP", lambda: cook.tell(f"DROP {long_name(3800)}"))
+
+
+try:
+    for tokens in [{}, {"TOKENS": '{"0123456789abcdef": "ann, bob"}'}]:
+        assert subprocess.run(COMMAND, env=tokens, timeout=30).returncode == 2
+
+    start()
+    check_trip()
+    check_largest_household()
+    server.terminate()
+    assert server.wait(timeout=30) == 0, "the server didn't stop cleanly"
+finally:
+    if server:
+        server.kill()
