@@ -28,8 +28,24 @@ pub data Item {
   aisle: Aisle? = none,
 } where shares.size <= max_terms and purchases.size <= max_terms
 
+pub spec fn Item.ticks_needed(self, measure: Measure) -> Int {
+  @shares.sum(share => share.quantity.ticks_in(measure))
+}
+
+pub spec fn Item.ticks_bought(self, measure: Measure) -> Int {
+  @purchases.sum(purchase => purchase.quantity.ticks_in(measure))
+}
+
+// Whether the item's conversion mentions this measure.
+pub spec fn Item.converts(self, measure: Measure) -> Bool {
+  @conversion is some(both)
+    and (both.from.unit.measure == measure or both.to.unit.measure == measure)
+}
+
 pub fn Item.needed(self) -> Tally {
-  Tally.of(measure => @shares.sum(share => i128(share.quantity.ticks_in(measure))))
+  claim every measure: Measure { result.get(measure) == @ticks_needed(measure) }
+
+  tally.add_up(@shares, share => share.quantity)
 }
 
 // What's needed beyond the pantry. It's negative in a measure that the pantry has more of.
@@ -39,7 +55,9 @@ pub fn Item.lacking(self) -> Tally {
 }
 
 pub fn Item.bought(self) -> Tally {
-  Tally.of(measure => @purchases.sum(purchase => i128(purchase.quantity.ticks_in(measure))))
+  claim every measure: Measure { result.get(measure) == @ticks_bought(measure) }
+
+  tally.add_up(@purchases, purchase => purchase.quantity)
 }
 
 // A package that's sold by weight says nothing about a volume.
@@ -56,7 +74,13 @@ pub fn Item.line_for(self, measure: Measure) -> Measure {
   if @package_for(from.unit.measure) is none { to.unit.measure } else { from.unit.measure }
 }
 
-pub fn Item.lines(self) -> List<Measure> { Measure.all.filter(line => @line_for(line) == line) }
+pub fn Item.lines(self) -> List<Measure> {
+  // No measure is left off the list.
+  claim every measure: Measure { result.has(@line_for(measure)) }
+  claim every line in result { @line_for(line) == line }
+
+  Measure.all.filter(line => @line_for(line) == line)
+}
 
 // Who has bought any of what's counted on a line, in the order of their names.
 pub fn Item.shoppers_of(self, line: Measure) -> List<Name> {
@@ -71,6 +95,12 @@ pub fn Item.shoppers_of(self, line: Measure) -> List<Name> {
 // What one tick of `measure` is worth on a line. Each side of a conversion is multiplied by the
 // other, where dividing would have to round. So worths can only be compared within one line.
 pub fn Item.rate(self, line: Measure, measure: Measure) -> Ticks {
+  // An amount counts on exactly one line.
+  claim (result > 0) == (@line_for(measure) == line)
+
+  // **Measures.** It only counts toward another measure if the conversion mentions both.
+  claim if result > 0 and measure != line { @converts(measure) and @converts(line) }
+
   if @line_for(measure) != line { return 0 }
   Conversion { from, to } = @conversion else return 1
   if measure == from.unit.measure { return to.ticks() }
@@ -81,10 +111,19 @@ pub fn Item.worth(self, line: Measure, quantity: Quantity) -> i128 {
   i128(quantity.ticks()) * @rate(line, quantity.unit.measure)
 }
 
-pub fn Item.tally_worth(self, line: Measure, tally: Tally) -> i128 {
-  tally.weight * @rate(line, :weight)
-    + tally.volume * @rate(line, :volume)
-    + tally.count * @rate(line, :count)
+// A conversion is applied as it was given: its two sides share a line, and are worth the same.
+pub proof fn conversion_is_exact(item: Item, both: Conversion) {
+  require item.conversion == both
+
+  spec line = item.line_for(both.from.unit.measure)
+  claim item.line_for(both.to.unit.measure) == line
+  claim item.worth(line, both.from) == item.worth(line, both.to) and item.worth(line, both.to) > 0
+}
+
+pub fn Item.tally_worth(self, line: Measure, amounts: Tally) -> i128 {
+  amounts.weight * @rate(line, :weight)
+    + amounts.volume * @rate(line, :volume)
+    + amounts.count * @rate(line, :count)
 }
 
 pub fn Item.has_share(self, source: Source) -> Bool { @shares.any(share => share.source == source) }

@@ -1,5 +1,5 @@
 // An amount of each measure, in ticks, kept side by side.
-import ./quantity { max_ticks, Measure }
+import ./quantity { max_ticks, Measure, Quantity }
 
 // The most quantities of one kind that an item has to add up.
 pub const max_terms = 200
@@ -21,4 +21,24 @@ pub fn Tally.get(self, measure: Measure) -> Total {
     :volume => @volume
     :count => @count
   }
+}
+
+pub fn add_up<T>(terms: [T], quantity_of: pure fn(T) -> Quantity) -> Stock {
+  require terms.size <= max_terms
+
+  claim every measure: Measure {
+    result.get(measure) == terms.sum(term => quantity_of(term).ticks_in(measure))
+  }
+
+  Tally.of(measure => {
+    var total: i128 = 0
+    for at, term in terms {
+      invariant 0 <= total <= i128(at) * max_ticks
+      invariant total == terms[..at].sum(each => quantity_of(each).ticks_in(measure))
+
+      total += quantity_of(term).ticks_in(measure)
+    }
+
+    total
+  })
 }
