@@ -1,6 +1,6 @@
 // Works out how much of an item is left to buy, or was bought in excess. An item has a line on the
 // list for each measure that it's needed in, except that a conversion joins two of them.
-import ./item { Item }
+import ./item { Item, Purchase }
 import ./quantity { Measure, Quantity }
 
 // One line's amounts, counted in steps. A step is a package, or else 1 g, 1 ml or one thing.
@@ -14,14 +14,19 @@ pub data Balance {
 
 // What a line needs, less what's at home and in the carts.
 pub spec fn shortfall(item: Item, line: Measure) -> Int {
-  shortfall_from(item, line, :weight)
-    + shortfall_from(item, line, :volume)
-    + shortfall_from(item, line, :count)
+  needed(item, line) - at_home(item, line) - in_carts(item, line)
 }
 
-spec fn shortfall_from(item: Item, line: Measure, measure: Measure) -> Int {
-  ticks = item.ticks_needed(measure) - item.pantry.get(measure) - item.ticks_bought(measure)
-  ticks * item.rate(line, measure)
+spec fn needed(item: Item, line: Measure) -> Int {
+  item.ticks_needed(:weight) * item.rate(line, :weight)
+    + item.ticks_needed(:volume) * item.rate(line, :volume)
+    + item.ticks_needed(:count) * item.rate(line, :count)
+}
+
+spec fn at_home(item: Item, line: Measure) -> Int {
+  item.pantry.weight * item.rate(line, :weight)
+    + item.pantry.volume * item.rate(line, :volume)
+    + item.pantry.count * item.rate(line, :count)
 }
 
 spec fn in_carts(item: Item, line: Measure) -> Int {
@@ -80,4 +85,78 @@ fn steps_to_cover(amount: i128, step: i128) -> i128 {
   require step > 0
 
   if amount <= 0 { 0 } else { (amount + step - 1) / step }
+}
+
+// ## What shoppers rely on
+
+// Whether `purchase` is of just the amount that the list showed for a line.
+spec fn is_as_shown(purchase: Purchase, shown: Balance) -> Bool {
+  purchase.quantity.unit == shown.step.unit
+    and purchase.quantity.parts == shown.to_buy * shown.step.parts
+}
+
+spec fn have_same_settings(a: Item, b: Item) -> Bool {
+  a.pantry == b.pantry and a.package == b.package and a.conversion == b.conversion
+}
+
+// A shopper saw a line of the item as it was in `seen`, and checks it off after the shares have
+// changed in any way. An increase stays on the list, apart from what's left in the last package.
+pub proof fn a_later_increase_stays(seen: Item, now: Item, got: Purchase, line: Measure) {
+  require seen.line_for(line) == line and is_as_shown(got, of_line(seen, line))
+  require of_line(seen, line).to_buy > 0
+  require have_same_settings(seen, now) and now.purchases == seen.purchases + [got]
+
+  spec size = seen.worth(line, of_line(seen, line).step)
+  spec increase = needed(now, line) - needed(seen, line)
+  claim of_line(now, line).to_buy * size > increase - size
+  claim if increase <= 0 { of_line(now, line).to_buy == 0 }
+
+  spec shown = of_line(seen, line)
+  ticks_as_shown(got, shown)
+  steps_add_up(seen, now, line, shown.step, shown.to_buy)
+  prove now.worth(line, of_line(now, line).step) == size
+  prove shortfall(now, line) == shortfall(seen, line) + increase - of_line(seen, line).to_buy * size
+}
+
+// When two check-offs are both of what the list showed, exactly one of them is spare.
+pub proof fn a_double_is_spare(seen: Item, now: Item, a: Purchase, b: Purchase, line: Measure) {
+  require seen.line_for(line) == line
+  require is_as_shown(a, of_line(seen, line)) and is_as_shown(b, of_line(seen, line))
+  require have_same_settings(seen, now) and now.shares == seen.shares
+  require now.purchases == seen.purchases + [a, b]
+
+  claim of_line(now, line).spare == of_line(seen, line).to_buy
+
+  spec shown = of_line(seen, line)
+  spec size = seen.worth(line, shown.step)
+  ticks_as_shown(a, shown)
+  ticks_as_shown(b, shown)
+  steps_add_up(seen, now, line, shown.step, 2 * shown.to_buy)
+  prove now.worth(line, of_line(now, line).step) == size
+  prove needed(now, line) == needed(seen, line)
+  prove in_carts(now, line) == in_carts(seen, line) + 2 * shown.to_buy * size
+  prove shortfall(now, line) == shortfall(seen, line) - 2 * shown.to_buy * size
+}
+
+// Purchases that come to `count` steps of a line add just that to its carts.
+proof fn steps_add_up(seen: Item, now: Item, line: Measure, step: Quantity, count: Int) {
+  require have_same_settings(seen, now) and step.unit.measure == line
+  require every measure: Measure {
+    now.ticks_bought(measure) == seen.ticks_bought(measure) + count * step.ticks_in(measure)
+  }
+
+  claim every measure: Measure { now.rate(line, measure) == seen.rate(line, measure) }
+  claim now.worth(line, step) == seen.worth(line, step)
+    and at_home(now, line) == at_home(seen, line)
+  claim in_carts(now, line) == in_carts(seen, line) + count * seen.worth(line, step) by {
+    cases line
+  }
+}
+
+proof fn ticks_as_shown(got: Purchase, shown: Balance) {
+  require is_as_shown(got, shown)
+
+  claim every measure: Measure {
+    got.quantity.ticks_in(measure) == shown.to_buy * shown.step.ticks_in(measure)
+  }
 }

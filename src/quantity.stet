@@ -50,6 +50,8 @@ pub fn Quantity.one(unit: Unit) -> Quantity { Quantity { parts: numbers.one, uni
 pub fn Quantity.ticks(self) -> Ticks { @parts * @unit.ticks_per_part }
 
 pub fn Quantity.ticks_in(self, measure: Measure) -> Ticks {
+  claim result == if @unit.measure == measure { @parts * @unit.ticks_per_part } else { 0 }
+
   if @unit.measure == measure { @ticks() } else { 0 }
 }
 
