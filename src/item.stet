@@ -128,8 +128,20 @@ pub fn Item.tally_worth(self, line: Measure, amounts: Tally) -> i128 {
 
 pub fn Item.has_share(self, source: Source) -> Bool { @shares.any(share => share.source == source) }
 
+// The item with this source's shares gone, and all else as it was.
+pub spec fn Item.without(self, source: Source) -> Item {
+  Item { ..self, shares: @shares.filter(share => share.source != source) }
+}
+
 // Replaces what one source needs. With no quantities, that removes its share.
 pub fn Item.set_shares(edit self, source: Source, quantities: [Positive]) {
+  claim succeeds == (old @without(source).shares.size + quantities.size <= max_terms)
+  claim if succeeds {
+    @shares == old @without(source).shares + quantities.map(quantity => Share { source, quantity })
+  }
+
+  claim self == Item { ..old self, shares: @shares }
+
   others = @shares.filter(share => share.source != source)
   if others.size + quantities.size > max_terms { fail Rejection.full }
   @shares = others + quantities.map(quantity => Share { source, quantity })

@@ -28,6 +28,13 @@ pub fn text_of(state: State) -> Text {
 
 // Items with no aisle come last. The sort is stable, so each aisle stays in the order of its names.
 fn in_aisle_order(take items: List<(Name, Item)>) -> List<(Name, Item)> {
+  claim is_permutation(result, old items)
+  claim every i in 1..result.size {
+    if result[i].1.aisle is some(aisle) {
+      result[i - 1].1.aisle is some(earlier) and earlier <= aisle
+    }
+  }
+
   items.sort_by(((_, item)) => place_of(item))
   items
 }

@@ -31,7 +31,10 @@ pub State is saved_state.Stored {
     after.revision = before.revision + 1
   }
 
-  fn rules(_before: State, _after: State, edit _tx: saved_state.Tx) {}
+  fn rules(before: State, after: State, edit tx: saved_state.Tx) {
+    receipts_are_kept = after.receipts.all_old_rows(before.receipts, _ => false)
+    tx.guard_rule("a receipt is never changed or removed", receipts_are_kept)
+  }
 }
 
 pub const database = saved_state.Database<State>.new()
@@ -42,6 +45,9 @@ pub fn State.new() -> State { State {} }
 
 // An item that nobody has mentioned is blank.
 pub fn State.item(self, name: Name) -> Item { @items.get(name) else Item {} }
+
+// What claims use in place of `item`.
+spec fn State.row(self, name: Name) -> Item { @items.row(name) else Item {} }
 
 pub fn State.edit_item(edit self, name: Name, make_edit: fn(edit Item) fails Rejection) {
   var item = @item(name)
@@ -55,6 +61,8 @@ pub fn State.edit_item(edit self, name: Name, make_edit: fn(edit Item) fails Rej
 
 // A recipe is only stored as its shares, so there's no second copy that could disagree with them.
 fn State.items_needed_by(self, source: Source) -> List<Name> {
+  claim every name: Name { result.has(name) == @row(name).has_share(source) }
+
   @items.all().to_list().filter(((_, item)) => item.has_share(source)).map(((name, _)) => name)
 }
 
@@ -71,8 +79,35 @@ pub fn State.set_recipe(edit self, recipe: Name, ingredients: [Ingredient]) {
 }
 
 pub fn State.drop_recipe(edit self, recipe: Name) {
-  if @items_needed_by(:recipe(recipe)).is_empty() { fail Rejection.missing }
-  @set_recipe(recipe, [])
+  // **Exactly its share.** Every item loses this recipe's shares, and is otherwise as it was.
+  claim if succeeds {
+    every name: Name { @row(name) == (old self).row(name).without(:recipe(recipe)) }
+  }
+
+  claim succeeds == any name: Name { (old self).row(name).has_share(:recipe(recipe)) }
+
+  source = Source.recipe(recipe)
+  names = @items_needed_by(source)
+  if names.is_empty() { fail Rejection.missing }
+  for done, name in names {
+    invariant every other: Name {
+      @row(other)
+        == if names[..done].has(other) {
+          (old self).row(other).without(source)
+        } else {
+          (old self).row(other)
+        }
+    }
+
+    @remove_shares(name, source)
+  }
+}
+
+fn State.remove_shares(edit self, name: Name, source: Source) {
+  claim succeeds and @row(name) == (old self).row(name).without(source)
+  claim every other: Name { other == name or @row(other) == (old self).row(other) }
+
+  @edit_item(name, item => item.set_shares(source, []))
 }
 
 // ## Requests
@@ -84,7 +119,7 @@ pub fn State.request(edit self, person: Name, wanted: Ingredient) {
 
 pub fn State.cancel_request(edit self, person: Name, name: Name) {
   if not @item(name).has_share(:request(person)) { fail Rejection.missing }
-  @edit_item(name, item => item.set_shares(:request(person), []))
+  @remove_shares(name, :request(person))
 }
 
 // ## Check-offs
@@ -92,6 +127,22 @@ pub fn State.cancel_request(edit self, person: Name, name: Name) {
 // Returns false if this check-off has been counted before. The item doesn't have to be on the list,
 // since it may have left it while the shopper had no signal.
 pub fn State.check_off(edit self, shopper: Name, id: CheckOffId, bought: Ingredient) -> Bool {
+  spec key = (shopper, id)
+
+  // **Once.** A check-off that has a receipt changes nothing, and any other is given one.
+  claim if succeeds {
+    result == (old @receipts.row(key) is none) and @receipts.row(key) is not none
+  }
+
+  claim if old @receipts.row(key) is not none { identical(self, old self) }
+
+  // A new one adds just its own amount to its item's purchases.
+  claim if succeeds and result {
+    @row(bought.item).purchases
+      == (old self).row(bought.item).purchases
+        + [Purchase { shopper, id, quantity: bought.quantity }]
+  }
+
   if @receipts.get((shopper, id)) is some(receipt) {
     if receipt.bought != bought { fail Rejection.id_in_use }
     return false
@@ -116,8 +167,12 @@ pub fn State.undo(edit self, shopper: Name, id: CheckOffId) {
 
 // A trip begins with its first check-off.
 fn State.begin_trip(edit self) {
+  claim every name: Name { @row(name).purchases == (old self).row(name).purchases }
+
   @is_shopping = true
   for name in @items.all().keys() {
+    invariant every other: Name { @row(other).purchases == (old self).row(other).purchases }
+
     @edit_item(name, item => { item.lacking_at_start = item.lacking() })
   }
 }
