@@ -1,4 +1,6 @@
 import ./household { after }
+import ./numbers
+import ./quantity { Unit }
 
 // ## Recipes
 
@@ -171,6 +173,22 @@ test "a check-off that's sent again counts once, and each person has their own i
   expect home.to_buy() == ["BUY 3 each egg, loose"]
 }
 
+type SmallParts = Int where 1 <= it <= 10 * numbers.one
+data Amount { parts: SmallParts, unit: Unit }
+
+fn Amount.words(self) -> Text { "{numbers.text_of(@parts)} {@unit.name}" }
+
+test "checking off just what the list shows empties it" (needs: [Amount; 3], package: Amount?) {
+  var home = after(["RECIPE a: " + needs.map(need => "{need.words()} 1/2 fat milk").join(", ")])
+  if package is some(size) { home.tell(["PACK {size.words()} 1/2 fat milk"]) }
+
+  for id, line in home.list() {
+    home.tell(["GOT {id} {line.trim_prefix("BUY ").cut(',').0}"])
+  }
+
+  expect home.list().is_empty()
+}
+
 // ## Double purchases
 
 test "a double purchase is shown until one shopper puts theirs back" {
@@ -326,6 +344,15 @@ test "a rejected request is told why, and changes nothing" {
     expect home.send(line) == "ERR {reason}"
     expect home.list() == list
   }
+}
+
+test "any words at all get a reply" (command: u8, picks: List<u8>, junk: Text) {
+  commands = "RECIPE DROP WANT UNWANT HAVE PACK CONVERT AISLE GOT UNDO DONE SHOW".words().list()
+  words = "0 1 1/3 0.5 9223372036854775807 g cup each none x : , = {junk}".split(' ').list()
+  rest = picks.map(pick => words[Int(pick) % words.size]).join(" ")
+  var home = after([])
+  reply = home.send("ann> {commands[Int(command) % commands.size]} {rest}")
+  expect reply.starts_with("OK") or reply.starts_with("ERR ")
 }
 
 fn recipe_of_many(recipe: Str, count: Size) -> Text {
