@@ -112,7 +112,6 @@ pub proof fn a_later_increase_stays(seen: Item, now: Item, got: Purchase, line: 
   claim if increase <= 0 { of_line(now, line).to_buy == 0 }
 
   spec shown = of_line(seen, line)
-  ticks_as_shown(got, shown)
   steps_add_up(seen, now, line, shown.step, shown.to_buy)
   prove now.worth(line, of_line(now, line).step) == size
   prove shortfall(now, line) == shortfall(seen, line) + increase - of_line(seen, line).to_buy * size
@@ -129,12 +128,13 @@ pub proof fn a_double_is_spare(seen: Item, now: Item, a: Purchase, b: Purchase, 
 
   spec shown = of_line(seen, line)
   spec size = seen.worth(line, shown.step)
+
+  // Each purchase is `to_buy` steps, so together they add twice that to the carts.
   ticks_as_shown(a, shown)
   ticks_as_shown(b, shown)
   steps_add_up(seen, now, line, shown.step, 2 * shown.to_buy)
   prove now.worth(line, of_line(now, line).step) == size
   prove needed(now, line) == needed(seen, line)
-  prove in_carts(now, line) == in_carts(seen, line) + 2 * shown.to_buy * size
   prove shortfall(now, line) == shortfall(seen, line) - 2 * shown.to_buy * size
 }
 

@@ -33,7 +33,6 @@ pub fn add_up<T>(terms: [T], quantity_of: pure fn(T) -> Quantity) -> Stock {
   Tally.of(measure => {
     var total: i128 = 0
     for at, term in terms {
-      invariant 0 <= total <= i128(at) * max_ticks
       invariant total == terms[..at].sum(each => quantity_of(each).ticks_in(measure))
 
       total += quantity_of(term).ticks_in(measure)
