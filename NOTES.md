@@ -17,3 +17,19 @@ SPEC.md is a short brief. These are the guesses that its owner is likeliest to w
 5. A check-off counts once, however late it comes and however often my phone sends it. Once it's confirmed, it's never lost.
 6. If we both bought the same thing and have too much, we're told.
 7. Every phone in the household, and nobody else, gets the current list in aisle order.
+
+## Other rules
+- A request is counted like a recipe's share. Each person has one for each item, and only they can cancel it.
+- A check-off is accepted even if its item has left the list, so a misspelled one shows up as SPARE.
+- Checking off less than the line showed leaves the rest as an EXTRA, since the server can't tell that from an increase.
+- A check-off that first arrives after DONE begins a new trip. If it was a double, it shows as SPARE. One from before DONE can't be undone.
+- After DONE, a recipe has only the ingredients that are still to be bought, and it's gone if there are none.
+- Apart from check-offs, the last request to arrive wins. A resent DROP or UNWANT gets `ERR missing`.
+- An item has one package size and one conversion. An amount in a measure that neither reaches gets a loose line of its own.
+- Names aren't matched by meaning, so "egg" and "eggs" are two items. They're shown in lower case.
+- A number has to be a whole count of 1/6000ths, which allows thousandths, thirds and sixteenths. Any other is refused, and not rounded.
+- PANTRY and SHOW give the pantry in g, ml and each, rounded down to hundredths.
+- One quantity may be up to 1,000 kg, 1,000 l or a million things, so a larger line takes several check-offs. DONE is refused if it would leave over 200 times that of one item in the pantry.
+- The limits are 2,000 items, 100 ingredients in a recipe, 200 shares and 200 check-offs a trip for an item, a million check-offs in all, 64 bytes in a name, and aisles 0 to 9,999.
+- A line may have 16 KB, and may stall for 60 s partway. A phone that has signed in may otherwise be silent for as long as it likes, and a mistyped command doesn't end its connection.
+- If a change can't be saved, the phone gets `BYE down`. The change may or may not have happened.

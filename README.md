@@ -1,2 +1,87 @@
 # Household shopping list
-A TCP server that combines recipes and requests into one live shopping list.
+A TCP server that combines one household's recipes and requests into a live shopping list. It converts units, subtracts the pantry and rounds up to whole packages. Shoppers check off the amounts that they saw, however late, and every phone is sent what's left in aisle order, with notices of double purchases and extras.
+
+## Running it
+    stet build
+    export COOK=$(openssl rand -hex 16) ANN=$(openssl rand -hex 16) BOB=$(openssl rand -hex 16)
+    TOKENS=cook:$COOK,ann:$ANN,bob:$BOB tmp/main --listen 127.0.0.1:7000 --data data
+
+Each person needs a token of their own. Connections aren't encrypted, so have phones come in through a VPN or a TLS tunnel.
+
+Here the cook asks for more milk, and Ann checks off the one carton that she had seen. Lines that are sent begin with the sender, which isn't part of the line, and the rest is what the sender receives.
+
+    cook> HELLO $COOK
+    OK cook
+    LIST 0
+    cook> PACK 1 l milk
+    OK
+    cook> RECIPE pancakes: 2 cup milk, 3 each egg
+    OK
+    LIST 2
+    BUY 3 each egg, loose, no aisle
+    BUY 1 l milk, 1 x 1 l, no aisle
+    cook> WANT 1 l milk
+    OK
+    LIST 2
+    BUY 3 each egg, loose, no aisle
+    BUY 2 l milk, 2 x 1 l, no aisle
+    ann> HELLO $ANN
+    OK ann
+    LIST 2
+    BUY 3 each egg, loose, no aisle
+    BUY 2 l milk, 2 x 1 l, no aisle
+    ann> GOT a1 1 l milk
+    OK
+    LIST 3
+    BUY 3 each egg, loose, no aisle
+    BUY 1 l milk, 1 x 1 l, no aisle
+    EXTRA 1 l milk
+
+## The protocol
+A request is one line of UTF-8, and the first has to be `HELLO token`. Each gets one reply, in order: `OK` once it's on disk, or `ERR reason` if nothing changed (src/rejection.stet has the reasons). `BYE reason` ends the connection.
+
+| Request | What it does |
+|-|-|
+| `RECIPE chili: 1 lb beef, 2 each onion` | Adds a recipe, or replaces the one with that name |
+| `DROP chili` | Removes it |
+| `WANT 2 l milk`, `UNWANT milk` | Sets or removes your own request for an item |
+| `HAVE 300 g flour` | Says all that the pantry has of an item, which may be 0 |
+| `PACK 1 kg flour` | Says what size it's sold in |
+| `CONVERT 1 cup = 120 g flour` | Joins two measures of this item, in place of any earlier conversion |
+| `AISLE 4 flour` | Says where it is. `AISLE none flour` clears that, and so it is for PACK and CONVERT |
+| `GOT a1 2 kg flour` | Checks off an amount, under an id that the phone makes up |
+| `UNDO a1` | Takes back one of your check-offs. To return only part, undo it and check off the rest |
+| `DONE` | Ends the trip. Send it once everyone has reported |
+| `RECIPES`, `PANTRY`, `SHOW flour` | Replies with `OK n` and n lines |
+| `PING` | Replies with `OK`, to show that there's a signal |
+
+A number is written as `2`, `0.75`, `1/3` or `1 1/2`. The weights are `g kg oz lb`, the volumes are `ml l` and the US `tsp tbsp floz cup pint quart gallon`, and things are counted in `each`. Names may have spaces, but no commas or colons, and their case is ignored.
+
+### The list
+`LIST n` and n lines arrive after HELLO, and whenever the list changes. They replace the previous list, and never come in the middle of a reply. The BUY lines come first and then the notices, each in aisle order.
+
+| Line | What it means |
+|-|-|
+| `BUY 2 kg flour, 2 x 1 kg, aisle 4` | This is left to buy. With no package, it's `loose`, and rounded up to 1 g, 1 ml or 1 each |
+| `EXTRA 1 kg flour` | This much of a BUY line is news. Either the line has been checked off and that didn't cover it, or it has grown since the trip's first check-off |
+| `DOUBLE 1 kg flour, ann, bob` | These people have all bought it, and this much can go back |
+| `SPARE 1 kg flour, ann` | One person has bought this much more than is needed |
+
+### Out of signal
+To check a line off, a phone sends `GOT`, a new id, and the line's first field just as it showed it. It keeps that request until it has a reply, and after reconnecting it resends what it has kept, in order. One that was already counted gets `OK repeat`. Ids last for good, so make them random. Each is up to 64 visible ASCII characters.
+
+### After a trip
+`DONE` puts what was bought in the pantry. Where an item has nothing left to buy, its recipes' and requests' shares count as used up, and only the leftovers stay in the pantry. Any other item keeps its shares, and stays on the list.
+
+## What's proved
+- A line asks for enough to cover its item's shares, after the pantry and the check-offs, and one package fewer wouldn't do. Working that out can't overflow.
+- An amount counts on exactly one line, and toward another measure only if the item's conversion mentions both. A conversion's two sides count the same.
+- Checking off what a line showed covers only that. If the shares have grown since, and nothing else has changed, the increase stays to be bought, apart from what's left in the last package.
+- If two check-offs are both of what a line showed, and nothing else has changed, exactly one of them is found to be too much. Putting back what's found to be too much never leaves the household short.
+- Dropping a recipe removes its shares from every item, and changes nothing else about any item.
+- A new check-off that's accepted adds just its own amount to its item's purchases, and leaves a receipt. One that has a receipt changes nothing.
+- The sort that the list uses keeps every item, and puts them in aisle order.
+
+These are about the functions in src/item.stet, balance.stet, state.stet and listing.stet, and take the store's tables on trust. That a receipt is never changed or removed is checked on every change.
+
+The rest is only tested: reading requests, the units' sizes, writing the list and choosing its notices, adding and replacing recipes and requests, UNDO, DONE, signing in, sending the list to every phone, and that a confirmed change survives a crash. src/model.tests compares the list with a plain model, src/main.tests simulates races and failures, and test/run.py and slow/largest.sh run the built server up to its limits.
