@@ -8,6 +8,7 @@ SPEC.md is a short brief. These are the guesses that its owner is likeliest to w
 - **When is a purchase a double?** When two people have bought a thing, and together have more than the list now calls for. So if the cook has meanwhile asked for more, the second purchase covers that, and isn't a double.
 - **What is a newly needed extra?** More of something that was already checked off, or anything that's added after the trip's first check-off.
 - **How does a trip end?** The brief doesn't say, so there's a command for it, which keeps whatever wasn't bought on the list.
+- **Which way is a leftover rounded?** A conversion can leave an amount that the pantry can't hold exactly, such as 4/7 kg. DONE rounds it up, by less than a hundred-billionth of a g, a ml or a thing. So on later trips, rule 1's "enough" holds to within that much for each DONE. Rounding down would buy a whole package too many.
 
 ## Rules that must always hold
 1. The list has enough for everything we planned, after the pantry and the carts, and not one package more.
@@ -28,7 +29,7 @@ SPEC.md is a short brief. These are the guesses that its owner is likeliest to w
 - An item has one package size and one conversion. An amount in a measure that neither reaches gets a loose line of its own.
 - Names aren't matched by meaning, so "egg" and "eggs" are two items. They're shown in lower case.
 - A number has to be a whole count of 1/6000ths, which allows thousandths, thirds and sixteenths. Any other is refused, and not rounded.
-- PANTRY and SHOW give the pantry in g, ml and each, rounded down to hundredths.
+- PANTRY and SHOW give the pantry in g, ml and each, rounded down to hundredths. They leave out anything under 1/6000.
 - One quantity may be up to 1,000 kg, 1,000 l or a million things, so a larger line takes several check-offs. DONE is refused if it would leave over 200 times that of one item in the pantry.
 - The limits are 2,000 items, 100 ingredients in a recipe, 200 shares and 200 check-offs a trip for an item, a million check-offs in all, 64 bytes in a name, and aisles 0 to 9,999.
 - A line may have 16 KB, and may stall for 60 s partway. A phone that has signed in may otherwise be silent for as long as it likes, and a mistyped command doesn't end its connection.

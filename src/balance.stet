@@ -81,7 +81,7 @@ pub fn of_line(item: Item, line: Measure) -> Balance {
   }
 }
 
-fn steps_to_cover(amount: i128, step: i128) -> i128 {
+pub fn steps_to_cover(amount: i128, step: i128) -> i128 {
   require step > 0
 
   if amount <= 0 { 0 } else { (amount + step - 1) / step }

@@ -277,6 +277,21 @@ test "after a trip, only the leftovers count toward next week" {
   expect home.list()[0] == "BUY 1 kg flour, 1 x 1 kg"
 }
 
+test "a leftover that doesn't convert evenly still covers the rest of its package" {
+  var home = after(["PACK 1 kg apple", "CONVERT 7 each = 1 kg apple"])
+  counts: List<Int> = if each(true, false) { [3, 4] } else { List.filled(7, 1) }
+  for trip, count in counts {
+    home.tell(["WANT {count} each apple"])
+    if trip == 0 { home.tell(["GOT 1 1 kg apple"]) }
+    expect home.list().is_empty()
+    home.tell(["DONE"])
+  }
+
+  expect home.send("PANTRY") == "OK 0"
+  home.tell(["WANT 1/6000 g apple"])
+  expect home.list() == ["BUY 1 kg apple, 1 x 1 kg"]
+}
+
 test "what wasn't bought stays on the list, and the notices go" {
   var home = after([
     "RECIPE pie: 5 each lime, 1 each egg",

@@ -34,12 +34,14 @@ fn pantry(state: State) -> List<Text> {
   lines
 }
 
-// The pantry is shown in g, ml and things, rounded down to hundredths.
+// The pantry is shown in g, ml and things, rounded down to hundredths. Less than one part isn't
+// shown, since rounding a leftover up can leave a few ticks of something that's all gone.
 fn pantry_lines(name: Name, item: Item) -> List<Text> {
   hundredth = numbers.one / 100
-  Measure.all.filter(measure => item.pantry.get(measure) > 0).map(measure => {
+  Measure.all.filter_map(measure => {
     unit = measure.base_unit
     parts = item.pantry.get(measure) / unit.ticks_per_part
+    if parts == 0 { return none }
     "HAVE {numbers.text_of(parts - parts % hundredth)} {unit.name} {name}"
   })
 }

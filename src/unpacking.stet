@@ -21,11 +21,13 @@ pub fn unpack(edit item: Item) {
   item.lacking_at_start = Tally {}
 }
 
-// In ticks. A conversion may leave part of a tick, which is dropped.
+// In ticks. A conversion may leave part of a tick, which counts as a whole one. If it were dropped,
+// the 4 apples that are left of a bag of 7 wouldn't cover 4 apples, and another bag would be
+// bought.
 fn leftover(item: Item, line: Measure) -> i128 {
   if item.line_for(line) != line { return 0 }
   worth = item.tally_worth(line, item.bought()) - item.tally_worth(line, item.lacking())
-  worth / item.rate(line, line)
+  balance.steps_to_cover(worth, item.rate(line, line))
 }
 
 fn stock_of(ticks: fn(Measure) -> i128) -> Stock {
