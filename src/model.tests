@@ -1,71 +1,110 @@
-// Compares the list with a plain model, written from README.md. The model keeps one flat history,
-// converts by dividing, and finds how much to buy by adding a package at a time.
+// Compares the replies, the list and the pantry with a plain model, written from README.md. The
+// model keeps one flat history in exact fractions, converts by dividing, and shares no code with
+// the server.
+import ./fraction { Fraction }
 import ./household { Household }
 
 type Food = rice | tea
 type Person = ann | bob
 type Dish = pie | soup
 type Id = a | b | c
-type Number = Int where 1 <= it <= 12
+type Aisle = Int where it is 0 | 9 | 10 | 9_999
 
-// The cases are named after the units.
-type Kind = g | ml | each
-data Amount { number: Number, kind: Kind }
+// ## Amounts
 
-table Ratio | from: Amount                    | to: Amount {
-  density   | Amount { number: 2, kind: :ml } | Amount { number: 5, kind: :g }
-  size      | Amount { number: 4, kind: :g }  | Amount { number: 1, kind: :each }
+table Kind | unit: Unit {
+  weight   | :g
+  volume   | :ml
+  count    | :each
 }
 
-type Step =
-  | recipe(Dish, Food, Amount, Food, Amount)
-  | drop(Dish)
-  | want(Person, Food, Amount)
-  | unwant(Person, Food)
-  | have(Food, Amount)
-  | pack(Food, Amount?)
-  | convert(Food, Ratio?)
-  | got(Person, Id, Food, Amount)
-  | undo(Person, Id)
-  | done
+// A unit is `top / bottom` of its kind's unit. These are the legal pound and US gallon.
+table Unit | kind: Kind | top: Int      | bottom: Int {
+  g        | :weight    | 1             | 1
+  kg       | :weight    | 1000          | 1
+  oz       | :weight    | 45_359_237    | 100_000 * 16
+  lb       | :weight    | 45_359_237    | 100_000
+  ml       | :volume    | 1             | 1
+  l        | :volume    | 1000          | 1
+  tsp      | :volume    | 3_785_411_784 | 1_000_000 * 768
+  tbsp     | :volume    | 3_785_411_784 | 1_000_000 * 256
+  floz     | :volume    | 3_785_411_784 | 1_000_000 * 128
+  cup      | :volume    | 3_785_411_784 | 1_000_000 * 16
+  pint     | :volume    | 3_785_411_784 | 1_000_000 * 8
+  quart    | :volume    | 3_785_411_784 | 1_000_000 * 4
+  gallon   | :volume    | 3_785_411_784 | 1_000_000
+  each     | :count     | 1             | 1
+}
 
-const one = 1_000_000_000  // The model counts in billionths, so that it can divide.
+data Amount { top: Int, bottom: Int, unit: Unit }
+
+fn Amount.size(self) -> Fraction {
+  Fraction(@top, @bottom).times(Fraction(@unit.top, @unit.bottom))
+}
+
+fn Amount.times(self, count: Int) -> Amount { Amount { ..self, top: @top * count } }
+
+// Requests write an amount this way too, so they have whole numbers, decimals and fractions.
+fn Amount.words(self) -> Text {
+  (whole, rest) = (@top / @bottom, @top % @bottom)
+  if rest == 0 { return "{whole} {@unit.name}" }
+  for places in 1..=3 {
+    scaled = rest * 10.pow(places)
+    if scaled % @bottom == 0 {
+      return "{whole}.{(scaled / @bottom).zero_pad(places)} {@unit.name}"
+    }
+  }
+
+  part = "{rest / rest.gcd(@bottom)}/{@bottom / rest.gcd(@bottom)} {@unit.name}"
+  if whole == 0 { part } else { "{whole} {part}" }
+}
+
+// How many whole times `step` fits in `size`, rounded down.
+fn steps_in(size: Fraction, step: Amount) -> Int {
+  size.over(step.size()).floor() else panic("generated amounts are small")
+}
+
+// ## The model
 
 type Reason = dish(Dish) | wish(Person) | cart(Person, Id) | pantry
-data Entry { reason: Reason, food: Food, kind: Kind, size: Int }
+data Entry { reason: Reason, food: Food, kind: Kind, size: Fraction }
 
 type Model {
   entries: List<Entry> = [],
   at_start: List<Entry>? = none,
   packages: Map<Food, Amount?> = Map(),
-  ratios: Map<Food, Ratio?> = Map(),
-  used_ids: Set<(Person, Id)> = Set(),
+  ratios: Map<Food, (Amount, Amount)?> = Map(),
+  aisles: Map<Food, Aisle?> = Map(),
+  reports: Map<(Person, Id), (Food, Amount)> = Map(),
+  reported_this_trip: Set<(Person, Id)> = Set(),
 }
 
 fn Model.add(edit self, reason: Reason, food: Food, amount: Amount) {
-  @entries.push(Entry { reason, food, kind: amount.kind, size: amount.number * one })
+  @entries.push(Entry { reason, food, kind: amount.unit.kind, size: amount.size() })
 }
 
-fn Model.package(self, food: Food, kind: Kind) -> Number? {
-  if @packages.get(food) is some(some(package)) and package.kind == kind {
-    package.number
+// Returns the reply that DROP and UNWANT get.
+fn Model.remove(edit self, reason: Reason, food: Food? = none) -> Text {
+  size = @entries.size
+  @entries.retain(e => e.reason != reason or (food is not none and food != e.food))
+  if @entries.size < size { "OK" } else { "ERR missing" }
+}
+
+fn Model.package(self, food: Food, kind: Kind) -> Amount? {
+  if @packages.get(food) is some(some(package)) and package.unit.kind == kind {
+    package
   } else {
     none
   }
 }
 
 // An entry's size on the line for `kind`, or none if it isn't counted there.
-fn Model.size_on(self, entry: Entry, food: Food, kind: Kind) -> Int? {
+fn Model.size_on(self, entry: Entry, food: Food, kind: Kind) -> Fraction? {
   if entry.food != food { return none }
-  if @ratios.get(food) is some(some(ratio)) {
-    (from, to) = if @package(food, ratio.from.kind) is none {
-      (ratio.from, ratio.to)
-    } else {
-      (ratio.to, ratio.from)
-    }
-
-    if entry.kind == from.kind {
-      return if kind == to.kind { entry.size * to.number / from.number } else { none }
+  if @ratios.get(food) is some(some((left, right))) {
+    (from, to) = if @package(food, left.unit.kind) is none { (left, right) } else { (right, left) }
+    if entry.kind == from.unit.kind {
+      return if kind == to.unit.kind { entry.size.over(from.size()).times(to.size()) } else { none }
     }
   }
 
@@ -73,20 +112,42 @@ fn Model.size_on(self, entry: Entry, food: Food, kind: Kind) -> Int? {
 }
 
 // What there is, less what's needed.
-fn Model.surplus(self, entries: [Entry], food: Food, kind: Kind) -> Int {
-  entries.sum(entry => {
-    size = @size_on(entry, food, kind) else 0
-    if entry.reason is :dish(_) | :wish(_) { -size } else { size }
-  })
+fn Model.surplus(self, entries: [Entry], food: Food, kind: Kind) -> Fraction {
+  var total = Fraction(0)
+  for entry in entries {
+    size = @size_on(entry, food, kind) else continue
+    total = total.plus(if entry.reason is :dish(_) | :wish(_) { size.negated() } else { size })
+  }
+
+  total
 }
 
-fn Model.step(self, food: Food, kind: Kind) -> Int { @package(food, kind) else 1 }
+fn Model.step(self, food: Food, kind: Kind) -> Amount {
+  @package(food, kind) else Amount { top: 1, bottom: 1, unit: kind.unit }
+}
 
 fn Model.to_buy(self, entries: [Entry], food: Food, kind: Kind) -> Int {
-  surplus = @surplus(entries, food, kind)
-  var amount = 0
-  while surplus + amount * one < 0 { amount += @step(food, kind) }
-  amount
+  max(-steps_in(@surplus(entries, food, kind), @step(food, kind)), 0)
+}
+
+fn Model.check_off(edit self, person: Person, id: Id, food: Food, amount: Amount) -> Text {
+  if @reports.get((person, id)) is some((first_food, first)) {
+    is_same = first_food == food and first.words() == amount.words()
+    return if is_same { "OK repeat" } else { "ERR id_in_use" }
+  }
+
+  @reports[(person, id)] = (food, amount)
+  @reported_this_trip.add((person, id))
+  if @at_start is none { @at_start = @entries }
+  @add(:cart(person, id), food, amount)
+  "OK"
+}
+
+fn Model.undo(edit self, person: Person, id: Id) -> Text {
+  if not @reports.has((person, id)) { return "ERR missing" }
+  if not @reported_this_trip.has((person, id)) { return "ERR trip_over" }
+  _ = @remove(:cart(person, id))
+  "OK"
 }
 
 fn Model.finish_trip(edit self) {
@@ -109,100 +170,200 @@ fn Model.finish_trip(edit self) {
   }
 
   @at_start = none
+  @reported_this_trip = Set()
 }
 
-fn Amount.words(self) -> Text { "{@number} {@kind.name}" }
-
-// Takes the step, and returns the request that does the same.
-fn Model.apply(edit self, step: Step) -> Text {
-  match step {
-    :recipe(dish, first, first_amount, second, second_amount) => {
-      @entries.retain(e => e.reason != :dish(dish))
-      @add(:dish(dish), first, first_amount)
-      @add(:dish(dish), second, second_amount)
-      "RECIPE {dish.name}: {first_amount.words()} {first.name}, {second_amount.words()} {second.name}"
-    }
-    :drop(dish) => {
-      @entries.retain(e => e.reason != :dish(dish))
-      "DROP {dish.name}"
-    }
-    :want(person, food, amount) => {
-      @entries.retain(e => e.reason != :wish(person) or e.food != food)
-      @add(:wish(person), food, amount)
-      "{person.name}> WANT {amount.words()} {food.name}"
-    }
-    :unwant(person, food) => {
-      @entries.retain(e => e.reason != :wish(person) or e.food != food)
-      "{person.name}> UNWANT {food.name}"
-    }
-    :have(food, amount) => {
-      @entries.retain(e => e.reason != :pantry or e.food != food)
-      @add(:pantry, food, amount)
-      "HAVE {amount.words()} {food.name}"
-    }
-    :pack(food, package) => {
-      @packages[food] = package
-      "PACK {package?.words() else "none"} {food.name}"
-    }
-    :convert(food, ratio) => {
-      @ratios[food] = ratio
-      "CONVERT {ratio.map(r => "{r.from.words()} = {r.to.words()}") else "none"} {food.name}"
-    }
-    :got(person, id, food, amount) => {
-      if @used_ids.add((person, id)) {
-        if @at_start is none { @at_start = @entries }
-        @add(:cart(person, id), food, amount)
-      }
-
-      "{person.name}> GOT {id.name} {amount.words()} {food.name}"
-    }
-    :undo(person, id) => {
-      @entries.retain(e => e.reason != :cart(person, id))
-      "{person.name}> UNDO {id.name}"
-    }
-    :done => {
-      @finish_trip()
-      "DONE"
-    }
-  }
-}
+fn Model.aisle(self, food: Food) -> Aisle? { try @aisles.get(food) }
 
 fn Model.list(self) -> List<Text> {
   var lines = List<Text>(), notices = List<Text>()
-  for food in Food.all {
+  for food in Food.all.sorted_by(food => (@aisle(food) is none, @aisle(food) else 0, food.name)) {
     for kind in Kind.all {
-      (what, step) = ("{kind.name} {food.name}", @step(food, kind))
+      step = @step(food, kind)
       to_buy = @to_buy(@entries, food, kind)
-      how: Text = if @package(food, kind) is none {
-        "loose"
-      } else {
-        "{to_buy / step} x {step} {kind.name}"
+      how: Text = if @package(food, kind) is none { "loose" } else { "{to_buy} x {step.words()}" }
+      place: Text = if @aisle(food) is some(number) { ", aisle {number}" } else { "" }
+      if to_buy > 0 {
+        lines.push("BUY {step.times(to_buy).words()} {food.name}, {how}{place}")
       }
-
-      if to_buy > 0 { lines.push("BUY {to_buy} {what}, {how}") }
 
       cart = @entries.filter(e => e.reason is :cart(_, _) and @size_on(e, food, kind) is not none)
       if @at_start is some(earlier) {
         extra = if cart.is_empty() { to_buy - @to_buy(earlier, food, kind) } else { to_buy }
-        if extra > 0 { notices.push("EXTRA {extra} {what}") }
+        if extra > 0 {
+          notices.push("EXTRA {step.times(extra).words()} {food.name}")
+        }
       }
 
-      returnable = min(@surplus(@entries, food, kind), @surplus(cart, food, kind))
-      var spare = 0
-      while (spare + step) * one <= returnable { spare += step }
+      spare = min(
+        steps_in(@surplus(@entries, food, kind), step),
+        steps_in(@surplus(cart, food, kind), step),
+      )
+      if spare <= 0 { continue }
+      what = "{step.times(spare).words()} {food.name}"
       who = Person.all.filter(person => cart.any(e => e.reason is :cart(p, _) and p == person))
-      if spare > 0 and who.size == 1 { notices.push("SPARE {spare} {what}, {who[0].name}") }
-      if spare > 0 and who.size == 2 { notices.push("DOUBLE {spare} {what}, ann, bob") }
+      notices.push(
+        if who is [one] { "SPARE {what}, {one.name}" } else { "DOUBLE {what}, ann, bob" }
+      )
     }
   }
 
   lines + notices
 }
 
-test "the list agrees with a plain model" (steps: List<Step>) {
+fn Model.at_home(self, food: Food, kind: Kind) -> Fraction {
+  var total = Fraction(0)
+  for e in @entries {
+    if e.reason == :pantry and e.food == food and e.kind == kind { total = total.plus(e.size) }
+  }
+
+  total
+}
+
+fn Model.pantry(self) -> List<Text> {
+  var lines = List<Text>()
+  for food in Food.all {
+    for kind in Kind.all {
+      size = @at_home(food, kind)
+      hundredth = Amount { top: 1, bottom: 100, unit: kind.unit }
+      if steps_in(size, Amount { ..hundredth, bottom: 6000 }) > 0 {
+        lines.push("HAVE {hundredth.times(steps_in(size, hundredth)).words()} {food.name}")
+      }
+    }
+  }
+
+  lines
+}
+
+// ## Generated requests
+
+type Number = Int where 1 <= it <= 12
+type Bottom = Int where it is 1 | 2 | 3 | 8 | 10 | 16
+data Drawn { top: Number, bottom: Bottom, unit: Unit }
+
+type Step =
+  | recipe(Dish, Food, Drawn, Food, Drawn)
+  | drop(Dish)
+  | want(Person, Food, Drawn)
+  | unwant(Person, Food)
+  | have(Food, Drawn)
+  | pack(Food, Drawn?)
+  | convert(Food, (Drawn, Drawn)?)
+  | aisle(Food, Aisle?)
+  | got(Person, Id, Food, Drawn)
+  | got_as_shown(Person, Id, Food)
+  | undo(Person, Id)
+  | done
+
+// Takes the step, and returns the request that does the same, with the reply that it should get.
+fn Model.apply(edit self, step: Step, amount_of: fn(Drawn) -> Amount) -> (Text, Text) {
+  match step {
+    :recipe(dish, first, first_drawn, second, second_drawn) => {
+      (a, b) = (amount_of(first_drawn), amount_of(second_drawn))
+      _ = @remove(:dish(dish))
+      @add(:dish(dish), first, a)
+      @add(:dish(dish), second, b)
+      ("RECIPE {dish.name}: {a.words()} {first.name}, {b.words()} {second.name}", "OK")
+    }
+    :drop(dish) => ("DROP {dish.name}", @remove(:dish(dish)))
+    :want(person, food, drawn) => {
+      _ = @remove(:wish(person), food)
+      @add(:wish(person), food, amount_of(drawn))
+      ("{person.name}> WANT {amount_of(drawn).words()} {food.name}", "OK")
+    }
+    :unwant(person, food) => ("{person.name}> UNWANT {food.name}", @remove(:wish(person), food))
+    :have(food, drawn) => {
+      _ = @remove(:pantry, food)
+      @add(:pantry, food, amount_of(drawn))
+      ("HAVE {amount_of(drawn).words()} {food.name}", "OK")
+    }
+    :pack(food, drawn) => {
+      package = drawn.map(size => amount_of(size))
+      @packages[food] = package
+      ("PACK {package?.words() else "none"} {food.name}", "OK")
+    }
+    :convert(food, none) => {
+      @ratios[food] = none
+      ("CONVERT none {food.name}", "OK")
+    }
+    :convert(food, some((left, right))) => {
+      (from, to) = (amount_of(left), amount_of(right))
+      request = "CONVERT {from.words()} = {to.words()} {food.name}"
+      if from.unit.kind == to.unit.kind { return (request, "ERR same_measure") }
+      @ratios[food] = (from, to)
+      (request, "OK")
+    }
+    :aisle(food, aisle) => {
+      @aisles[food] = aisle
+      ("AISLE {aisle.map(number => "{number}") else "none"} {food.name}", "OK")
+    }
+    :got(person, id, food, drawn) => @report(person, id, food, amount_of(drawn))
+    :got_as_shown(person, id, food) => {
+      kind =
+        Kind.all.first_where(kind => @to_buy(@entries, food, kind) > 0) else return ("PING", "OK")
+      @report(person, id, food, @step(food, kind).times(@to_buy(@entries, food, kind)))
+    }
+    :undo(person, id) => ("{person.name}> UNDO {id.name}", @undo(person, id))
+    :done => {
+      var next = copy self
+      next.finish_trip()
+      if Food.all.any(food => Kind.all.any(kind => next.at_home(food, kind).is_over(200_000_000))) {
+        return ("DONE", "ERR too_large")
+      }
+
+      self = next
+      ("DONE", "OK")
+    }
+  }
+}
+
+fn Model.report(edit self, person: Person, id: Id, food: Food, amount: Amount) -> (Text, Text) {
+  request = "{person.name}> GOT {id.name} {amount.words()} {food.name}"
+  if amount.size().is_over(1_000_000) { return (request, "ERR too_large") }
+  (request, @check_off(person, id, food, amount))
+}
+
+fn compare(steps: [Step], amount_of: fn(Drawn) -> Amount) {
   var home = Household {}, model = Model {}
   for step in steps {
-    _ = home.send(model.apply(step))
+    (request, reply) = model.apply(step, amount_of)
+    expect home.send(request) == reply
     expect home.list() == model.list()
+    expect home.send("PANTRY").lines()[1..].join("\n") == model.pantry().join("\n")
+  }
+}
+
+// With these, amounts often tie.
+test "the server agrees with a plain model, in whole g, ml and things" (steps: List<Step>) {
+  compare(steps, drawn => Amount { top: drawn.top, bottom: 1, unit: drawn.unit.kind.unit })
+}
+
+test "the server agrees with a plain model, in fractions of any unit" (steps: List<Step>) {
+  compare(steps, drawn => Amount { top: drawn.top, bottom: drawn.bottom, unit: drawn.unit })
+}
+
+// Steps that are drawn one by one seldom use a leftover up exactly, which is where rounding shows.
+test "however many trips it takes, a package is used up before another is bought" (
+  package: Drawn,
+  portion: Unit,
+  per_package: Number,
+  meals: List<Number>,
+) {
+  if package.unit.kind == portion.kind { return }
+  size = Amount { top: package.top, bottom: package.bottom, unit: package.unit }
+  var home = Household {}, eaten = 0, bought = 0
+  home.tell(["PACK {size.words()} x", "CONVERT {per_package} {portion.name} = {size.words()} x"])
+  for trip, meal in meals {
+    home.tell(["WANT {meal} {portion.name} x"])
+    eaten += meal
+    count = eaten.ceil_div(per_package) - bought
+    if count > 0 {
+      expect home.list() == ["BUY {size.times(count).words()} x, {count} x {size.words()}"]
+      home.tell(["GOT {trip} {size.times(count).words()} x"])
+      bought += count
+    }
+
+    expect home.list().is_empty()
+    home.tell(["DONE"])
   }
 }
