@@ -23,13 +23,13 @@ spec fn needed(item: Item, line: Measure) -> Int {
     + item.ticks_needed(:count) * item.rate(line, :count)
 }
 
-spec fn at_home(item: Item, line: Measure) -> Int {
+pub spec fn at_home(item: Item, line: Measure) -> Int {
   item.pantry.weight * item.rate(line, :weight)
     + item.pantry.volume * item.rate(line, :volume)
     + item.pantry.count * item.rate(line, :count)
 }
 
-spec fn in_carts(item: Item, line: Measure) -> Int {
+pub spec fn in_carts(item: Item, line: Measure) -> Int {
   item.ticks_bought(:weight) * item.rate(line, :weight)
     + item.ticks_bought(:volume) * item.rate(line, :volume)
     + item.ticks_bought(:count) * item.rate(line, :count)

@@ -178,7 +178,26 @@ fn State.begin_trip(edit self) {
 }
 
 pub fn State.finish_trip(edit self) {
+  // **DONE.** Every item is unpacked once, and it's only refused if one wouldn't fit in the pantry.
+  claim if succeeds {
+    every name: Name { unpacking.is_unpacked((old self).row(name), @row(name)) }
+  }
+
+  claim succeeds == every name: Name { unpacking.fits_in_pantry((old self).row(name)) }
+
   @is_shopping = false
   @trip += 1
-  for name in @items.all().keys() { @edit_item(name, item => unpacking.unpack(edit item)) }
+  names = @items.all().keys()
+  for done, name in names {
+    invariant every other: Name {
+      if names[..done].has(other) {
+        unpacking.is_unpacked((old self).row(other), @row(other))
+          and unpacking.fits_in_pantry((old self).row(other))
+      } else {
+        @items.row(other) == (old self).items.row(other)
+      }
+    }
+
+    @edit_item(name, item => unpacking.unpack(edit item))
+  }
 }

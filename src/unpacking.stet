@@ -1,15 +1,75 @@
 // What happens to an item when a trip ends. None of it changes what's left to buy.
-import ./balance
+import ./balance { at_home, shortfall }
 import ./item { Item }
-import ./quantity { Measure }
+import ./quantity { max_ticks, Measure }
 import ./rejection { Rejection }
 import ./tally { Stock, Tally, Total }
+
+// Whether `after` is `before` with its trip ended.
+pub spec fn is_unpacked(before: Item, after: Item) -> Bool {
+  after == Item {
+    ..before,
+    shares: after.shares,
+    pantry: after.pantry,
+    purchases: [],
+    lacking_at_start: Tally {},
+  }
+    and if is_used_up(before) {
+      has_only_leftovers(before, after)
+    } else {
+      is_put_away(before, after)
+    }
+}
+
+spec fn is_used_up(item: Item) -> Bool {
+  item.shares.size > 0 and every line: Measure { shortfall(item, line) <= 0 }
+}
+
+// The pantry has all that the shares didn't need, and less than a tick more.
+spec fn has_only_leftovers(before: Item, after: Item) -> Bool {
+  after.shares.size == 0 and every line: Measure {
+    if before.line_for(line) == line {
+      0 <= at_home(after, line) + shortfall(before, line) < before.rate(line, line)
+    }
+  }
+}
+
+spec fn is_put_away(before: Item, after: Item) -> Bool {
+  after.shares == before.shares and every measure: Measure {
+    after.pantry.get(measure) == before.pantry.get(measure) + before.ticks_bought(measure)
+  }
+}
+
+// The pantry holds 200 times the largest quantity, in each measure.
+pub spec fn fits_in_pantry(item: Item) -> Bool {
+  fits(item, :weight) and fits(item, :volume) and fits(item, :count)
+}
+
+spec fn fits(item: Item, measure: Measure) -> Bool {
+  if is_used_up(item) {
+    -shortfall(item, measure) <= 200 * max_ticks * item.rate(measure, measure)
+  } else {
+    item.pantry.get(measure) + item.ticks_bought(measure) <= 200 * max_ticks
+  }
+}
+
+// **DONE.** Ending a trip never changes what's left to buy, and leaves nothing to put back.
+pub proof fn the_list_stays(before: Item, after: Item, line: Measure) {
+  require is_unpacked(before, after) and before.line_for(line) == line
+
+  claim after.line_for(line) == line
+  claim balance.of_line(after, line).step == balance.of_line(before, line).step
+  claim balance.of_line(after, line).to_buy == balance.of_line(before, line).to_buy
+  claim balance.of_line(after, line).spare == 0
+}
 
 // What was bought goes into the pantry. If that covers every share, they count as used up, so that
 // next week's recipes and requests can't rely on the same food. Otherwise they all stay.
 pub fn unpack(edit item: Item) {
-  is_covered = item.lines().all(line => balance.of_line(item, line).to_buy == 0)
-  if is_covered and not item.shares.is_empty() {
+  claim if succeeds { is_unpacked(old item, item) }
+  claim succeeds == fits_in_pantry(old item)
+
+  if is_covered(item) and not item.shares.is_empty() {
     item.pantry = stock_of(line => leftover(item, line))
     item.shares = []
   } else {
@@ -21,10 +81,33 @@ pub fn unpack(edit item: Item) {
   item.lacking_at_start = Tally {}
 }
 
+fn is_covered(item: Item) -> Bool {
+  claim result == every line: Measure { shortfall(item, line) <= 0 }
+
+  prove every line: Measure { item.line_for(line) == line or shortfall(item, line) == 0 }
+  prove every line in item.lines() {
+    (balance.of_line(item, line).to_buy == 0) == (shortfall(item, line) <= 0)
+  }
+
+  item.lines().all(line => balance.of_line(item, line).to_buy == 0)
+}
+
 // In ticks. A conversion may leave part of a tick, which counts as a whole one. If it were dropped,
 // the 4 apples that are left of a bag of 7 wouldn't cover 4 apples, and another bag would be
 // bought.
 fn leftover(item: Item, line: Measure) -> i128 {
+  proved require shortfall(item, line) <= 0
+
+  spec rate = item.rate(line, line)
+  claim result >= 0
+  claim if item.line_for(line) == line {
+    0 <= result * rate + shortfall(item, line) < rate
+  } else {
+    result == 0
+  }
+
+  claim (result <= 200 * max_ticks) == (-shortfall(item, line) <= 200 * max_ticks * rate)
+
   if item.line_for(line) != line { return 0 }
   worth = item.tally_worth(line, item.bought()) - item.tally_worth(line, item.lacking())
   balance.steps_to_cover(worth, item.rate(line, line))
