@@ -133,9 +133,27 @@ pub spec fn Item.without(self, source: Source) -> Item {
   Item { ..self, shares: @shares.filter(share => share.source != source) }
 }
 
+// Whether this is `before` with new shares for one source, and all else as it was.
+pub spec fn Item.has_new_shares(
+  self,
+  before: Item,
+  source: Source,
+  quantities: [Positive],
+) -> Bool {
+  @without(source) == before.without(source)
+    and @shares.filter(share => share.source == source)
+      == quantities.map(quantity => Share { source, quantity })
+}
+
+// Whether the item could have `count` shares for this source, in place of those that it has.
+pub spec fn Item.has_room(self, source: Source, count: Int) -> Bool {
+  @without(source).shares.size + count <= 200
+}
+
 // Replaces what one source needs. With no quantities, that removes its share.
 pub fn Item.set_shares(edit self, source: Source, quantities: [Positive]) {
-  claim succeeds == (old @without(source).shares.size + quantities.size <= max_terms)
+  claim succeeds == (old self).has_room(source, quantities.size)
+  claim if succeeds { @has_new_shares(old self, source, quantities) }
   claim if succeeds {
     @shares == old @without(source).shares + quantities.map(quantity => Share { source, quantity })
   }

@@ -49,6 +49,17 @@ pub fn State.item(self, name: Name) -> Item { @items.get(name) else Item {} }
 // What claims use in place of `item`.
 spec fn State.row(self, name: Name) -> Item { @items.row(name) else Item {} }
 
+// Whether no item but this one differs from `before`.
+spec fn State.differs_only_in(self, before: State, name: Name) -> Bool {
+  every other: Name { other == name or @row(other) == before.row(other) }
+}
+
+spec fn State.item_count(self) -> Int { @items.count_in(:all) }
+
+spec fn State.has_room_for(self, name: Name) -> Bool {
+  @items.row(name) is not none or @item_count() < 2_000
+}
+
 pub fn State.edit_item(edit self, name: Name, make_edit: fn(edit Item) fails Rejection) {
   var item = @item(name)
   make_edit(edit item)
@@ -66,16 +77,74 @@ fn State.items_needed_by(self, source: Source) -> List<Name> {
   @items.all().to_list().filter(((_, item)) => item.has_share(source)).map(((name, _)) => name)
 }
 
+spec fn amounts_of(ingredients: [Ingredient], name: Name) -> [Positive] {
+  ingredients.filter(each => each.item == name).map(each => each.quantity)
+}
+
 // Adds a recipe, or replaces the one that has this name.
 pub fn State.set_recipe(edit self, recipe: Name, ingredients: [Ingredient]) {
+  // **Exactly its share.** The recipe's shares are now its ingredients, and no others have changed.
+  claim if succeeds {
+    every name: Name {
+      @row(name)
+        .has_new_shares((old self).row(name), :recipe(recipe), amounts_of(ingredients, name))
+    }
+  }
+
+  // It's accepted if there's room for its shares, and for every ingredient to be a new item.
+  claim if (old self).item_count() + ingredients.size <= 2_000 and every name: Name {
+    (old self).row(name).has_room(:recipe(recipe), amounts_of(ingredients, name).size)
+  } {
+    succeeds
+  }
+
   source = Source.recipe(recipe)
+  names = @items_touched_by(source, ingredients)
+  prove every name: Name {
+    names.has(name) or @row(name).has_new_shares(@row(name), source, amounts_of(ingredients, name))
+  }
+
+  for done, name in names {
+    invariant every other: Name {
+      if names[..done].has(other) {
+        @row(other).has_new_shares((old self).row(other), source, amounts_of(ingredients, other))
+      } else {
+        @row(other) == (old self).row(other)
+      }
+    }
+
+    invariant @item_count() <= (old self).item_count() + count_among(ingredients, names[..done])
+
+    proof counts_one_more(ingredients, names[..done], name)
+    prove names[..done + 1] == names[..done] + [name]
+    quantities = ingredients.filter(each => each.item == name).map(each => each.quantity)
+    @set_shares(name, source, quantities)
+  }
+}
+
+// Those of the old recipe come first, so that the ones it gives up make room for new ones.
+fn State.items_touched_by(self, source: Source, ingredients: [Ingredient]) -> List<Name> {
+  claim every name: Name {
+    result.has(name)
+      or (amounts_of(ingredients, name).size == 0 and not @row(name).has_share(source))
+  }
+
+  claim every j in 0..result.size { not result[..j].has(result[j]) }
+
   var names = Set.of(@items_needed_by(source))
   for ingredient in ingredients { names.add(ingredient.item) }
+  names.keys()
+}
 
-  for name in names {
-    quantities = ingredients.filter(each => each.item == name).map(each => each.quantity)
-    @edit_item(name, item => item.set_shares(source, quantities))
-  }
+spec fn count_among(ingredients: [Ingredient], names: [Name]) -> Int {
+  ingredients.count(each => names.has(each.item))
+}
+
+proof fn counts_one_more(ingredients: [Ingredient], names: [Name], name: Name) {
+  require not names.has(name)
+
+  claim count_among(ingredients, names + [name])
+    == count_among(ingredients, names) + amounts_of(ingredients, name).size
 }
 
 pub fn State.drop_recipe(edit self, recipe: Name) {
@@ -103,9 +172,21 @@ pub fn State.drop_recipe(edit self, recipe: Name) {
   }
 }
 
+fn State.set_shares(edit self, name: Name, source: Source, quantities: [Positive]) {
+  spec before = (old self).row(name)
+  claim if succeeds { @row(name).has_new_shares(before, source, quantities) }
+  claim @differs_only_in(old self, name)
+  claim @item_count() <= (old self).item_count() + min(quantities.size, 1)
+  claim succeeds
+    == (before.has_room(source, quantities.size)
+      and (quantities.size == 0 or (old self).has_room_for(name)))
+
+  @edit_item(name, item => item.set_shares(source, quantities))
+}
+
 fn State.remove_shares(edit self, name: Name, source: Source) {
   claim succeeds and @row(name) == (old self).row(name).without(source)
-  claim every other: Name { other == name or @row(other) == (old self).row(other) }
+  claim @differs_only_in(old self, name)
 
   @edit_item(name, item => item.set_shares(source, []))
 }
@@ -114,10 +195,24 @@ fn State.remove_shares(edit self, name: Name, source: Source) {
 
 // Replaces this person's request for the item, so it's safe to send twice.
 pub fn State.request(edit self, person: Name, wanted: Ingredient) {
-  @edit_item(wanted.item, item => item.set_shares(:request(person), [wanted.quantity]))
+  // **Nobody else's.** It sets this person's share of this item, whenever there's room for it.
+  spec before = (old self).row(wanted.item)
+  claim if succeeds {
+    @row(wanted.item).has_new_shares(before, :request(person), [wanted.quantity])
+  }
+
+  claim @differs_only_in(old self, wanted.item)
+  claim succeeds == (before.has_room(:request(person), 1) and (old self).has_room_for(wanted.item))
+
+  @set_shares(wanted.item, :request(person), [wanted.quantity])
 }
 
 pub fn State.cancel_request(edit self, person: Name, name: Name) {
+  // **Nobody else's.** It removes this person's share of this item, whenever they have one.
+  claim @row(name) == (old self).row(name).without(:request(person))
+  claim @differs_only_in(old self, name)
+  claim succeeds == (old self).row(name).has_share(:request(person))
+
   if not @item(name).has_share(:request(person)) { fail Rejection.missing }
   @remove_shares(name, :request(person))
 }
