@@ -50,6 +50,11 @@ pub fn Item.needed(self) -> Tally {
 
 // What's needed beyond the pantry. It's negative in a measure that the pantry has more of.
 pub fn Item.lacking(self) -> Tally {
+  claim never panics
+  claim every measure: Measure {
+    result.get(measure) == @ticks_needed(measure) - @pantry.get(measure)
+  }
+
   needed = @needed()
   Tally.of(measure => needed.get(measure) - @pantry.get(measure))
 }
@@ -163,6 +168,21 @@ pub fn Item.set_shares(edit self, source: Source, quantities: [Positive]) {
   others = @shares.filter(share => share.source != source)
   if others.size + quantities.size > max_terms { fail Rejection.full }
   @shares = others + quantities.map(quantity => Share { source, quantity })
+}
+
+// Whether the two have the same shares, pantry and settings, whatever has been bought.
+pub spec fn Item.is_like(self, other: Item) -> Bool {
+  self == Item { ..other, purchases: @purchases, lacking_at_start: @lacking_at_start }
+}
+
+// The item as it is once a trip has begun.
+pub spec fn Item.at_start(self) -> Item { Item { ..self, lacking_at_start: @lacking() } }
+
+pub spec fn Item.without_purchase(self, shopper: Name, id: CheckOffId) -> Item {
+  Item {
+    ..self,
+    purchases: @purchases.filter(got => not (got.shopper == shopper and got.id == id)),
+  }
 }
 
 pub fn Item.add_purchase(edit self, take purchase: Purchase) {

@@ -56,6 +56,11 @@ spec fn State.differs_only_in(self, before: State, name: Name) -> Bool {
 
 spec fn State.item_count(self) -> Int { @items.count_in(:all) }
 
+// How many items there would be, if this were one of them.
+spec fn State.item_count_with(self, name: Name) -> Int {
+  @item_count() + if @items.row(name) is none { 1 } else { 0 }
+}
+
 spec fn State.has_room_for(self, name: Name) -> Bool {
   @items.row(name) is not none or @item_count() < 2_000
 }
@@ -219,6 +224,12 @@ pub fn State.cancel_request(edit self, person: Name, name: Name) {
 
 // ## Check-offs
 
+spec fn State.has_room_to_buy(self, name: Name) -> Bool {
+  @receipts.count_in(:all) < 1_000_000
+    and @row(name).purchases.size < 200
+    and @item_count_with(name) <= 2_000
+}
+
 // Returns false if this check-off has been counted before. The item doesn't have to be on the list,
 // since it may have left it while the shopper had no signal.
 pub fn State.check_off(edit self, shopper: Name, id: CheckOffId, bought: Ingredient) -> Bool {
@@ -231,11 +242,35 @@ pub fn State.check_off(edit self, shopper: Name, id: CheckOffId, bought: Ingredi
 
   claim if old @receipts.row(key) is not none { identical(self, old self) }
 
-  // A new one adds just its own amount to its item's purchases.
+  // **Accepted.** A resend always is, and so is a new one if there's room, whatever the list shows.
+  claim if old @receipts.row(key) is some(receipt) {
+    succeeds == (receipt.bought == bought)
+  } else if (old self).has_room_to_buy(bought.item) {
+    succeeds
+  }
+
+  // A new one adds just its own amount to its item's purchases. If it begins a trip, each item also
+  // notes what it lacked, and nothing else changes.
+  spec purchase_made = Purchase { shopper, id, quantity: bought.quantity }
   claim if succeeds and result {
-    @row(bought.item).purchases
-      == (old self).row(bought.item).purchases
-        + [Purchase { shopper, id, quantity: bought.quantity }]
+    every name: Name {
+      @row(name).is_like((old self).row(name))
+        and @row(name).purchases
+          == (old self).row(name).purchases + if name == bought.item { [purchase_made] } else { [] }
+        and @row(name).lacking_at_start
+          == if old @is_shopping {
+            (old self).row(name).lacking_at_start
+          } else {
+            (old self).row(name).lacking()
+          }
+    }
+  }
+
+  claim if succeeds and result {
+    @receipts.row(key) == Receipt { bought, trip: @trip }
+      and @receipts.differs_only_at(old @receipts, key)
+      and @is_shopping
+      and @trip == old @trip
   }
 
   if @receipts.get((shopper, id)) is some(receipt) {
@@ -253,6 +288,15 @@ pub fn State.check_off(edit self, shopper: Name, id: CheckOffId, bought: Ingredi
 
 // Takes back one of this shopper's check-offs. Its receipt stays, so a resend can't bring it back.
 pub fn State.undo(edit self, shopper: Name, id: CheckOffId) {
+  spec found = old @receipts.row((shopper, id))
+  claim succeeds == (found is some(receipt) and receipt.trip == old @trip)
+
+  // **Only their own.** The purchase with this shopper and id goes, and nothing else changes.
+  claim if succeeds and found is some(receipt) {
+    @row(receipt.bought.item) == (old self).row(receipt.bought.item).without_purchase(shopper, id)
+      and @differs_only_in(old self, receipt.bought.item)
+  }
+
   receipt = @receipts.get((shopper, id)) else fail Rejection.missing
   if receipt.trip != @trip { fail Rejection.trip_over }
   @edit_item(receipt.bought.item, item => item.remove_purchase(shopper, id))
@@ -262,11 +306,22 @@ pub fn State.undo(edit self, shopper: Name, id: CheckOffId) {
 
 // A trip begins with its first check-off.
 fn State.begin_trip(edit self) {
-  claim every name: Name { @row(name).purchases == (old self).row(name).purchases }
+  claim succeeds and @is_shopping
+  claim every name: Name { @row(name) == (old self).row(name).at_start() }
+  claim every name: Name { @item_count_with(name) <= (old self).item_count_with(name) }
 
   @is_shopping = true
-  for name in @items.all().keys() {
-    invariant every other: Name { @row(other).purchases == (old self).row(other).purchases }
+  names = @items.all().keys()
+  for done, name in names {
+    invariant every other: Name {
+      if names[..done].has(other) {
+        @row(other) == (old self).row(other).at_start()
+      } else {
+        @items.row(other) == (old self).items.row(other)
+      }
+    }
+
+    invariant every other: Name { @item_count_with(other) <= (old self).item_count_with(other) }
 
     @edit_item(name, item => { item.lacking_at_start = item.lacking() })
   }
