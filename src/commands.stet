@@ -1,10 +1,69 @@
 // Carries out the requests that change something. Nothing here waits, so its tests need no server.
+import ./item { Item, Purchase, Source }
 import ./names { Name }
 import ./protocol { Command }
-import ./state { State }
+import ./quantity { Measure }
+import ./state { Ingredient, State }
+import ./unpacking
 
-// Returns the reply.
+// Returns the reply. Every change to the saved data is made here, so these claims also hold a
+// command that's added later to leaving alone whatever isn't its own.
 pub fn run(edit state: State, person: Name, command: Command) -> Text {
+  // **Nobody else's.** A share is only changed by its own recipe or its own person, or by DONE.
+  claim if succeeds and command is not :finish_trip {
+    every name: Name {
+      every source: Source {
+        is_about(command, person, name, source)
+          or state.row(name).shares_of(source) == (old state).row(name).shares_of(source)
+      }
+    }
+  }
+
+  // **Never lost.** A purchase stays until its own shopper undoes it, or DONE unpacks it.
+  claim if succeeds and command is not :finish_trip {
+    every name: Name {
+      every got in (old state).row(name).purchases {
+        state.row(name).purchases.has(got)
+          or (command is :undo(id) and got.id == id and got.shopper == person)
+      }
+    }
+  }
+
+  claim if succeeds and command is :finish_trip {
+    every name: Name {
+      unpacking.is_unpacked((old state).row(name), state.row(name))
+    }
+  }
+
+  // **Confirmed.** A check-off that's told "OK" is now a purchase. Nothing else ever adds one.
+  claim if succeeds and command is :check_off(id, bought) {
+    if result == "OK\n" {
+      state.row(bought.item).purchases
+        .has(Purchase { shopper: person, id, quantity: bought.quantity })
+    } else {
+      result == "OK repeat\n"
+        and (old state).has_receipt(person, id)
+        and identical(state, old state)
+    }
+  }
+
+  claim if succeeds {
+    every name: Name {
+      every got in state.row(name).purchases {
+        (old state).row(name).purchases.has(got)
+          or (got.shopper == person
+            and command == :check_off(got.id, Ingredient { item: name, quantity: got.quantity }))
+      }
+    }
+  }
+
+  // **As given.** An item's pantry and settings are what the household last said, DONE aside.
+  claim if succeeds and command is not :finish_trip {
+    every name: Name {
+      has_given_settings(command, name, (old state).row(name), state.row(name))
+    }
+  }
+
   match command {
     :set_recipe(recipe, ingredients) => state.set_recipe(recipe, ingredients)
     :drop_recipe(recipe) => state.drop_recipe(recipe)
@@ -21,4 +80,39 @@ pub fn run(edit state: State, person: Name, command: Command) -> Text {
   }
 
   "OK\n"
+}
+
+spec fn is_about(command: Command, person: Name, name: Name, source: Source) -> Bool {
+  match command {
+    :set_recipe(recipe, _) | :drop_recipe(recipe) => source == :recipe(recipe)
+    :request(wanted) => source == :request(person) and name == wanted.item
+    :cancel_request(item) => source == :request(person) and name == item
+    else => false
+  }
+}
+
+spec fn has_given_settings(command: Command, name: Name, before: Item, after: Item) -> Bool {
+  package = if command is :set_package(item, given) and item == name {
+    given
+  } else {
+    before.package
+  }
+
+  conversion = if command is :set_conversion(item, given) and item == name {
+    given
+  } else {
+    before.conversion
+  }
+
+  aisle = if command is :set_aisle(item, given) and item == name { given } else { before.aisle }
+  is_pantry_right = if command is :set_pantry(item, given) and item == name {
+    every measure: Measure { after.pantry.get(measure) == given.ticks_in(measure) }
+  } else {
+    after.pantry == before.pantry
+  }
+
+  after.package == package
+    and after.conversion == conversion
+    and after.aisle == aisle
+    and is_pantry_right
 }

@@ -133,9 +133,29 @@ pub fn Item.tally_worth(self, line: Measure, amounts: Tally) -> i128 {
 
 pub fn Item.has_share(self, source: Source) -> Bool { @shares.any(share => share.source == source) }
 
+pub spec fn Item.shares_of(self, source: Source) -> [Share] {
+  @shares.filter(share => share.source == source)
+}
+
 // The item with this source's shares gone, and all else as it was.
 pub spec fn Item.without(self, source: Source) -> Item {
+  claim every other: Source {
+    other == source or result.shares_of(other) == @shares_of(other)
+  }
+
+  proof others_stay(@shares, source)
+
   Item { ..self, shares: @shares.filter(share => share.source != source) }
+}
+
+proof fn others_stay(shares: [Share], source: Source) {
+  claim every other: Source {
+    other == source
+      or shares.filter(share => share.source != source).filter(share => share.source == other)
+        == shares.filter(share => share.source == other)
+  }
+
+  if shares.size > 0 { others_stay(shares[..shares.size - 1], source) }
 }
 
 // Whether this is `before` with new shares for one source, and all else as it was.
@@ -146,8 +166,7 @@ pub spec fn Item.has_new_shares(
   quantities: [Positive],
 ) -> Bool {
   @without(source) == before.without(source)
-    and @shares.filter(share => share.source == source)
-      == quantities.map(quantity => Share { source, quantity })
+    and @shares_of(source) == quantities.map(quantity => Share { source, quantity })
 }
 
 // Whether the item could have `count` shares for this source, in place of those that it has.

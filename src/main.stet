@@ -12,6 +12,9 @@ import ./names { Name }
 import ./state { database }
 import ./talk
 
+// The saved data only changes by a command, so what's proved of `commands.run` covers every change.
+claim never uses saved_state.Database.change except [talk.save]
+
 data Options is cli.Cli {
   listen: net.Address,  // where phones connect
   data: cli.File?,      // the folder that holds the list (data by default)

@@ -47,7 +47,7 @@ pub fn State.new() -> State { State {} }
 pub fn State.item(self, name: Name) -> Item { @items.get(name) else Item {} }
 
 // What claims use in place of `item`.
-spec fn State.row(self, name: Name) -> Item { @items.row(name) else Item {} }
+pub spec fn State.row(self, name: Name) -> Item { @items.row(name) else Item {} }
 
 // Whether no item but this one differs from `before`.
 spec fn State.differs_only_in(self, before: State, name: Name) -> Bool {
@@ -223,6 +223,10 @@ pub fn State.cancel_request(edit self, person: Name, name: Name) {
 }
 
 // ## Check-offs
+
+pub spec fn State.has_receipt(self, shopper: Name, id: CheckOffId) -> Bool {
+  @receipts.row((shopper, id)) is not none
+}
 
 spec fn State.has_room_to_buy(self, name: Name) -> Bool {
   @receipts.count_in(:all) < 1_000_000

@@ -9,7 +9,7 @@ import server/rules
 import ./commands
 import ./listing
 import ./names { Name }
-import ./protocol
+import ./protocol { Command }
 import ./queries
 import ./rejection { Rejection }
 import ./state { database }
@@ -91,9 +91,13 @@ fn read_line_or_news(edit connection: listener.Connection, screen: Screen) -> Li
 fn respond(person: Name, line: [u8]) -> Text {
   match protocol.parse(line) {
     :query(query) => queries.answer(database.state(), query)
-    :command(command) =>
-      database.change(rules.no_caller(), (state, _) => commands.run(edit state, person, command))
+    :command(command) => save(person, command)
   }
+}
+
+// Returns the command's reply, once its change is on disk.
+fn save(person: Name, command: Command) -> Text {
+  database.change(rules.no_caller(), (state, _) => commands.run(edit state, person, command))
 }
 
 pub fn send_goodbye(socket: net.Conn, reason: listener.EndReason) {
