@@ -33,13 +33,40 @@ pub State is saved_state.Stored {
 
   fn rules(before: State, after: State, edit tx: saved_state.Tx) {
     receipts_are_kept = after.receipts.all_old_rows(before.receipts, _ => false)
-    tx.guard_rule("a receipt is never changed or removed", receipts_are_kept)
+    kept = tx.keeps_rule("a receipt is never changed or removed", receipts_are_kept)
+    proved require kept
+
+    // These never run, since they'd have to read every purchase.
+    if not tx.skips_proof {
+      proved require if before.counts_once() { after.counts_once() }
+
+      // Phones look at the list again when the revision moves.
+      proved require after.revision > before.revision
+    }
   }
 }
 
 pub const database = saved_state.Database<State>.new()
 
 pub fn State.new() -> State { State {} }
+
+// **Once.** Every purchase is just what its receipt says, from this trip, and is there only once.
+spec fn State.counts_once(self) -> Bool {
+  every name: Name {
+    every got in @row(name).purchases {
+      @receipts.row((got.shopper, got.id))
+        == Receipt { bought: Ingredient { item: name, quantity: got.quantity }, trip: @trip }
+    } and has_no_repeats(@row(name).purchases)
+  }
+}
+
+spec fn has_no_repeats(purchases: [Purchase]) -> Bool {
+  every j in 0..purchases.size {
+    every i in 0..j { purchases[i] != purchases[j] }
+  }
+}
+
+pub proof fn a_new_household_counts_once() { claim State.new().counts_once() }
 
 // ## Items
 
