@@ -138,9 +138,64 @@ pub proof fn a_double_is_spare(seen: Item, now: Item, a: Purchase, b: Purchase, 
   prove shortfall(now, line) == shortfall(seen, line) - 2 * shown.to_buy * size
 }
 
-// Purchases that come to `count` steps of a line add just that to its carts.
+// A check-off of `count` steps arrives, whatever has happened to the item since its shopper looked.
+// It covers that many of those that are still to buy, and every one beyond them is spare.
+pub proof fn a_late_check_off_covers_its_steps(
+  before: Item,
+  now: Item,
+  got: Purchase,
+  line: Measure,
+  count: Size,
+) {
+  require before.line_for(line) == line
+  require got.quantity.unit == of_line(before, line).step.unit
+    and got.quantity.parts == count * of_line(before, line).step.parts
+  require now.is_like(before) and now.purchases == before.purchases + [got]
+
+  spec was = of_line(before, line)
+  claim of_line(now, line).to_buy == max(was.to_buy - count, 0)
+  claim of_line(now, line).spare == was.spare + max(count - was.to_buy, 0)
+
+  spec size = before.worth(line, was.step)
+  prove every measure: Measure {
+    got.quantity.ticks_in(measure) == count * was.step.ticks_in(measure)
+  }
+
+  steps_add_up(before, now, line, was.step, count)
+  prove now.worth(line, of_line(now, line).step) == size
+  prove needed(now, line) == needed(before, line)
+  prove shortfall(now, line) == shortfall(before, line) - count * size
+}
+
+// The same for a check-off in any unit, as when the package has changed since its shopper looked.
+// It covers just its own amount. If nothing was left to buy, all of its whole steps are spare.
+pub proof fn a_late_check_off_covers_its_amount(
+  before: Item,
+  now: Item,
+  got: Purchase,
+  line: Measure,
+) {
+  require before.line_for(line) == line
+  require now.is_like(before) and now.purchases == before.purchases + [got]
+
+  spec was = of_line(before, line)
+  spec size = before.worth(line, was.step)
+  spec amount = before.worth(line, got.quantity)
+  claim shortfall(now, line) == shortfall(before, line) - amount
+  claim if was.to_buy == 0 { (of_line(now, line).spare - was.spare + 1) * size > amount }
+
+  prove every measure: Measure {
+    now.ticks_bought(measure) == before.ticks_bought(measure) + 1 * got.quantity.ticks_in(measure)
+  }
+
+  steps_add_up(before, now, line, got.quantity, 1)
+  prove now.worth(line, of_line(now, line).step) == size
+  prove needed(now, line) == needed(before, line)
+}
+
+// Purchases that come to `count` times a quantity add just its worth to a line's carts.
 proof fn steps_add_up(seen: Item, now: Item, line: Measure, step: Quantity, count: Int) {
-  require have_same_settings(seen, now) and step.unit.measure == line
+  require have_same_settings(seen, now)
   require every measure: Measure {
     now.ticks_bought(measure) == seen.ticks_bought(measure) + count * step.ticks_in(measure)
   }
@@ -149,7 +204,7 @@ proof fn steps_add_up(seen: Item, now: Item, line: Measure, step: Quantity, coun
   claim now.worth(line, step) == seen.worth(line, step)
     and at_home(now, line) == at_home(seen, line)
   claim in_carts(now, line) == in_carts(seen, line) + count * seen.worth(line, step) by {
-    cases line
+    cases step.unit.measure
   }
 }
 

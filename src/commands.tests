@@ -212,6 +212,28 @@ test "a second purchase goes toward what has been added since" {
   expect home.list().is_empty()
 }
 
+test "a late double is found, whatever has changed since its shopper looked" {
+  var home = after(["PACK 1 l milk", "RECIPE a: 1.5 l milk", "ann> GOT 1 2 l milk"])
+  (change, notice) = each(
+    ("RECIPE b: 1 l milk", "DOUBLE 1 l milk, ann, bob"),
+    ("DROP a", "DOUBLE 4 l milk, ann, bob"),
+    ("HAVE 1 l milk", "DOUBLE 3 l milk, ann, bob"),
+    ("PACK 1 quart milk", "DOUBLE 2 quart milk, ann, bob"),
+    ("cook> GOT 1 1 l milk", "DOUBLE 3 l milk, ann, bob, cook"),
+    ("DONE", "SPARE 2 l milk, bob"),
+  )
+  home.tell([change, "bob> GOT 1 2 l milk"])
+  expect home.list() == [notice]
+}
+
+test "too much is only pointed out once a whole package could go back" {
+  var home =
+    after(["PACK 1 l milk", "WANT 1 l milk", "ann> GOT 1 1 l milk", "bob> GOT 1 0.5 l milk"])
+  expect home.list().is_empty()
+  home.tell(["bob> GOT 2 0.5 l milk"])
+  expect home.list() == ["DOUBLE 1 l milk, ann, bob"]
+}
+
 test "a late check-off of something that's no longer needed is spare, and not a double" {
   home =
     after(["RECIPE a: 2 each lime", "DROP a", "ann> GOT 1 1 each lime", "ann> GOT 2 1 each lime"])
