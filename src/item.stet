@@ -87,10 +87,29 @@ pub fn Item.lines(self) -> List<Measure> {
   Measure.all.filter(line => @line_for(line) == line)
 }
 
-// Who has bought any of what's counted on a line, in the order of their names.
+// Whether these are just the people who have bought any of what's counted on a line, once each.
+pub spec fn Item.was_bought_by(self, line: Measure, shoppers: [Name]) -> Bool {
+  every person: Name {
+    shoppers.count_of(person) == Int(
+      @purchases.any(got => got.shopper == person and @line_for(got.quantity.unit.measure) == line)
+    )
+  }
+}
+
+// They're in the order of their names.
 pub fn Item.shoppers_of(self, line: Measure) -> List<Name> {
+  claim @was_bought_by(line, result)
+
   var shoppers = List<Name>()
-  for purchase in @purchases {
+  for done, purchase in @purchases {
+    invariant every person: Name {
+      shoppers.count_of(person) == Int(
+        @purchases[..done].any(
+          got => got.shopper == person and @line_for(got.quantity.unit.measure) == line
+        )
+      )
+    }
+
     if @line_for(purchase.quantity.unit.measure) == line { shoppers.push_unique(purchase.shopper) }
   }
 

@@ -3,59 +3,229 @@
 // Notices are worked out from the state, as the rest is. So a phone that was out of signal misses
 // none, and each goes away once it no longer applies.
 import ./balance { Balance }
-import ./item { Aisle, Item }
+import ./item { Aisle, Item, Purchase }
 import ./names { Name }
+import ./quantity { Measure }
 import ./state { State }
 
+type Kind = buy | extra | too_much
+
+// One line of the text. Only a notice of too much names the shoppers.
+data Entry {
+  kind: Kind,
+  name: Name,
+  aisle: Aisle?,
+  measure: Measure,
+  amounts: Balance,
+  shoppers: List<Name> = [],
+}
+
 pub fn text_of(state: State) -> Text {
-  var to_buy = List<Text>(), notices = List<Text>()
-  for (name, item) in in_aisle_order(state.items.all().to_list()) {
-    for measure in item.lines() {
-      line = balance.of_line(item, measure)
-      if line.to_buy > 0 { to_buy.push(buy_line(name, item.aisle, line)) }
-      if state.is_shopping and line.extra > 0 {
-        notices.push("EXTRA {line.step.text_times(line.extra)} {name}")
-      }
+  // Phones get a heading that counts the entries, and then each entry's line.
+  claim result.bytes
+    == "LIST {entries_of(state).size}\n".bytes
+      + entries_of(state).flat_map(entry => "{entry.text()}\n".bytes)
 
-      if line.spare > 0 {
-        notices.push(spare_line(name, item.shoppers_of(measure), line))
+  block("LIST", entries_of(state).map(entry => entry.text()))
+}
+
+// ## What the list has
+
+spec fn is_due(item: Item, is_shopping: Bool, measure: Measure, kind: Kind) -> Bool {
+  item.line_for(measure) == measure and match kind {
+    :buy => balance.of_line(item, measure).to_buy > 0
+    :extra => is_shopping and balance.of_line(item, measure).extra > 0
+    :too_much => balance.of_line(item, measure).spare > 0
+  }
+}
+
+spec fn times_listed(entries: [Entry], name: Name, measure: Measure, kind: Kind) -> Int {
+  entries.count(entry => entry.name == name and entry.measure == measure and entry.kind == kind)
+}
+
+spec fn Entry.is_true_of(self, item: Item) -> Bool {
+  item.line_for(@measure) == @measure
+    and @amounts == balance.of_line(item, @measure)
+    and @aisle == item.aisle
+    and (@kind != :too_much or item.was_bought_by(@measure, @shoppers))
+}
+
+// What's to buy comes before the notices. Each goes by aisle, and ends with what has none.
+spec fn may_precede(a: Entry, b: Entry) -> Bool {
+  if (a.kind == :buy) != (b.kind == :buy) { return a.kind == :buy }
+  later = b.aisle else return true
+  a.aisle is some(earlier) and earlier <= later
+}
+
+fn entries_of(state: State) -> List<Entry> {
+  // **Once each.** Every line and notice that's due is there once, and no other is.
+  claim every name: Name {
+    every measure: Measure {
+      every kind: Kind {
+        times_listed(result, name, measure, kind)
+          == Int(is_due(state.row(name), state.is_shopping, measure, kind))
       }
     }
   }
 
-  block("LIST", to_buy + notices)
+  claim every entry in result { entry.is_true_of(state.row(entry.name)) }
+
+  // **Aisle order.**
+  claim every i in 1..result.size { may_precede(result[i - 1], result[i]) }
+
+  var entries = List<Entry>()
+  names = state.items.all().keys()
+  for done, name in names {
+    invariant every other: Name {
+      every measure: Measure {
+        every kind: Kind {
+          times_listed(entries, other, measure, kind) == Int(
+            names[..done].has(other) and is_due(state.row(other), state.is_shopping, measure, kind)
+          )
+        }
+      }
+    }
+
+    invariant every entry in entries { entry.is_true_of(state.row(entry.name)) }
+
+    entries += item_entries(name, state.item(name), state.is_shopping)
+  }
+
+  // The sort is stable, so each aisle stays in the order of its names.
+  entries.sort_by(entry => (entry.kind != :buy, place_of(entry.aisle)))
+  entries
 }
 
-// Items with no aisle come last. The sort is stable, so each aisle stays in the order of its names.
-fn in_aisle_order(take items: List<(Name, Item)>) -> List<(Name, Item)> {
-  claim is_permutation(result, old items)
-  claim every i in 1..result.size {
-    if result[i].1.aisle is some(aisle) {
-      result[i - 1].1.aisle is some(earlier) and earlier <= aisle
+fn place_of(aisle: Aisle?) -> Int {
+  if aisle is some(number) { number } else { Int.max_value() }
+}
+
+fn item_entries(name: Name, item: Item, is_shopping: Bool) -> List<Entry> {
+  claim every other: Name {
+    every measure: Measure {
+      every kind: Kind {
+        times_listed(result, other, measure, kind)
+          == Int(other == name and is_due(item, is_shopping, measure, kind))
+      }
     }
   }
 
-  items.sort_by(((_, item)) => place_of(item))
-  items
+  claim every entry in result { entry.name == name and entry.is_true_of(item) }
+
+  line_entries(name, item, is_shopping, :weight)
+    + line_entries(name, item, is_shopping, :volume)
+    + line_entries(name, item, is_shopping, :count)
 }
 
-fn place_of(item: Item) -> Int {
-  if item.aisle is some(number) { number } else { Int.max_value() }
+fn line_entries(name: Name, item: Item, is_shopping: Bool, line: Measure) -> List<Entry> {
+  claim every other: Name {
+    every measure: Measure {
+      every kind: Kind {
+        times_listed(result, other, measure, kind)
+          == Int(other == name and measure == line and is_due(item, is_shopping, line, kind))
+      }
+    }
+  }
+
+  claim every entry in result { entry.name == name and entry.is_true_of(item) }
+
+  if item.line_for(line) != line { return [] }
+  amounts = balance.of_line(item, line)
+  entry = Entry { kind: :buy, name, aisle: item.aisle, measure: line, amounts }
+  var entries = List<Entry>()
+  if amounts.to_buy > 0 { entries.push(entry) }
+  if is_shopping and amounts.extra > 0 { entries.push(Entry { ..entry, kind: :extra }) }
+  if amounts.spare > 0 {
+    entries.push(Entry { ..entry, kind: :too_much, shoppers: item.shoppers_of(line) })
+  }
+
+  entries
 }
 
-fn buy_line(name: Name, aisle: Aisle?, line: Balance) -> Text {
-  packages: Text = if line.is_packaged { "{line.to_buy} x {line.step.text()}" } else { "loose" }
-  place: Text = if aisle is some(number) { "aisle {number}" } else { "no aisle" }
-  "BUY {line.step.text_times(line.to_buy)} {name}, {packages}, {place}"
+// **Told.** If two people have bought a thing, and a package of it could go back and leave enough,
+// then the list has a DOUBLE that names them both. It doesn't matter how that came about.
+pub proof fn a_double_is_told(state: State, name: Name, line: Measure, a: Purchase, b: Purchase) {
+  spec item = state.row(name)
+
+  require item.purchases.has(a) and item.purchases.has(b) and a.shopper != b.shopper
+  require item.line_for(a.quantity.unit.measure) == line
+    and item.line_for(b.quantity.unit.measure) == line
+
+  spec size = item.worth(line, balance.of_line(item, line).step)
+
+  require balance.in_carts(item, line) >= size and balance.shortfall(item, line) + size <= 0
+
+  claim any entry in entries_of(state) {
+    entry.name == name
+      and entry.measure == line
+      and entry.word() == "DOUBLE"
+      and entry.shoppers.has(a.shopper)
+      and entry.shoppers.has(b.shopper)
+  }
+
+  spec entries = entries_of(state)
+  prove times_listed(entries, name, line, :too_much) == 1
+  spec found = entries.first_where(
+    entry => entry.name == name and entry.measure == line and entry.kind == :too_much
+  )
+  prove found is not none
+  if found is some(entry) {
+    prove item.was_bought_by(line, entry.shoppers)
+    prove entry.shoppers.count_of(a.shopper) == 1 and entry.shoppers.count_of(b.shopper) == 1
+    prove entry.shoppers.has(a.shopper) and entry.shoppers.has(b.shopper)
+    prove entry.shoppers.size >= 2
+    prove entry.word() == "DOUBLE"
+  }
 }
 
-fn spare_line(name: Name, shoppers: [Name], line: Balance) -> Text {
-  kind = if shoppers.size > 1 { "DOUBLE" } else { "SPARE" }
-  "{kind} {line.step.text_times(line.spare)} {name}, {shoppers.join(", ")}"
+// ## How it's written
+
+spec fn Entry.word(self) -> Str {
+  match @kind {
+    :buy => "BUY"
+    :extra => "EXTRA"
+    :too_much => if @shoppers.size >= 2 { "DOUBLE" } else { "SPARE" }
+  }
+}
+
+fn Entry.text(self) -> Text {
+  // It begins with its kind, its own amount and its item, which is what a phone checks off.
+  claim if @kind == :buy {
+    result.starts_with("BUY {@amounts.step.text_times(@amounts.to_buy)} {@name}, ")
+  }
+
+  claim if @kind == :extra {
+    result == "EXTRA {@amounts.step.text_times(@amounts.extra)} {@name}"
+  }
+
+  claim if @kind == :too_much {
+    result.starts_with("{@word()} {@amounts.step.text_times(@amounts.spare)} {@name}, ")
+  }
+
+  step = @amounts.step
+  match @kind {
+    :buy => {
+      packages: Text = if @amounts.is_packaged {
+        "{@amounts.to_buy} x {step.text()}"
+      } else {
+        "loose"
+      }
+
+      place: Text = if @aisle is some(number) { "aisle {number}" } else { "no aisle" }
+      "BUY {step.text_times(@amounts.to_buy)} {@name}, {packages}, {place}"
+    }
+    :extra => "EXTRA {step.text_times(@amounts.extra)} {@name}"
+    :too_much => {
+      word = if @shoppers.size > 1 { "DOUBLE" } else { "SPARE" }
+      "{word} {step.text_times(@amounts.spare)} {@name}, {@shoppers.join(", ")}"
+    }
+  }
 }
 
 // A heading with a count, and then that many lines.
 pub fn block(heading: Str, lines: [Text]) -> Text {
+  claim result.bytes == "{heading} {lines.size}\n".bytes + lines.flat_map(line => "{line}\n".bytes)
+
   var text = "{heading} {lines.size}\n"
   for line in lines { text.add("{line}\n") }
   text

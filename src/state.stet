@@ -71,7 +71,11 @@ pub proof fn a_new_household_counts_once() { claim State.new().counts_once() }
 // ## Items
 
 // An item that nobody has mentioned is blank.
-pub fn State.item(self, name: Name) -> Item { @items.get(name) else Item {} }
+pub fn State.item(self, name: Name) -> Item {
+  claim result == @row(name)
+
+  @items.get(name) else Item {}
+}
 
 // What claims use in place of `item`.
 pub spec fn State.row(self, name: Name) -> Item { @items.row(name) else Item {} }
