@@ -1,6 +1,7 @@
 // Works out how much of an item is left to buy, or was bought in excess. An item has a line on the
 // list for each measure that it's needed in, except that a conversion joins two of them.
 import ./item { Item, Purchase }
+import ./numbers
 import ./quantity { Measure, Quantity }
 
 // One line's amounts, counted in steps. A step is a package, or else 1 g, 1 ml or one thing.
@@ -35,15 +36,23 @@ pub spec fn in_carts(item: Item, line: Measure) -> Int {
     + item.ticks_bought(:count) * item.rate(line, :count)
 }
 
+spec fn lacked_at_start(item: Item, line: Measure) -> Int {
+  item.lacking_at_start.weight * item.rate(line, :weight)
+    + item.lacking_at_start.volume * item.rate(line, :volume)
+    + item.lacking_at_start.count * item.rate(line, :count)
+}
+
 pub fn of_line(item: Item, line: Measure) -> Balance {
   require item.line_for(line) == line
 
   claim never panics
   claim result.step.unit.measure == line
   claim if item.package is some(sold) and sold.unit.measure == line {
-    result.step == sold
+    result.is_packaged and result.step == sold
   } else {
-    result.step == Quantity.one(line.base_unit)
+    not result.is_packaged
+      and result.step.unit == line.base_unit
+      and result.step.parts == numbers.one
   }
 
   spec size = item.worth(line, result.step)
@@ -62,6 +71,13 @@ pub fn of_line(item: Item, line: Measure) -> Balance {
   // **Extras.** Whatever is left of a line that has been checked off is pointed out.
   claim 0 <= result.extra <= result.to_buy
   claim if in_carts(item, line) > 0 { result.extra == result.to_buy }
+
+  // Of any other line, it's the steps beyond those that would have done when the trip began.
+  spec expected_steps = result.to_buy - result.extra
+  claim if in_carts(item, line) == 0 {
+    (result.extra == 0 or expected_steps * size >= lacked_at_start(item, line))
+      and (expected_steps == 0 or (expected_steps - 1) * size < lacked_at_start(item, line))
+  }
 
   package = item.package_for(line)
   step = package else Quantity.one(line.base_unit)
@@ -165,6 +181,61 @@ pub proof fn a_late_check_off_covers_its_steps(
   prove now.worth(line, of_line(now, line).step) == size
   prove needed(now, line) == needed(before, line)
   prove shortfall(now, line) == shortfall(before, line) - count * size
+
+  // Once the amounts are known, the rest is arithmetic.
+  spec short = shortfall(before, line)
+  spec carts = in_carts(before, line)
+  spec to_buy = max(was.to_buy - count, 0)
+  spec spare = was.spare + max(count - was.to_buy, 0)
+  steps_shift(was.to_buy, was.spare, size, short, carts, count)
+  steps_are_unique(
+    of_line(now, line).to_buy,
+    of_line(now, line).spare,
+    to_buy,
+    spare,
+    size,
+    short - count * size,
+    carts + count * size,
+  )
+}
+
+// What `of_line` claims of its two counts.
+spec fn are_steps(to_buy: Int, spare: Int, size: Int, short: Int, carts: Int) -> Bool {
+  size > 0
+    and to_buy >= 0
+    and spare >= 0
+    and to_buy * size >= short
+    and (to_buy == 0 or (to_buy - 1) * size < short)
+    and spare * size <= carts
+    and (spare == 0 or short + spare * size <= 0)
+    and (short + (spare + 1) * size > 0 or (spare + 1) * size > carts)
+}
+
+proof fn steps_shift(to_buy: Int, spare: Int, size: Int, short: Int, carts: Int, count: Int) {
+  require are_steps(to_buy, spare, size, short, carts) and count >= 0
+
+  claim are_steps(
+    max(to_buy - count, 0),
+    spare + max(count - to_buy, 0),
+    size,
+    short - count * size,
+    carts + count * size,
+  )
+}
+
+proof fn steps_are_unique(
+  to_buy: Int,
+  spare: Int,
+  other_to_buy: Int,
+  other_spare: Int,
+  size: Int,
+  short: Int,
+  carts: Int,
+) {
+  require are_steps(to_buy, spare, size, short, carts)
+  require are_steps(other_to_buy, other_spare, size, short, carts)
+
+  claim to_buy == other_to_buy and spare == other_spare
 }
 
 // The same for a check-off in any unit, as when the package has changed since its shopper looked.
@@ -185,7 +256,7 @@ pub proof fn a_late_check_off_covers_its_amount(
   claim if was.to_buy == 0 { (of_line(now, line).spare - was.spare + 1) * size > amount }
 
   prove every measure: Measure {
-    now.ticks_bought(measure) == before.ticks_bought(measure) + 1 * got.quantity.ticks_in(measure)
+    now.ticks_bought(measure) == before.ticks_bought(measure) + got.quantity.ticks_in(measure)
   }
 
   steps_add_up(before, now, line, got.quantity, 1)

@@ -74,6 +74,12 @@ pub fn Item.package_for(self, measure: Measure) -> Positive? {
 // The measure of the line that amounts in `measure` are counted on. The two measures of a
 // conversion share a line, which is the package's, or else the one that it converts to.
 pub fn Item.line_for(self, measure: Measure) -> Measure {
+  // The other claims all use this function, so these say what it has to be.
+  claim if not @converts(measure) { result == measure } else { @converts(result) }
+  claim if @package is some(sold) and @converts(measure) and @converts(sold.unit.measure) {
+    result == sold.unit.measure
+  }
+
   Conversion { from, to } = @conversion else return measure
   if measure != from.unit.measure and measure != to.unit.measure { return measure }
   if @package_for(from.unit.measure) is none { to.unit.measure } else { from.unit.measure }
@@ -132,6 +138,8 @@ pub fn Item.rate(self, line: Measure, measure: Measure) -> Ticks {
 }
 
 pub fn Item.worth(self, line: Measure, quantity: Quantity) -> i128 {
+  claim result == quantity.parts * quantity.unit.ticks_per_part * @rate(line, quantity.unit.measure)
+
   i128(quantity.ticks()) * @rate(line, quantity.unit.measure)
 }
 
@@ -150,7 +158,11 @@ pub fn Item.tally_worth(self, line: Measure, amounts: Tally) -> i128 {
     + amounts.count * @rate(line, :count)
 }
 
-pub fn Item.has_share(self, source: Source) -> Bool { @shares.any(share => share.source == source) }
+pub fn Item.has_share(self, source: Source) -> Bool {
+  claim result == (@shares_of(source).size > 0)
+
+  @shares.any(share => share.source == source)
+}
 
 pub spec fn Item.shares_of(self, source: Source) -> [Share] {
   @shares.filter(share => share.source == source)

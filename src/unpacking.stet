@@ -85,10 +85,6 @@ fn is_covered(item: Item) -> Bool {
   claim result == every line: Measure { shortfall(item, line) <= 0 }
 
   prove every line: Measure { item.line_for(line) == line or shortfall(item, line) == 0 }
-  prove every line in item.lines() {
-    (balance.of_line(item, line).to_buy == 0) == (shortfall(item, line) <= 0)
-  }
-
   item.lines().all(line => balance.of_line(item, line).to_buy == 0)
 }
 
