@@ -15,6 +15,10 @@ import ./talk
 // The saved data only changes by a command, so what's proved of `commands.run` covers every change.
 claim never uses saved_state.Database.change except [talk.save]
 
+// It's only read or changed for a connection, which has to sign in first.
+claim never uses saved_state.Database.state except [talk.handle_connection]
+claim never uses talk.serve except [talk.handle_connection]
+
 data Options is cli.Cli {
   listen: net.Address,  // where phones connect
   data: cli.File?,      // the folder that holds the list (data by default)

@@ -38,6 +38,19 @@ test "a stranger can't read or change the list" {
   })
 }
 
+test "a stranger is sent the same, whatever is on the list and however it changes" {
+  with_server(() => {
+    _ = sign_in("cook")
+    _ = send("cook", each("PING\n", "RECIPE cake: 1 kg sugar\nGOT 1 2 kg sugar\n"))
+    (unfinished, reason) = each(("", "hello_first"), ("HELLO {token_of("ann")}", "bad_token"))
+    expect send("eve", unfinished) == ""
+
+    expect send("cook", "WANT 1 g tea\n").starts_with("OK\nLIST ")
+    expect receive("eve") == ""
+    expect send("eve", "x\nSHOW sugar\n") == "BYE {reason}\n"
+  })
+}
+
 test "a confirmed recipe survives a power failure" {
   with_server(() => {
     _ = sign_in("cook")
@@ -69,6 +82,16 @@ test "every phone gets the list when it changes, and only then" {
 
     expect send("cook", "AISLE 3 tea\nDROP tea\nPING\n") == "OK\nERR missing\nOK\n"
     expect receive("ann") == ""
+  })
+}
+
+test "a phone that stalls partway through a line still gets the list" {
+  with_server(() => {
+    for person in ["ann", "cook"] { _ = sign_in(person) }
+    expect send("ann", "GOT 1 2 each li") == ""
+    _ = send("cook", "WANT 2 each lime\n")
+    expect receive("ann") == "LIST 1\nBUY 2 each lime, loose, no aisle\n"
+    expect send("ann", "me\n") == "OK\nLIST 0\n"
   })
 }
 
@@ -154,6 +177,40 @@ test "when two shoppers check off the same thing at once, every phone is told" {
 
     for text in seen + [receive("cook")] {
       expect text.ends_with("LIST 1\nDOUBLE 2 each lime, ann, bob\n")
+    }
+  })
+}
+
+test "a check-off that races with DONE is counted once, in one trip or the other" {
+  with_server(() => {
+    _ = sign_in("cook")
+    _ = send("cook", "WANT 9 each egg\n")
+    _ = sign_in("ann")
+    _ = simulate(only: [], () => tasks.map(["ann", "cook"], phone => {
+      send(phone, if phone == "ann" { "GOT 1 2 each egg\n" } else { "DONE\n" })
+    }))
+
+    expect sign_in("bob").lines()[1] == "BUY 7 each egg, loose, no aisle"
+    expect send("bob", "DONE\nPANTRY\n").starts_with("OK\nOK 1\nHAVE 2 each egg\n")
+  })
+}
+
+test "whatever fails during DONE, every purchase is unpacked once or none is" {
+  with_server(() => {
+    _ = sign_in("ann")
+    _ = send("ann", "WANT 9 each egg\nWANT 1 g tea\nGOT 1 2 each egg\nGOT 2 3 g tea\n")
+    reply = simulate(() => send("ann", "DONE\n"))
+
+    power_loss()
+    start([])
+    list = sign_in("bob")
+    pantry = send("bob", "PANTRY\n")
+    if reply.starts_with("OK") or pantry != "OK 0\n" {
+      expect pantry == "OK 2\nHAVE 2 each egg\nHAVE 2 g tea\n"
+      expect list == "LIST 1\nBUY 7 each egg, loose, no aisle\n"
+    } else {
+      expect list
+        == "LIST 3\nBUY 7 each egg, loose, no aisle\nEXTRA 7 each egg\nSPARE 2 g tea, ann\n"
     }
   })
 }

@@ -6,6 +6,7 @@ import server/auth_throttle
 import server/config
 import server/listener
 import server/rules
+import server/saved_state
 import ./commands
 import ./listing
 import ./names { Name }
@@ -25,6 +26,15 @@ pub const options: listener.Options = listener.Options {
 }
 
 pub fn handle_connection(edit connection: listener.Connection, tokens: config.Tokens) {
+  // **Nobody else.** Nothing is read or saved until a token has been accepted, and then only as its
+  // owner.
+  claim never uses saved_state.Store except [serve]
+  claim before serve(_, person) {
+    any auth_throttle.verify_token_text(_, _, known) returned :valid(owner) {
+      identical(known, tokens) and owner == person
+    }
+  }
+
   connection.mark_idle()
   token = protocol.parse_hello(connection.read_line(max_hello_size))
     else return connection.send("BYE hello_first\n")
@@ -37,6 +47,8 @@ pub fn handle_connection(edit connection: listener.Connection, tokens: config.To
 }
 
 fn serve(edit connection: listener.Connection, person: Name) {
+  claim before save(who, _) { who == person }
+
   connection.send("OK {person}\n")
   connection.idle_timeout = forever  // A phone may only listen. TCP keepalive drops a dead one.
   var screen = Screen {}
@@ -97,6 +109,8 @@ fn respond(person: Name, line: [u8]) -> Text {
 
 // Returns the command's reply, once its change is on disk.
 fn save(person: Name, command: Command) -> Text {
+  claim before commands.run(_, who, what) { who == person and what == command }
+
   database.change(rules.no_caller(), (state, _) => commands.run(edit state, person, command))
 }
 
