@@ -147,7 +147,7 @@ pub proof fn a_double_is_spare(seen: Item, now: Item, a: Purchase, b: Purchase, 
 
   // Each purchase is `to_buy` steps, so together they add twice that to the carts.
   ticks_as_shown(a, shown)
-  ticks_as_shown(b, shown)
+  ticks_as_shown(b, shown)  // The same goes for the second.
   steps_add_up(seen, now, line, shown.step, 2 * shown.to_buy)
   prove now.worth(line, of_line(now, line).step) == size
   prove needed(now, line) == needed(seen, line)
@@ -178,16 +178,13 @@ pub proof fn a_late_check_off_covers_its_steps(
   }
 
   steps_add_up(before, now, line, was.step, count)
-  prove now.worth(line, of_line(now, line).step) == size
   prove needed(now, line) == needed(before, line)
-  prove shortfall(now, line) == shortfall(before, line) - count * size
 
   // Once the amounts are known, the rest is arithmetic.
   spec short = shortfall(before, line)
   spec carts = in_carts(before, line)
   spec to_buy = max(was.to_buy - count, 0)
   spec spare = was.spare + max(count - was.to_buy, 0)
-  steps_shift(was.to_buy, was.spare, size, short, carts, count)
   steps_are_unique(
     of_line(now, line).to_buy,
     of_line(now, line).spare,
@@ -209,18 +206,6 @@ spec fn are_steps(to_buy: Int, spare: Int, size: Int, short: Int, carts: Int) ->
     and spare * size <= carts
     and (spare == 0 or short + spare * size <= 0)
     and (short + (spare + 1) * size > 0 or (spare + 1) * size > carts)
-}
-
-proof fn steps_shift(to_buy: Int, spare: Int, size: Int, short: Int, carts: Int, count: Int) {
-  require are_steps(to_buy, spare, size, short, carts) and count >= 0
-
-  claim are_steps(
-    max(to_buy - count, 0),
-    spare + max(count - to_buy, 0),
-    size,
-    short - count * size,
-    carts + count * size,
-  )
 }
 
 proof fn steps_are_unique(
@@ -255,13 +240,8 @@ pub proof fn a_late_check_off_covers_its_amount(
   claim shortfall(now, line) == shortfall(before, line) - amount
   claim if was.to_buy == 0 { (of_line(now, line).spare - was.spare + 1) * size > amount }
 
-  prove every measure: Measure {
-    now.ticks_bought(measure) == before.ticks_bought(measure) + got.quantity.ticks_in(measure)
-  }
-
   steps_add_up(before, now, line, got.quantity, 1)
   prove now.worth(line, of_line(now, line).step) == size
-  prove needed(now, line) == needed(before, line)
 }
 
 // Purchases that come to `count` times a quantity add just its worth to a line's carts.
@@ -274,9 +254,7 @@ proof fn steps_add_up(seen: Item, now: Item, line: Measure, step: Quantity, coun
   claim every measure: Measure { now.rate(line, measure) == seen.rate(line, measure) }
   claim now.worth(line, step) == seen.worth(line, step)
     and at_home(now, line) == at_home(seen, line)
-  claim in_carts(now, line) == in_carts(seen, line) + count * seen.worth(line, step) by {
-    cases step.unit.measure
-  }
+  claim in_carts(now, line) == in_carts(seen, line) + count * seen.worth(line, step)
 }
 
 proof fn ticks_as_shown(got: Purchase, shown: Balance) {

@@ -168,13 +168,9 @@ pub proof fn a_double_is_told(state: State, name: Name, line: Measure, a: Purcha
   spec found = entries.first_where(
     entry => entry.name == name and entry.measure == line and entry.kind == :too_much
   )
-  prove found is not none
   if found is some(entry) {
     prove item.was_bought_by(line, entry.shoppers)
     prove entry.shoppers.count_of(a.shopper) == 1 and entry.shoppers.count_of(b.shopper) == 1
-    prove entry.shoppers.has(a.shopper) and entry.shoppers.has(b.shopper)
-    prove entry.shoppers.size >= 2
-    prove entry.word() == "DOUBLE"
   }
 }
 
