@@ -88,58 +88,47 @@ fn entries_of(state: State) -> List<Entry> {
 
     invariant every entry in entries { entry.is_true_of(state.row(entry.name)) }
 
-    entries += item_entries(name, state.item(name), state.is_shopping)
+    item = state.item(name)
+    add_line(edit entries, name, item, state.is_shopping, :weight)
+    add_line(edit entries, name, item, state.is_shopping, :volume)
+    add_line(edit entries, name, item, state.is_shopping, :count)
   }
 
   // The sort is stable, so each aisle stays in the order of its names.
-  entries.sort_by(entry => (entry.kind != :buy, place_of(entry.aisle)))
+  entries.sort_by_int(entry => entry.place())
   entries
 }
 
-fn place_of(aisle: Aisle?) -> Int {
-  if aisle is some(number) { number } else { Int.max_value() }
+// One number sorts faster than a pair does.
+fn Entry.place(self) -> Int {
+  past_aisles = 10_000
+  aisle = if @aisle is some(number) { number } else { past_aisles }
+  if @kind == :buy { aisle } else { past_aisles + 1 + aisle }
 }
 
-fn item_entries(name: Name, item: Item, is_shopping: Bool) -> List<Entry> {
+fn add_line(edit entries: List<Entry>, name: Name, item: Item, is_shopping: Bool, line: Measure) {
   claim every other: Name {
     every measure: Measure {
       every kind: Kind {
-        times_listed(result, other, measure, kind)
-          == Int(other == name and is_due(item, is_shopping, measure, kind))
+        times_listed(entries, other, measure, kind)
+          == times_listed(old entries, other, measure, kind)
+            + Int(other == name and measure == line and is_due(item, is_shopping, line, kind))
       }
     }
   }
 
-  claim every entry in result { entry.name == name and entry.is_true_of(item) }
-
-  line_entries(name, item, is_shopping, :weight)
-    + line_entries(name, item, is_shopping, :volume)
-    + line_entries(name, item, is_shopping, :count)
-}
-
-fn line_entries(name: Name, item: Item, is_shopping: Bool, line: Measure) -> List<Entry> {
-  claim every other: Name {
-    every measure: Measure {
-      every kind: Kind {
-        times_listed(result, other, measure, kind)
-          == Int(other == name and measure == line and is_due(item, is_shopping, line, kind))
-      }
-    }
+  claim every entry in entries {
+    (old entries).has(entry) or (entry.name == name and entry.is_true_of(item))
   }
 
-  claim every entry in result { entry.name == name and entry.is_true_of(item) }
-
-  if item.line_for(line) != line { return [] }
+  if item.line_for(line) != line { return }
   amounts = balance.of_line(item, line)
   entry = Entry { kind: :buy, name, aisle: item.aisle, measure: line, amounts }
-  var entries = List<Entry>()
   if amounts.to_buy > 0 { entries.push(entry) }
   if is_shopping and amounts.extra > 0 { entries.push(Entry { ..entry, kind: :extra }) }
   if amounts.spare > 0 {
     entries.push(Entry { ..entry, kind: :too_much, shoppers: item.shoppers_of(line) })
   }
-
-  entries
 }
 
 // **Told.** If two people have bought a thing, and a package of it could go back and leave enough,
