@@ -74,14 +74,38 @@ To check a line off, a phone sends `GOT`, a new id, and the line's first field j
 `DONE` puts what was bought in the pantry. Where an item has nothing left to buy, its recipes' and requests' shares count as used up, and only the leftovers stay in the pantry. Any other item keeps its shares, and stays on the list.
 
 ## What's proved
-- A line asks for enough to cover its item's shares, after the pantry and the check-offs, and one package fewer wouldn't do. Working that out can't overflow.
-- An amount counts on exactly one line, and toward another measure only if the item's conversion mentions both. A conversion's two sides count the same.
-- Checking off what a line showed covers only that. If the shares have grown since, and nothing else has changed, the increase stays to be bought, apart from what's left in the last package.
-- If two check-offs are both of what a line showed, and nothing else has changed, exactly one of them is found to be too much. Putting back what's found to be too much never leaves the household short.
-- Dropping a recipe removes its shares from every item, and changes nothing else about any item.
-- A new check-off that's accepted adds just its own amount to its item's purchases, and leaves a receipt. One that has a receipt changes nothing.
-- The sort that the list uses keeps every item, and puts them in aisle order.
+These go by the numbers of the rules in NOTES.md. The proofs start at a request that has been parsed, and end at the list's text. They take the store and the token check on trust, and they're about calls that don't crash.
 
-These are about the functions in src/item.stet, balance.stet, state.stet and listing.stet, and take the store's tables on trust. That a receipt is never changed or removed is checked on every change.
+1. **Enough, and no more.**
+   - A line asks for enough to cover its item's shares, after the pantry and the check-offs, and one package fewer wouldn't do. Working that out can't overflow.
+   - DONE never changes what's left to buy. It adds an item's purchases to the pantry, or if they cover all its shares, leaves just the leftovers there. Those are rounded up, by less than a hundred-billionth of a g, a ml or a thing. It's only refused if the pantry couldn't hold the result.
+   - Apart from DONE, an item's pantry, package, conversion and aisle are only changed by the command that sets them, and to what it gave.
+2. **Only what I saw.**
+   - A check-off covers just its own amount, whatever has happened to the item since its shopper looked.
+   - If it's of what a line showed, and only the shares have changed since, an increase stays to be bought, apart from what's left in the last package.
+   - During a trip, all that's left of a line that has been checked off is an EXTRA. So is as much of any other line as it has grown by since the trip began.
+3. **Exactly its share.**
+   - Adding, replacing or dropping a recipe, and making or canceling a request, set just that recipe's or that person's shares, and change nothing else about any item. No other command but DONE changes a share.
+   - DROP and UNWANT are accepted whenever there's a share to remove, and WANT whenever there's room. RECIPE is accepted if there's room for its shares, and for every ingredient to be a new item. Accepting it nearer to the limit of items is only tested.
+4. **Measures.** An amount counts on exactly one line, and toward another measure only if the item's conversion mentions both. A conversion's two sides count the same, and if the package is in either measure, their line is the package's.
+5. **Once, and never lost.**
+   - A new check-off is accepted if the limits leave room for it, and adds just its own amount to its own item's purchases. A resent one is always accepted, and changes no item.
+   - Every purchase is what its receipt says, and is there only once. A receipt is never changed or removed, which is also checked on every change.
+   - A purchase stays until its own shopper undoes it, or DONE unpacks it. UNDO is accepted for any of your check-offs from this trip, and removes just that one.
+6. **Doubles.**
+   - If two people have bought a thing, and a whole package of what was bought could go back and leave enough, the list has a DOUBLE that names them both. That holds however it came about, as long as both check-offs are in the same trip.
+   - The amount that can go back is as many packages as possible, and never leaves the household short. A late check-off of whole packages covers those that are still to buy, and each one beyond them is too much.
+7. **The list, for the household alone.**
+   - The text is a heading with the right count, and then one line for each BUY, EXTRA, DOUBLE or SPARE that's due, and no others. The BUY lines come first, and both groups are in aisle order. Each line begins with its kind, its amount and its item.
+   - A connection can't read or change the data until its token has been accepted, and its changes are made as that token's owner.
 
-The rest is only tested: reading requests, the units' sizes, writing the list and choosing its notices, adding and replacing recipes and requests, UNDO, DONE, signing in, sending the list to every phone, and that a confirmed change survives a crash. src/model.tests compares the list with a plain model, src/main.tests simulates races and failures, and test/run.py and slow/largest.sh run the built server up to its limits.
+Every change goes through `commands.run`, so the claims there also cover a command that's added later.
+
+## What's only tested
+- Reading a request, and the units' sizes.
+- That RECIPE, DROP, WANT, UNWANT and UNDO each call the right one of the proved functions, and which reason an `ERR` gives.
+- How numbers are written, the rest of each line after its item, that a line has no line break in it, and the order of names within an aisle.
+- RECIPES, PANTRY and SHOW.
+- That every phone is sent the latest list, and that a confirmed change survives a crash.
+
+src/model.tests compares the replies, the list and the pantry with a plain model in exact fractions, with every unit, uneven conversions and aisles. src/main.tests simulates strangers, races and failures, and test/run.py and slow/largest.sh run the built server up to its limits.
