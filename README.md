@@ -78,7 +78,7 @@ These go by the numbers of the rules in NOTES.md. The proofs start at a request 
 
 1. **Enough, and no more.**
    - A line asks for enough to cover its item's shares, after the pantry and the check-offs, and one package fewer wouldn't do. Working that out can't overflow.
-   - DONE never changes what's left to buy. It adds an item's purchases to the pantry, or if they cover all its shares, leaves just the leftovers there. Those are rounded up, by less than a hundred-billionth of a g, a ml or a thing. It's only refused if the pantry couldn't hold the result.
+   - DONE never changes what's left to buy. It adds an item's purchases to the pantry, or if the two together cover all its shares, leaves just the leftovers there. Those are rounded up, by less than a hundred-billionth of a g, a ml or a thing. It's only refused if the pantry couldn't hold the result.
    - Apart from DONE, an item's pantry, package, conversion and aisle are only changed by the command that sets them, and to what it gave.
 2. **Only what I saw.**
    - A check-off covers just its own amount, whatever has happened to the item since its shopper looked.

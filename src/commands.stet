@@ -64,6 +64,16 @@ pub fn run(edit state: State, person: Name, command: Command) -> Text {
     }
   }
 
+  // **Extras.** Only a check-off begins a trip, and only DONE ends one or forgets how it began.
+  claim if succeeds and command is :finish_trip { not state.is_shopping }
+  claim if succeeds
+      and command is not :finish_trip
+      and (old state.is_shopping or command is not :check_off(_, _)) {
+    state.is_shopping == old state.is_shopping and every name: Name {
+      state.row(name).lacking_at_start == (old state).row(name).lacking_at_start
+    }
+  }
+
   match command {
     :set_recipe(recipe, ingredients) => state.set_recipe(recipe, ingredients)
     :drop_recipe(recipe) => state.drop_recipe(recipe)

@@ -369,6 +369,7 @@ pub fn State.finish_trip(edit self) {
   }
 
   claim succeeds == every name: Name { unpacking.fits_in_pantry((old self).row(name)) }
+  claim not @is_shopping
 
   @is_shopping = false
   @trip += 1
