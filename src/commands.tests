@@ -226,6 +226,21 @@ test "a late double is found, whatever has changed since its shopper looked" {
   expect home.list() == [notice]
 }
 
+test "a double is found when the package has grown since the shoppers looked" {
+  var home = after(["PACK 6 each egg", "WANT 6 each egg", "ann> GOT 1 6 each egg"])
+  (got, larger) = ("bob> GOT 1 6 each egg", "PACK 12 each egg")
+  home.tell(if each(true, false) { [got, larger] } else { [larger, got] })
+  expect home.list() == ["DOUBLE 6 each egg, ann, bob"]
+}
+
+test "a purchase that's smaller than the package is still pointed out if it isn't needed" {
+  var home = after(["PACK 1 l milk", "WANT 900 ml milk", "ann> GOT 1 1 quart milk"])
+  home.tell(["bob> GOT 1 1 quart milk"])
+  expect home.list() == ["DOUBLE 1 quart milk, ann, bob"]
+  home.tell(["bob> UNDO 1", "UNWANT milk"])
+  expect home.list() == ["SPARE 1 quart milk, ann"]
+}
+
 test "too much is only pointed out once a whole package could go back" {
   var home =
     after(["PACK 1 l milk", "WANT 1 l milk", "ann> GOT 1 1 l milk", "bob> GOT 1 0.5 l milk"])
