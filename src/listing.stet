@@ -131,23 +131,27 @@ fn add_line(edit entries: List<Entry>, name: Name, item: Item, is_shopping: Bool
   }
 }
 
-// **Told.** If two people have bought a thing, and a package of it could go back and leave enough,
-// then the list has a DOUBLE that names them both. It doesn't matter how that came about.
-pub proof fn a_double_is_told(state: State, name: Name, line: Measure, a: Purchase, b: Purchase) {
+// **Told.** If a whole check-off or a whole package could go back and leave enough, then the list
+// has a notice that names any two who bought it. If they're two people, it's a DOUBLE. It doesn't
+// matter how that came about.
+pub proof fn too_much_is_told(state: State, name: Name, line: Measure, a: Purchase, b: Purchase) {
   spec item = state.row(name)
 
-  require item.purchases.has(a) and item.purchases.has(b) and a.shopper != b.shopper
+  require item.purchases.has(a) and item.purchases.has(b)
   require item.line_for(a.quantity.unit.measure) == line
     and item.line_for(b.quantity.unit.measure) == line
 
   spec size = item.worth(line, balance.of_line(item, line).step)
+  spec short = balance.shortfall(item, line)
 
-  require balance.in_carts(item, line) >= size and balance.shortfall(item, line) + size <= 0
+  require short + item.worth(line, a.quantity) <= 0
+    or (balance.in_carts(item, line) >= size and short + size <= 0)
 
   claim any entry in entries_of(state) {
     entry.name == name
       and entry.measure == line
-      and entry.word() == "DOUBLE"
+      and entry.kind == :too_much
+      and (a.shopper == b.shopper or entry.word() == "DOUBLE")
       and entry.shoppers.has(a.shopper)
       and entry.shoppers.has(b.shopper)
   }
