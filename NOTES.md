@@ -5,7 +5,7 @@ SPEC.md is a short brief. These are the guesses that its owner is likeliest to w
 
 - **Who may connect?** One server is one household. Each person has a token, and may do everything. Nothing is encrypted, so phones should come in through a VPN or a TLS tunnel.
 - **Does the pantry cover requests too?** Yes. Asking for 2 l of milk with 1 l at home puts 1 l on the list.
-- **When is a purchase a double?** When two people have bought a thing, and together have more than the list now calls for. So if the cook has meanwhile asked for more, the second purchase covers that, and isn't a double. Too much is counted in whole packages of the item's present size, or if it's loose in whole g, ml or things, so less than one of those gets no notice.
+- **When is a purchase a double?** When two people have bought a thing, and together have more than the list now calls for. So if the cook has meanwhile asked for more, the second purchase covers that, and isn't a double. There's a notice once a whole package or a whole check-off could go back. The server doesn't know what packages a check-off was made of, so if Ann has 18 eggs in cartons of 6, the package is now 12, and 6 are too many, nobody is told.
 - **What is a newly needed extra?** More of something that was already checked off, or anything that's added after the trip's first check-off.
 - **How does a trip end?** The brief doesn't say, so there's a command for it, which keeps whatever wasn't bought on the list.
 - **Which way is a leftover rounded?** A conversion can leave an amount that the pantry can't hold exactly, such as 4/7 kg. DONE rounds it up, by less than a hundred-billionth of a g, a ml or a thing. So on later trips, rule 1's "enough" holds to within that much for each DONE. Rounding down would buy a whole package too many.

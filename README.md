@@ -67,6 +67,8 @@ A number is written as `2`, `0.75`, `1/3` or `1 1/2`. The weights are `g kg oz l
 | `DOUBLE 1 kg flour, ann, bob` | These people have all bought it, and this much can go back |
 | `SPARE 1 kg flour, ann` | One person has bought this much more than is needed |
 
+A DOUBLE or a SPARE counts whole packages, or whole g, ml or things. If there's less than one of those too much, it gives the largest check-off that could go back, and if none could, there's no notice.
+
 ### Out of signal
 To check a line off, a phone sends `GOT`, a new id, and the line's first field just as it showed it. It keeps that request until it has a reply, and after reconnecting it resends what it has kept, in order. One that was already counted gets `OK repeat`. Ids last for good, so make them random. Each is up to 64 visible ASCII characters.
 
@@ -93,8 +95,8 @@ These go by the numbers of the rules in NOTES.md. The proofs start at a request 
    - Every purchase is what its receipt says, and is there only once. A receipt is never changed or removed, which is also checked on every change.
    - A purchase stays until its own shopper undoes it, or DONE unpacks it. UNDO is accepted for any of your check-offs from this trip, and removes just that one.
 6. **Doubles.**
-   - If two people have bought a thing, and a whole package of what was bought could go back and leave enough, the list has a DOUBLE that names them both. That holds however it came about, as long as both check-offs are in the same trip.
-   - The amount that can go back is as many packages as possible, and never leaves the household short. A late check-off of whole packages covers those that are still to buy, and each one beyond them is too much.
+   - If two people have bought a thing, and either's check-off or a whole package could go back and leave enough, the list has a DOUBLE that names them both. One person's gets a notice too. That holds however it came about, as long as both check-offs are in the same trip.
+   - The amount that can go back is as many packages as possible, or else the largest check-off that can, and never leaves the household short. A late check-off of whole packages covers those that are still to buy, and each one beyond them is too much.
 7. **The list, for the household alone.**
    - The text is a heading with the right count, and then one line for each BUY, EXTRA, DOUBLE or SPARE that's due, and no others. The BUY lines come first, and both groups are in aisle order. Each line begins with its kind, its amount and its item.
    - A connection can't read or change the data until its token has been accepted, and its changes are made as that token's owner.

@@ -97,6 +97,32 @@ pub fn of_line(item: Item, line: Measure) -> Balance {
   }
 }
 
+// The largest check-off on a line that could go back and leave enough. It may be less than a step,
+// as when the package has changed since its shopper looked.
+pub fn spare_check_off(item: Item, line: Measure) -> Quantity? {
+  claim if result is some(amount) {
+    item.purchases.any(got => got.quantity == amount) and could_go_back(item, line, amount)
+  }
+
+  claim every got in item.purchases {
+    if could_go_back(item, line, got.quantity) {
+      result is some(amount) and item.worth(line, amount) >= item.worth(line, got.quantity)
+    }
+  }
+
+  if item.purchases.is_empty() { return none }
+  surplus = item.tally_worth(line, item.bought()) - item.tally_worth(line, item.lacking())
+  item.purchases
+    .map(got => got.quantity)
+    .filter(amount => 0 < item.worth(line, amount) <= surplus)
+    .max_by(amount => item.worth(line, amount))
+}
+
+pub spec fn could_go_back(item: Item, line: Measure, amount: Quantity) -> Bool {
+  item.line_for(amount.unit.measure) == line
+    and shortfall(item, line) + item.worth(line, amount) <= 0
+}
+
 pub fn steps_to_cover(amount: i128, step: i128) -> i128 {
   require step > 0
 

@@ -241,10 +241,12 @@ test "a purchase that's smaller than the package is still pointed out if it isn'
   expect home.list() == ["SPARE 1 quart milk, ann"]
 }
 
-test "too much is only pointed out once a whole package could go back" {
+test "too much is only pointed out once a whole check-off or package could go back" {
   var home =
-    after(["PACK 1 l milk", "WANT 1 l milk", "ann> GOT 1 1 l milk", "bob> GOT 1 0.5 l milk"])
+    after(["PACK 1 l milk", "WANT 1.2 l milk", "ann> GOT 1 1 l milk", "bob> GOT 1 0.5 l milk"])
   expect home.list().is_empty()
+  home.tell(["WANT 1 l milk"])
+  expect home.list() == ["DOUBLE 0.5 l milk, ann, bob"]
   home.tell(["bob> GOT 2 0.5 l milk"])
   expect home.list() == ["DOUBLE 1 l milk, ann, bob"]
 }

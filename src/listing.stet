@@ -5,7 +5,7 @@
 import ./balance { Balance }
 import ./item { Aisle, Item, Purchase }
 import ./names { Name }
-import ./quantity { Measure }
+import ./quantity { Measure, Quantity }
 import ./state { State }
 
 type Kind = buy | extra | too_much
@@ -18,6 +18,7 @@ data Entry {
   measure: Measure,
   amounts: Balance,
   shoppers: List<Name> = [],
+  check_off: Quantity? = none,  // What can go back, if that's less than a step.
 }
 
 pub fn text_of(state: State) -> Text {
@@ -35,7 +36,8 @@ spec fn is_due(item: Item, is_shopping: Bool, measure: Measure, kind: Kind) -> B
   item.line_for(measure) == measure and match kind {
     :buy => balance.of_line(item, measure).to_buy > 0
     :extra => is_shopping and balance.of_line(item, measure).extra > 0
-    :too_much => balance.of_line(item, measure).spare > 0
+    :too_much =>
+      balance.of_line(item, measure).spare > 0 or balance.spare_check_off(item, measure) is not none
   }
 }
 
@@ -47,7 +49,13 @@ spec fn Entry.is_true_of(self, item: Item) -> Bool {
   item.line_for(@measure) == @measure
     and @amounts == balance.of_line(item, @measure)
     and @aisle == item.aisle
-    and (@kind != :too_much or item.was_bought_by(@measure, @shoppers))
+    and if @kind == :too_much {
+      item.was_bought_by(@measure, @shoppers)
+        and @check_off
+          == if @amounts.spare > 0 { none } else { balance.spare_check_off(item, @measure) }
+    } else {
+      true
+    }
 }
 
 // What's to buy comes before the notices. Each goes by aisle, and ends with what has none.
@@ -126,8 +134,9 @@ fn add_line(edit entries: List<Entry>, name: Name, item: Item, is_shopping: Bool
   entry = Entry { kind: :buy, name, aisle: item.aisle, measure: line, amounts }
   if amounts.to_buy > 0 { entries.push(entry) }
   if is_shopping and amounts.extra > 0 { entries.push(Entry { ..entry, kind: :extra }) }
-  if amounts.spare > 0 {
-    entries.push(Entry { ..entry, kind: :too_much, shoppers: item.shoppers_of(line) })
+  check_off = if amounts.spare > 0 { none } else { balance.spare_check_off(item, line) }
+  if amounts.spare > 0 or check_off is not none {
+    entries.push(Entry { ..entry, kind: :too_much, shoppers: item.shoppers_of(line), check_off })
   }
 }
 
@@ -188,7 +197,11 @@ fn Entry.text(self) -> Text {
   }
 
   claim if @kind == :too_much {
-    result.starts_with("{@word()} {@amounts.step.text_times(@amounts.spare)} {@name}, ")
+    if @check_off is some(amount) {
+      result.starts_with("{@word()} {amount.text()} {@name}, ")
+    } else {
+      result.starts_with("{@word()} {@amounts.step.text_times(@amounts.spare)} {@name}, ")
+    }
   }
 
   step = @amounts.step
@@ -206,7 +219,13 @@ fn Entry.text(self) -> Text {
     :extra => "EXTRA {step.text_times(@amounts.extra)} {@name}"
     :too_much => {
       word = if @shoppers.size > 1 { "DOUBLE" } else { "SPARE" }
-      "{word} {step.text_times(@amounts.spare)} {@name}, {@shoppers.join(", ")}"
+      spare = if @check_off is some(amount) {
+        amount.text()
+      } else {
+        step.text_times(@amounts.spare)
+      }
+
+      "{word} {spare} {@name}, {@shoppers.join(", ")}"
     }
   }
 }

@@ -175,6 +175,22 @@ fn Model.finish_trip(edit self) {
 
 fn Model.aisle(self, food: Food) -> Aisle? { try @aisles.get(food) }
 
+// The largest of the cart's check-offs without which there would still be nothing to buy.
+fn Model.spare_report(self, cart: [Entry], food: Food, kind: Kind) -> Amount? {
+  var largest = Fraction(0), found: Amount? = none
+  for entry in cart {
+    :cart(person, id) = entry.reason else panic("a cart only has check-offs")
+    size = @surplus([entry], food, kind)
+    others = @entries.filter(e => e.reason != entry.reason)
+    if @to_buy(others, food, kind) == 0 and size.plus(largest.negated()).is_over(0) {
+      largest = size
+      found = @reports.get((person, id))?.1
+    }
+  }
+
+  found
+}
+
 fn Model.list(self) -> List<Text> {
   var lines = List<Text>(), notices = List<Text>()
   for food in Food.all.sorted_by(food => (@aisle(food) is none, @aisle(food) else 0, food.name)) {
@@ -199,8 +215,13 @@ fn Model.list(self) -> List<Text> {
         steps_in(@surplus(@entries, food, kind), step),
         steps_in(@surplus(cart, food, kind), step),
       )
-      if spare <= 0 { continue }
-      what = "{step.times(spare).words()} {food.name}"
+      amount = if spare > 0 {
+        step.times(spare)
+      } else {
+        @spare_report(cart, food, kind) else continue
+      }
+
+      what = "{amount.words()} {food.name}"
       who = Person.all.filter(person => cart.any(e => e.reason is :cart(p, _) and p == person))
       notices.push(
         if who is [one] { "SPARE {what}, {one.name}" } else { "DOUBLE {what}, ann, bob" }
