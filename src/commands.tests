@@ -296,6 +296,23 @@ test "once a trip has begun, whatever is added to the list is an extra" {
   expect home.list() == ["BUY 2 kg rice, 2 x 1 kg"]
 }
 
+test "what a corrected conversion adds during a trip is an extra" {
+  var home = after([
+    "CONVERT 1 cup = 120 g flour",
+    "HAVE 250 g flour",
+    "RECIPE a: 2 cup flour, 1 each egg",
+    "ann> GOT 1 1 each egg",
+  ])
+  expect home.list().is_empty()
+
+  home.tell(["CONVERT 1 cup = 150 g flour"])
+  expect home.list() == ["BUY 50 g flour, loose", "EXTRA 50 g flour"]
+  home.tell(["CONVERT none flour"])
+  expect home.list() == ["BUY 474 ml flour, loose", "EXTRA 474 ml flour"]
+  home.tell(["DONE", "ann> GOT 2 1 each egg"])
+  expect home.list() == ["BUY 474 ml flour, loose", "SPARE 1 each egg, ann"]
+}
+
 // ## Finishing a trip
 
 test "after a trip, only the leftovers count toward next week" {
