@@ -388,3 +388,53 @@ test "however many trips it takes, a package is used up before another is bought
     home.tell(["DONE"])
   }
 }
+
+// The amounts of rice on the lines that begin with `word`, in g, ml or things.
+fn rice_on(list: [Text], word: Str) -> Map<Text, Int> {
+  var amounts = Map<Text, Int>()
+  for line in list {
+    if line.cut(',').0.words().list() is [first, number, unit, "rice"] and first == word {
+      amounts[unit] = number.to_int() else panic("loose amounts are whole")
+    }
+  }
+
+  amounts
+}
+
+type Change = plan(Dish, Number, Kind) | have(Number, Kind) | convert(Number, Number) | unconvert
+
+fn Change.request(self) -> Text {
+  match self {
+    :plan(dish, number, kind) => "RECIPE {dish.name}: {number} {kind.unit.name} rice"
+    :have(number, kind) => "HAVE {number} {kind.unit.name} rice"
+    :convert(ml, g) => "CONVERT {ml} ml = {g} g rice"
+    :unconvert => "CONVERT none rice"
+  }
+}
+
+// This goes by the list that the shoppers had, and not by how the server or the model works it out.
+test "whatever makes a line appear or grow during a trip, the shoppers are told" (
+  ratio: (Number, Number),
+  before: [Change; 3],
+  during: List<Change>,
+) {
+  var home = Household {}
+  home.tell([Change.convert(ratio.0, ratio.1).request()])
+  for change in before { home.tell([change.request()]) }
+  seen = rice_on(home.list(), "BUY")
+  was_joined = home.send("SHOW rice").contains("CONVERT")
+  home.tell(["GOT 1 1 g tea"])
+
+  for change in during {
+    home.tell([change.request()])
+    is_joined = home.send("SHOW rice").contains("CONVERT")
+    extras = rice_on(home.list(), "EXTRA")
+    for unit, amount in rice_on(home.list(), "BUY") {
+      // Joining or parting two lines moves what was listed in one to the other.
+      moved = if is_joined { "g" } else { "ml" }
+      other = if is_joined { "ml" } else { "g" }
+      if is_joined != was_joined and unit == moved and seen.has(other) { continue }
+      expect (extras.get(unit) else 0) >= amount - (seen.get(unit) else 0)
+    }
+  }
+}
