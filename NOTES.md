@@ -23,6 +23,7 @@ SPEC.md is a short brief. These are the guesses that its owner is likeliest to w
 - A request is counted like a recipe's share. Each person has one for each item, and only they can cancel it.
 - A check-off is accepted even if its item has left the list, so a misspelled one shows up as SPARE.
 - Checking off less than the line showed leaves the rest as an EXTRA, since the server can't tell that from an increase.
+- Changing or clearing a conversion during a trip makes an EXTRA of whatever more is then needed. Giving an item its first conversion or a new package size doesn't, unless the line has been checked off.
 - A check-off that first arrives after DONE begins a new trip. If it was a double, it shows as SPARE. One from before DONE can't be undone.
 - After DONE, a recipe has only the ingredients that are still to be bought, and it's gone if there are none.
 - Apart from check-offs, the last request to arrive wins. A resent DROP or UNWANT gets `ERR missing`.

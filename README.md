@@ -63,7 +63,7 @@ A number is written as `2`, `0.75`, `1/3` or `1 1/2`. The weights are `g kg oz l
 | Line | What it means |
 |-|-|
 | `BUY 2 kg flour, 2 x 1 kg, aisle 4` | This is left to buy. With no package, it's `loose`, and rounded up to 1 g, 1 ml or 1 each |
-| `EXTRA 1 kg flour` | This much of a BUY line is news. Either the line has been checked off and that didn't cover it, or it has grown since the trip's first check-off |
+| `EXTRA 1 kg flour` | This much of a BUY line is news. Either the line has been checked off and that didn't cover it, or more is needed than at the trip's first check-off |
 | `DOUBLE 1 kg flour, ann, bob` | These people have all bought it, and this much can go back |
 | `SPARE 1 kg flour, ann` | One person has bought this much more than is needed |
 
@@ -85,7 +85,7 @@ These go by the numbers of the rules in NOTES.md. The proofs start at a request 
 2. **Only what I saw.**
    - A check-off covers just its own amount, whatever has happened to the item since its shopper looked.
    - If it's of what a line showed, and only the shares have changed since, an increase stays to be bought, apart from what's left in the last package.
-   - During a trip, all that's left of a line that has been checked off is an EXTRA. So is as much of any other line as it has grown by since the trip began.
+   - During a trip, all that's left of a line that has been checked off is an EXTRA. Of any other line, it's the packages beyond those that would have done when the trip began, by the conversion then or the one now, whichever is fewer.
 3. **Exactly its share.**
    - Adding, replacing or dropping a recipe, and making or canceling a request, set just that recipe's or that person's shares, and change nothing else about any item. No other command but DONE changes a share.
    - DROP and UNWANT are accepted whenever there's a share to remove, and WANT whenever there's room. RECIPE is accepted if there's room for its shares, and for every ingredient to be a new item. Accepting it nearer to the limit of items is only tested.

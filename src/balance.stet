@@ -1,8 +1,8 @@
 // Works out how much of an item is left to buy, or was bought in excess. An item has a line on the
 // list for each measure that it's needed in, except that a conversion joins two of them.
-import ./item { Item, Purchase }
+import ./item { Conversion, Item, Purchase }
 import ./numbers
-import ./quantity { Measure, Quantity }
+import ./quantity { Measure, Positive, Quantity }
 
 // One line's amounts, counted in steps. A step is a package, or else 1 g, 1 ml or one thing.
 pub data Balance {
@@ -36,10 +36,21 @@ pub spec fn in_carts(item: Item, line: Measure) -> Int {
     + item.ticks_bought(:count) * item.rate(line, :count)
 }
 
-spec fn lacked_at_start(item: Item, line: Measure) -> Int {
-  item.lacking_at_start.weight * item.rate(line, :weight)
-    + item.lacking_at_start.volume * item.rate(line, :volume)
-    + item.lacking_at_start.count * item.rate(line, :count)
+// Whether `count` steps would have done when the trip began, by today's conversion or by the one
+// that it began with. So correcting a conversion can make an extra, and adding one can't.
+spec fn would_have_done(item: Item, step: Quantity, count: Int) -> Bool {
+  covers_start(item, item.conversion, step, count)
+    or (item.conversion_at_start is not none
+      and covers_start(item, item.conversion_at_start, step, count))
+}
+
+spec fn covers_start(item: Item, conversion: Conversion?, step: Quantity, count: Int) -> Bool {
+  rates = Item { conversion }
+  line = rates.line_for(step.unit.measure)
+  count * rates.worth(line, step)
+    >= item.lacking_at_start.weight * rates.rate(line, :weight)
+      + item.lacking_at_start.volume * rates.rate(line, :volume)
+      + item.lacking_at_start.count * rates.rate(line, :count)
 }
 
 pub fn of_line(item: Item, line: Measure) -> Balance {
@@ -75,8 +86,8 @@ pub fn of_line(item: Item, line: Measure) -> Balance {
   // Of any other line, it's the steps beyond those that would have done when the trip began.
   spec expected_steps = result.to_buy - result.extra
   claim if in_carts(item, line) == 0 {
-    (result.extra == 0 or expected_steps * size >= lacked_at_start(item, line))
-      and (expected_steps == 0 or (expected_steps - 1) * size < lacked_at_start(item, line))
+    (result.extra == 0 or would_have_done(item, result.step, expected_steps))
+      and (expected_steps == 0 or not would_have_done(item, result.step, expected_steps - 1))
   }
 
   package = item.package_for(line)
@@ -87,14 +98,40 @@ pub fn of_line(item: Item, line: Measure) -> Balance {
   to_buy = steps_to_cover(lacking - bought, step_worth)
 
   // Whoever checked this line off thinks that it's done, so then all that's left of it is news.
-  expected = if bought > 0 { 0 } else { item.tally_worth(line, item.lacking_at_start) }
+  expected = if bought > 0 { 0 } else { expected_of(item, step, to_buy) }
   Balance {
     step,
     is_packaged: package is not none,
     to_buy,
-    extra: max(to_buy - steps_to_cover(expected, step_worth), 0),
+    extra: to_buy - expected,
     spare: max(bought - lacking, 0) / step_worth,
   }
+}
+
+// The fewest steps that would have done when the trip began, up to `to_buy`.
+fn expected_of(item: Item, step: Positive, to_buy: i128) -> i128 {
+  require to_buy >= 0
+
+  claim never panics
+  claim 0 <= result <= to_buy
+  claim result == to_buy or would_have_done(item, step, result)
+  claim result == 0 or not would_have_done(item, step, result - 1)
+
+  steps = min(to_buy, steps_at_start(item, item.conversion, step))
+  if item.conversion_at_start is none { return steps }
+  min(steps, steps_at_start(item, item.conversion_at_start, step))
+}
+
+fn steps_at_start(item: Item, conversion: Conversion?, step: Positive) -> i128 {
+  claim never panics
+  claim result >= 0
+  claim every count: Int {
+    count < 0 or covers_start(item, conversion, step, count) == (count >= result)
+  }
+
+  rates = Item { conversion }
+  line = rates.line_for(step.unit.measure)
+  steps_to_cover(rates.tally_worth(line, item.lacking_at_start), rates.worth(line, step))
 }
 
 // The largest check-off on a line that could go back and leave enough. It may be less than a step,

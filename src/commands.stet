@@ -69,9 +69,8 @@ pub fn run(edit state: State, person: Name, command: Command) -> Text {
   claim if succeeds
       and command is not :finish_trip
       and (old state.is_shopping or command is not :check_off(_, _)) {
-    state.is_shopping == old state.is_shopping and every name: Name {
-      state.row(name).lacking_at_start == (old state).row(name).lacking_at_start
-    }
+    state.is_shopping == old state.is_shopping
+      and every name: Name { state.row(name).began_like((old state).row(name)) }
   }
 
   match command {

@@ -1,6 +1,6 @@
 // One thing that can be bought, and everything that the household has said about it.
 import ./names { CheckOffId, Name }
-import ./quantity { Measure, Positive, Quantity, Ticks }
+import ./quantity { max_ticks, Measure, Positive, Quantity, Ticks }
 import ./rejection { Rejection }
 import ./tally { max_terms, Stock, Tally }
 
@@ -26,6 +26,7 @@ pub data Item {
   package: Positive? = none,
   conversion: Conversion? = none,
   aisle: Aisle? = none,
+  conversion_at_start: Conversion? = none,  // What `conversion` was when the current trip began.
 } where shares.size <= max_terms and purchases.size <= max_terms
 
 pub spec fn Item.ticks_needed(self, measure: Measure) -> Int {
@@ -153,6 +154,9 @@ pub proof fn conversion_is_exact(item: Item, both: Conversion) {
 }
 
 pub fn Item.tally_worth(self, line: Measure, amounts: Tally) -> i128 {
+  // That leaves room to add a few of these up.
+  claim result.abs() <= 3 * max_terms * max_ticks * max_ticks
+
   amounts.weight * @rate(line, :weight)
     + amounts.volume * @rate(line, :volume)
     + amounts.count * @rate(line, :count)
@@ -222,11 +226,23 @@ pub fn Item.set_shares(edit self, source: Source, quantities: [Positive]) {
 
 // Whether the two have the same shares, pantry and settings, whatever has been bought.
 pub spec fn Item.is_like(self, other: Item) -> Bool {
-  self == Item { ..other, purchases: @purchases, lacking_at_start: @lacking_at_start }
+  self == Item {
+    ..other,
+    purchases: @purchases,
+    lacking_at_start: @lacking_at_start,
+    conversion_at_start: @conversion_at_start,
+  }
+}
+
+// Whether the two say the same about how the trip began.
+pub spec fn Item.began_like(self, other: Item) -> Bool {
+  @lacking_at_start == other.lacking_at_start and @conversion_at_start == other.conversion_at_start
 }
 
 // The item as it is once a trip has begun.
-pub spec fn Item.at_start(self) -> Item { Item { ..self, lacking_at_start: @lacking() } }
+pub spec fn Item.at_start(self) -> Item {
+  Item { ..self, lacking_at_start: @lacking(), conversion_at_start: @conversion }
+}
 
 pub spec fn Item.without_purchase(self, shopper: Name, id: CheckOffId) -> Item {
   Item {

@@ -72,6 +72,7 @@ data Entry { reason: Reason, food: Food, kind: Kind, size: Fraction }
 type Model {
   entries: List<Entry> = [],
   at_start: List<Entry>? = none,
+  ratios_at_start: Map<Food, (Amount, Amount)?> = Map(),
   packages: Map<Food, Amount?> = Map(),
   ratios: Map<Food, (Amount, Amount)?> = Map(),
   aisles: Map<Food, Aisle?> = Map(),
@@ -130,6 +131,17 @@ fn Model.to_buy(self, entries: [Entry], food: Food, kind: Kind) -> Int {
   max(-steps_in(@surplus(entries, food, kind), @step(food, kind)), 0)
 }
 
+// The steps that were to buy when the trip began, by today's ratio or by that of the time.
+fn Model.expected(self, earlier: [Entry], food: Food, kind: Kind) -> Int {
+  steps = @to_buy(earlier, food, kind)
+  some(some((left, right))) = @ratios_at_start.get(food) else return steps
+
+  // With no package, a ratio's line is that of its right side.
+  var then = Model {}
+  then.ratios[food] = if left.unit.kind == kind { (right, left) } else { (left, right) }
+  min(steps, max(-steps_in(then.surplus(earlier, food, kind), @step(food, kind)), 0))
+}
+
 fn Model.check_off(edit self, person: Person, id: Id, food: Food, amount: Amount) -> Text {
   if @reports.get((person, id)) is some((first_food, first)) {
     is_same = first_food == food and first.words() == amount.words()
@@ -138,7 +150,11 @@ fn Model.check_off(edit self, person: Person, id: Id, food: Food, amount: Amount
 
   @reports[(person, id)] = (food, amount)
   @reported_this_trip.add((person, id))
-  if @at_start is none { @at_start = @entries }
+  if @at_start is none {
+    @at_start = @entries
+    @ratios_at_start = @ratios
+  }
+
   @add(:cart(person, id), food, amount)
   "OK"
 }
@@ -205,7 +221,7 @@ fn Model.list(self) -> List<Text> {
 
       cart = @entries.filter(e => e.reason is :cart(_, _) and @size_on(e, food, kind) is not none)
       if @at_start is some(earlier) {
-        extra = if cart.is_empty() { to_buy - @to_buy(earlier, food, kind) } else { to_buy }
+        extra = if cart.is_empty() { to_buy - @expected(earlier, food, kind) } else { to_buy }
         if extra > 0 {
           notices.push("EXTRA {step.times(extra).words()} {food.name}")
         }

@@ -285,19 +285,16 @@ pub fn State.check_off(edit self, shopper: Name, id: CheckOffId, bought: Ingredi
   }
 
   // A new one adds just its own amount to its item's purchases. If it begins a trip, each item also
-  // notes what it lacked, and nothing else changes.
+  // notes what it lacked and its conversion, and nothing else changes.
   spec purchase_made = Purchase { shopper, id, quantity: bought.quantity }
   claim if succeeds and result {
     every name: Name {
       @row(name).is_like((old self).row(name))
         and @row(name).purchases
           == (old self).row(name).purchases + if name == bought.item { [purchase_made] } else { [] }
-        and @row(name).lacking_at_start
-          == if old @is_shopping {
-            (old self).row(name).lacking_at_start
-          } else {
-            (old self).row(name).lacking()
-          }
+        and @row(name).began_like(
+          if old @is_shopping { (old self).row(name) } else { (old self).row(name).at_start() }
+        )
     }
   }
 
@@ -358,7 +355,10 @@ fn State.begin_trip(edit self) {
 
     invariant every other: Name { @item_count_with(other) <= (old self).item_count_with(other) }
 
-    @edit_item(name, item => { item.lacking_at_start = item.lacking() })
+    @edit_item(name, item => {
+      item.lacking_at_start = item.lacking()
+      item.conversion_at_start = item.conversion
+    })
   }
 }
 

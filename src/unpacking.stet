@@ -13,6 +13,7 @@ pub spec fn is_unpacked(before: Item, after: Item) -> Bool {
     pantry: after.pantry,
     purchases: [],
     lacking_at_start: Tally {},
+    conversion_at_start: none,
   }
     and if is_used_up(before) {
       has_only_leftovers(before, after)
@@ -79,6 +80,7 @@ pub fn unpack(edit item: Item) {
 
   item.purchases = []
   item.lacking_at_start = Tally {}
+  item.conversion_at_start = none
 }
 
 fn is_covered(item: Item) -> Bool {
