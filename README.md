@@ -81,7 +81,7 @@ These go by the numbers of the rules in NOTES.md. The proofs start at a request 
 1. **Enough, and no more.**
    - A line asks for enough to cover its item's shares, after the pantry and the check-offs, and one package fewer wouldn't do. Working that out can't overflow.
    - DONE never changes what's left to buy. It adds an item's purchases to the pantry, or if the two together cover all its shares, leaves just the leftovers there. Those are rounded up, by less than a hundred-billionth of a g, a ml or a thing. It's only refused if the pantry couldn't hold the result.
-   - Apart from DONE, an item's pantry, package, conversion and aisle are only changed by the command that sets them, and to what it gave.
+   - Apart from DONE, an item's pantry, package, conversion and aisle are only changed by the command that sets them, and to what it gave. That command is accepted whenever there's room for the item.
 2. **Only what I saw.**
    - A check-off covers just its own amount, whatever has happened to the item since its shopper looked.
    - If it's of what a line showed, and only the shares have changed since, an increase stays to be bought, apart from what's left in the last package.
@@ -105,7 +105,7 @@ Every change goes through `commands.run`, so the claims there also cover a comma
 
 ## What's only tested
 - Reading a request, and the units' sizes.
-- That RECIPE, DROP, WANT, UNWANT and UNDO each call the right one of the proved functions, and which reason an `ERR` gives.
+- Which reason an `ERR` gives.
 - How numbers are written, the rest of each line after its item, that a line has no line break in it, and the order of names within an aisle.
 - RECIPES, PANTRY and SHOW.
 - That every phone is sent the latest list, and that a confirmed change survives a crash.

@@ -3,7 +3,7 @@ import ./item { Item, Purchase, Source }
 import ./names { Name }
 import ./protocol { Command }
 import ./quantity { Measure }
-import ./state { Ingredient, State }
+import ./state { amounts_of, Ingredient, State }
 import ./unpacking
 
 // Returns the reply. Every change to the saved data is made here, so these claims also hold a
@@ -17,6 +17,71 @@ pub fn run(edit state: State, person: Name, command: Command) -> Text {
           or state.row(name).shares_of(source) == (old state).row(name).shares_of(source)
       }
     }
+  }
+
+  // **Carried out.** Each command does what it says, and isn't refused without a reason.
+  claim if succeeds and command is :set_recipe(recipe, ingredients) {
+    every name: Name {
+      state.row(name)
+        .has_new_shares((old state).row(name), :recipe(recipe), amounts_of(ingredients, name))
+    }
+  }
+
+  claim if command is :set_recipe(recipe, ingredients)
+      and (old state).has_room_for_recipe(recipe, ingredients) {
+    succeeds
+  }
+
+  claim if command is :drop_recipe(recipe) {
+    if succeeds {
+      every name: Name {
+        state.row(name) == (old state).row(name).without(:recipe(recipe))
+      }
+    } else {
+      every name: Name { not (old state).row(name).has_share(:recipe(recipe)) }
+    }
+  }
+
+  claim if command is :request(wanted) {
+    if succeeds {
+      state.row(wanted.item)
+        .has_new_shares((old state).row(wanted.item), :request(person), [wanted.quantity])
+    } else {
+      not ((old state).row(wanted.item).has_room(:request(person), 1)
+        and (old state).has_room_for(wanted.item))
+    }
+  }
+
+  claim if command is :cancel_request(name) {
+    state.row(name) == (old state).row(name).without(:request(person))
+      and succeeds == (old state).row(name).has_share(:request(person))
+  }
+
+  claim if command is :check_off(id, bought) {
+    if (old state).checked_off(person, id) is some(first) {
+      succeeds == (first == bought)
+    } else if (old state).has_room_to_buy(bought.item) {
+      succeeds
+    }
+  }
+
+  claim if command is :undo(id) {
+    succeeds == (old state).can_undo(person, id)
+      and if succeeds and (old state).checked_off(person, id) is some(bought) {
+        state.row(bought.item) == (old state).row(bought.item).without_purchase(person, id)
+      }
+  }
+
+  claim if command is :finish_trip {
+    succeeds == every name: Name { unpacking.fits_in_pantry((old state).row(name)) }
+  }
+
+  claim if command is :set_pantry(name, _)
+        | :set_package(name, _)
+        | :set_conversion(name, _)
+        | :set_aisle(name, _)
+      and (old state).has_room_for(name) {
+    succeeds
   }
 
   // **Never lost.** A purchase stays until its own shopper undoes it, or DONE unpacks it.

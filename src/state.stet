@@ -92,7 +92,7 @@ spec fn State.item_count_with(self, name: Name) -> Int {
   @item_count() + if @items.row(name) is none { 1 } else { 0 }
 }
 
-spec fn State.has_room_for(self, name: Name) -> Bool {
+pub spec fn State.has_room_for(self, name: Name) -> Bool {
   @items.row(name) is not none or @item_count() < 2_000
 }
 
@@ -113,8 +113,15 @@ fn State.items_needed_by(self, source: Source) -> List<Name> {
   @items.all().to_list().filter(((_, item)) => item.has_share(source)).map(((name, _)) => name)
 }
 
-spec fn amounts_of(ingredients: [Ingredient], name: Name) -> [Positive] {
+pub spec fn amounts_of(ingredients: [Ingredient], name: Name) -> [Positive] {
   ingredients.filter(each => each.item == name).map(each => each.quantity)
+}
+
+// Whether there's room for its shares, and for every ingredient to be a new item.
+pub spec fn State.has_room_for_recipe(self, recipe: Name, ingredients: [Ingredient]) -> Bool {
+  @item_count() + ingredients.size <= 2_000 and every name: Name {
+    @row(name).has_room(:recipe(recipe), amounts_of(ingredients, name).size)
+  }
 }
 
 // Adds a recipe, or replaces the one that has this name.
@@ -127,12 +134,7 @@ pub fn State.set_recipe(edit self, recipe: Name, ingredients: [Ingredient]) {
     }
   }
 
-  // It's accepted if there's room for its shares, and for every ingredient to be a new item.
-  claim if (old self).item_count() + ingredients.size <= 2_000 and every name: Name {
-    (old self).row(name).has_room(:recipe(recipe), amounts_of(ingredients, name).size)
-  } {
-    succeeds
-  }
+  claim if (old self).has_room_for_recipe(recipe, ingredients) { succeeds }
 
   source = Source.recipe(recipe)
   names = @items_touched_by(source, ingredients)
@@ -259,7 +261,16 @@ pub spec fn State.has_receipt(self, shopper: Name, id: CheckOffId) -> Bool {
   @receipts.row((shopper, id)) is not none
 }
 
-spec fn State.has_room_to_buy(self, name: Name) -> Bool {
+// What this shopper checked off under this id, in any trip.
+pub spec fn State.checked_off(self, shopper: Name, id: CheckOffId) -> Ingredient? {
+  @receipts.row((shopper, id))?.bought
+}
+
+pub spec fn State.can_undo(self, shopper: Name, id: CheckOffId) -> Bool {
+  @receipts.row((shopper, id)) is some(receipt) and receipt.trip == @trip
+}
+
+pub spec fn State.has_room_to_buy(self, name: Name) -> Bool {
   @receipts.count_in(:all) < 1_000_000
     and @row(name).purchases.size < 200
     and @item_count_with(name) <= 2_000
@@ -321,7 +332,7 @@ pub fn State.check_off(edit self, shopper: Name, id: CheckOffId, bought: Ingredi
 // Takes back one of this shopper's check-offs. Its receipt stays, so a resend can't bring it back.
 pub fn State.undo(edit self, shopper: Name, id: CheckOffId) {
   spec found = old @receipts.row((shopper, id))
-  claim succeeds == (found is some(receipt) and receipt.trip == old @trip)
+  claim succeeds == (old self).can_undo(shopper, id)
 
   // **Only their own.** The purchase with this shopper and id goes, and nothing else changes.
   claim if succeeds and found is some(receipt) {
