@@ -101,7 +101,7 @@ These go by the numbers of the rules in NOTES.md. The proofs start at a request 
    - The text is a heading with the right count, and then one line for each BUY, EXTRA, DOUBLE or SPARE that's due, and no others. The BUY lines come first, and both groups are in aisle order. Each line begins with its kind, its amount and its item.
    - A connection can't read or change the data until its token has been accepted, and its changes are made as that token's owner.
 
-Every change goes through `commands.run`, so the claims there also cover a command that's added later.
+Items are only edited within `commands.run`, and a change's reply is the one that it gave. So the claims there also cover a command that's added later.
 
 ## What's only tested
 - Reading a request, and the units' sizes.

@@ -8,12 +8,14 @@ import tasks
 import server/config
 import server/listener
 import server/saved_state
+import ./commands
 import ./names { Name }
 import ./state { database }
 import ./talk
 
-// The saved data only changes by a command, so what's proved of `commands.run` covers every change.
+// Items are only edited by a command, so what's proved of `commands.run` covers every edit.
 claim never uses saved_state.Database.change except [talk.save]
+claim never uses state.State.edit_item except [commands.run]
 
 // It's only read or changed for a connection, which has to sign in first.
 claim never uses saved_state.Database.state except [talk.handle_connection]

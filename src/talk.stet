@@ -110,6 +110,9 @@ fn respond(person: Name, line: [u8]) -> Text {
 // Returns the command's reply, once its change is on disk.
 fn save(person: Name, command: Command) -> Text {
   claim before commands.run(_, who, what) { who == person and what == command }
+  claim if succeeds {
+    any commands.run(_, _, _) returned reply { identical(reply, result) }
+  }
 
   database.change(rules.no_caller(), (state, _) => commands.run(edit state, person, command))
 }
