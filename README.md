@@ -55,7 +55,7 @@ A request is one line of UTF-8, and the first has to be `HELLO token`. Each gets
 | `RECIPES`, `PANTRY`, `SHOW flour` | Replies with `OK n` and n lines |
 | `PING` | Replies with `OK`, to show that there's a signal |
 
-A number is written as `2`, `0.75`, `1/3` or `1 1/2`. The weights are `g kg oz lb`, the volumes are `ml l` and the US `tsp tbsp floz cup pint quart gallon`, and things are counted in `each`. Names may have spaces, but no commas or colons, and their case is ignored.
+A number is written as `2`, `0.75`, `1/3` or `1 1/2`. The weights are `g kg oz lb`, the volumes are `ml l` and the US `tsp tbsp floz cup pint quart gallon`, and things are counted in `each`. The names of items and recipes may have spaces, but no commas or colons, and their case is ignored.
 
 ### The list
 `LIST n` and n lines arrive after HELLO, and whenever the list changes. They replace the previous list, and never come in the middle of a reply. The BUY lines come first and then the notices, each in aisle order.

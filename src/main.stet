@@ -26,7 +26,7 @@ data Options is cli.Cli {
   data: cli.File?,      // the folder that holds the list (data by default)
 }
 
-// People's names are sent on the list, so they follow the same rules as other names.
+// People's names are sent on the list, so they have to fit in a line. They're kept as written.
 fn read_tokens() -> config.Tokens {
   tokens = config.tokens_from_env("TOKENS")
   if tokens.names().any(name => Name.of(name) is none) {

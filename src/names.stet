@@ -1,4 +1,4 @@
-// The names of items, recipes and people. "Olive  Oil" and "olive oil" are the same name.
+// The names of items, recipes and people. In a request, "Olive  Oil" and "olive oil" are the same.
 import unicode
 import ./rejection { Rejection }
 
