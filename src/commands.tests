@@ -374,6 +374,13 @@ test "a check-off still counts just once after its trip has ended" {
   expect home.list() == ["SPARE 2 each lime, bob"]
 }
 
+test "a DONE that's sent again doesn't use up a recipe that came in between" {
+  var home = after(["HAVE 6 each egg", "ann> DONE d1", "RECIPE omelet: 2 each egg"])
+  expect home.send("ann> DONE d1") == "OK repeat"
+  expect home.send("RECIPES") == "OK 1\nRECIPE omelet"
+  expect home.send("PANTRY") == "OK 1\nHAVE 6 each egg"
+}
+
 test "a trip can't end with more than the pantry can count" {
   var home = after(["CONVERT 1 ml = 1000 kg lead", "WANT 1 g lead", "GOT 1 1 l lead"])
   expect home.send("DONE") == "ERR too_large"
