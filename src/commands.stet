@@ -1,16 +1,41 @@
 // Carries out the requests that change something. Nothing here waits, so its tests need no server.
 import ./item { Item, Purchase, Source }
-import ./names { Name }
+import ./names { Name, RequestId }
 import ./protocol { Command }
 import ./quantity { Measure }
-import ./state { amounts_of, Ingredient, State }
+import ./state { Action, amounts_of, Ingredient, State }
 import ./unpacking
 
 // Returns the reply. Every change to the saved data is made here, so these claims also hold a
 // command that's added later to leaving alone whatever isn't its own.
 pub fn run(edit state: State, person: Name, command: Command) -> Text {
+  spec is_new = is_unseen(old state, person, command)
+  spec ends_trip = command is :finish_trip(_) and is_new
+
+  // **Once.** A request that was carried out before is told so, and changes nothing. Any other use
+  // of its id is refused. A new one that's accepted is remembered, and no other id is used up.
+  claim if id_and_action(command) is some((id, action)) {
+    if (old state).action_of(person, id) is some(first) {
+      succeeds == (first == action)
+        and identical(state, old state)
+        and if succeeds { result == "OK repeat\n" }
+    } else if succeeds {
+      state.action_of(person, id) == action
+    }
+  }
+
+  claim if succeeds and is_new { result == "OK\n" }
+  claim if succeeds {
+    every other: Name {
+      every id: RequestId {
+        state.action_of(other, id) == (old state).action_of(other, id)
+          or (other == person and id_and_action(command)?.0 == id)
+      }
+    }
+  }
+
   // **Nobody else's.** A share is only changed by its own recipe or its own person, or by DONE.
-  claim if succeeds and command is not :finish_trip {
+  claim if succeeds and not ends_trip {
     every name: Name {
       every source: Source {
         is_about(command, person, name, source)
@@ -57,23 +82,23 @@ pub fn run(edit state: State, person: Name, command: Command) -> Text {
       and succeeds == (old state).row(name).has_share(:request(person))
   }
 
-  claim if command is :check_off(id, bought) {
-    if (old state).checked_off(person, id) is some(first) {
-      succeeds == (first == bought)
-    } else if (old state).has_room_to_buy(bought.item) {
-      succeeds
-    }
+  claim if command is :check_off(_, bought)
+      and is_new
+      and (old state).has_room_to_buy(bought.item) {
+    succeeds
   }
 
   claim if command is :undo(id) {
     succeeds == (old state).can_undo(person, id)
-      and if succeeds and (old state).checked_off(person, id) is some(bought) {
+      and if succeeds and (old state).action_of(person, id) is some(:check_off(bought)) {
         state.row(bought.item) == (old state).row(bought.item).without_purchase(person, id)
       }
   }
 
-  claim if command is :finish_trip {
-    succeeds == every name: Name { unpacking.fits_in_pantry((old state).row(name)) }
+  claim if command is :finish_trip(id) and is_new {
+    succeeds
+      == ((id is none or (old state).has_room_for_id())
+        and every name: Name { unpacking.fits_in_pantry((old state).row(name)) })
   }
 
   claim if command is :set_pantry(name, _)
@@ -85,7 +110,7 @@ pub fn run(edit state: State, person: Name, command: Command) -> Text {
   }
 
   // **Never lost.** A purchase stays until its own shopper undoes it, or DONE unpacks it.
-  claim if succeeds and command is not :finish_trip {
+  claim if succeeds and not ends_trip {
     every name: Name {
       every got in (old state).row(name).purchases {
         state.row(name).purchases.has(got)
@@ -94,22 +119,16 @@ pub fn run(edit state: State, person: Name, command: Command) -> Text {
     }
   }
 
-  claim if succeeds and command is :finish_trip {
+  claim if succeeds and ends_trip {
     every name: Name {
       unpacking.is_unpacked((old state).row(name), state.row(name))
     }
   }
 
   // **Confirmed.** A check-off that's told "OK" is now a purchase. Nothing else ever adds one.
-  claim if succeeds and command is :check_off(id, bought) {
-    if result == "OK\n" {
-      state.row(bought.item).purchases
-        .has(Purchase { shopper: person, id, quantity: bought.quantity })
-    } else {
-      result == "OK repeat\n"
-        and (old state).has_receipt(person, id)
-        and identical(state, old state)
-    }
+  claim if succeeds and command is :check_off(id, bought) and result == "OK\n" {
+    state.row(bought.item).purchases
+      .has(Purchase { shopper: person, id, quantity: bought.quantity })
   }
 
   claim if succeeds {
@@ -123,16 +142,16 @@ pub fn run(edit state: State, person: Name, command: Command) -> Text {
   }
 
   // **As given.** An item's pantry and settings are what the household last said, DONE aside.
-  claim if succeeds and command is not :finish_trip {
+  claim if succeeds and not ends_trip {
     every name: Name {
       has_given_settings(command, name, (old state).row(name), state.row(name))
     }
   }
 
   // **Extras.** Only a check-off begins a trip, and only DONE ends one or forgets how it began.
-  claim if succeeds and command is :finish_trip { not state.is_shopping }
+  claim if succeeds and ends_trip { not state.is_shopping }
   claim if succeeds
-      and command is not :finish_trip
+      and not ends_trip
       and (old state.is_shopping or command is not :check_off(_, _)) {
     state.is_shopping == old state.is_shopping
       and every name: Name { state.row(name).began_like((old state).row(name)) }
@@ -150,10 +169,25 @@ pub fn run(edit state: State, person: Name, command: Command) -> Text {
     :set_aisle(name, aisle) => state.edit_item(name, item => { item.aisle = aisle })
     :check_off(id, bought) => if not state.check_off(person, id, bought) { return "OK repeat\n" }
     :undo(id) => state.undo(person, id)
-    :finish_trip => state.finish_trip()
+    :finish_trip(id) => if not state.finish_trip(person, id) { return "OK repeat\n" }
   }
 
   "OK\n"
+}
+
+// It's none for a command that has no id of its own.
+spec fn id_and_action(command: Command) -> (RequestId, Action)? {
+  match command {
+    :check_off(id, bought) => (id, :check_off(bought))
+    :finish_trip(some(id)) => (id, :finish_trip)
+    else => none
+  }
+}
+
+// Whether the command has no id, or one that its sender hasn't used.
+spec fn is_unseen(state: State, person: Name, command: Command) -> Bool {
+  (id, _) = id_and_action(command) else return true
+  state.action_of(person, id) is none
 }
 
 spec fn is_about(command: Command, person: Name, name: Name, source: Source) -> Bool {

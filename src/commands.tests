@@ -381,6 +381,12 @@ test "a DONE that's sent again doesn't use up a recipe that came in between" {
   expect home.send("PANTRY") == "OK 1\nHAVE 6 each egg"
 }
 
+test "a DONE that's refused doesn't use up its id" {
+  var home = after(["CONVERT 1 ml = 1000 kg lead", "WANT 1 g lead", "GOT 1 1 l lead"])
+  expect home.send("DONE d1") == "ERR too_large"
+  home.tell(["UNDO 1", "DONE d1"])
+}
+
 test "a trip can't end with more than the pantry can count" {
   var home = after(["CONVERT 1 ml = 1000 kg lead", "WANT 1 g lead", "GOT 1 1 l lead"])
   expect home.send("DONE") == "ERR too_large"
@@ -416,6 +422,8 @@ test "a rejected request is told why, and changes nothing" {
     ("GOT é 1 l stock", "bad_id"),
     ("GOT 1 l stock", "bad_number"),
     ("GOT 1 0 l stock", "bad_number"),
+    ("DONE é", "bad_id"),
+    ("DONE d1 d2", "bad_id"),
     ("PACK none", "bad_name"),
     ("HAVE 1 l stock, 1 g salt", "bad_name"),
   ] {

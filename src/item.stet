@@ -1,5 +1,5 @@
 // One thing that can be bought, and everything that the household has said about it.
-import ./names { CheckOffId, Name }
+import ./names { RequestId, Name }
 import ./quantity { max_ticks, Measure, Positive, Quantity, Ticks }
 import ./rejection { Rejection }
 import ./tally { max_terms, Stock, Tally }
@@ -11,7 +11,7 @@ pub type Source = recipe(Name) | request(person: Name)
 pub data Share { source: Source, quantity: Positive }
 
 // A check-off holds an amount, and not a mark that says "done", so it can't cover a later increase.
-pub data Purchase { shopper: Name, id: CheckOffId, quantity: Positive }
+pub data Purchase { shopper: Name, id: RequestId, quantity: Positive }
 
 // Says that these two are the same amount of one item, as 1 cup of flour is 120 g.
 pub data Conversion { from: Positive, to: Positive } where from.unit.measure != to.unit.measure
@@ -244,7 +244,7 @@ pub spec fn Item.at_start(self) -> Item {
   Item { ..self, lacking_at_start: @lacking(), conversion_at_start: @conversion }
 }
 
-pub spec fn Item.without_purchase(self, shopper: Name, id: CheckOffId) -> Item {
+pub spec fn Item.without_purchase(self, shopper: Name, id: RequestId) -> Item {
   Item {
     ..self,
     purchases: @purchases.filter(got => not (got.shopper == shopper and got.id == id)),
@@ -256,7 +256,7 @@ pub fn Item.add_purchase(edit self, take purchase: Purchase) {
   @purchases.push(purchase)
 }
 
-pub fn Item.remove_purchase(edit self, shopper: Name, id: CheckOffId) {
+pub fn Item.remove_purchase(edit self, shopper: Name, id: RequestId) {
   @purchases.retain(purchase => purchase.shopper != shopper or purchase.id != id)
 }
 

@@ -195,6 +195,27 @@ test "a check-off that races with DONE is counted once, in one trip or the other
   })
 }
 
+test "whatever fails, a DONE with an id counts once" {
+  with_server(() => {
+    _ = sign_in("ann")
+    _ = send("ann", "HAVE 6 each egg\nWANT 1 each egg\n")
+    first = simulate(() => send("ann", "DONE d1\n"))
+
+    power_loss()
+    start([])
+    _ = sign_in("cook")
+    was_done = send("cook", "PANTRY\n") == "OK 1\nHAVE 5 each egg\n"
+    expect was_done or not first.starts_with("OK")
+    expect send("cook", "RECIPE omelet: 2 each egg\n") == "OK\n"
+    expect send("new", "HELLO {token_of("ann")}\nDONE d1\nPANTRY\n")
+      == if was_done {
+        "OK ann\nOK repeat\nOK 1\nHAVE 5 each egg\nLIST 0\n"
+      } else {
+        "OK ann\nOK\nOK 1\nHAVE 3 each egg\nLIST 0\n"
+      }
+  })
+}
+
 test "whatever fails during DONE, every purchase is unpacked once or none is" {
   with_server(() => {
     _ = sign_in("ann")

@@ -78,6 +78,7 @@ type Model {
   aisles: Map<Food, Aisle?> = Map(),
   reports: Map<(Person, Id), (Food, Amount)> = Map(),
   reported_this_trip: Set<(Person, Id)> = Set(),
+  carried_out: Map<(Person, Id), Text> = Map(),  // Each request that had an id, as it was sent.
 }
 
 fn Model.add(edit self, reason: Reason, food: Food, amount: Amount) {
@@ -142,12 +143,26 @@ fn Model.expected(self, earlier: [Entry], food: Food, kind: Kind) -> Int {
   min(steps, max(-steps_in(then.surplus(earlier, food, kind), @step(food, kind)), 0))
 }
 
-fn Model.check_off(edit self, person: Person, id: Id, food: Food, amount: Amount) -> Text {
-  if @reports.get((person, id)) is some((first_food, first)) {
-    is_same = first_food == food and first.words() == amount.words()
-    return if is_same { "OK repeat" } else { "ERR id_in_use" }
+// Returns the request, with its reply. If its id is new, or it has none, `carry_out` gives that.
+fn Model.once(
+  edit self,
+  person: Person,
+  id: Id?,
+  words: Str,
+  carry_out: fn(edit Model) -> Text,
+) -> (Text, Text) {
+  request = "{person.name}> {words}"
+  key = (person, id else return (request, carry_out(edit self)))
+  if @carried_out.get(key) is some(first) {
+    return (request, if first == request { "OK repeat" } else { "ERR id_in_use" })
   }
 
+  reply = carry_out(edit self)
+  if reply == "OK" { @carried_out[key] = request }
+  (request, reply)
+}
+
+fn Model.check_off(edit self, person: Person, id: Id, food: Food, amount: Amount) -> Text {
   @reports[(person, id)] = (food, amount)
   @reported_this_trip.add((person, id))
   if @at_start is none {
@@ -187,6 +202,17 @@ fn Model.finish_trip(edit self) {
 
   @at_start = none
   @reported_this_trip = Set()
+}
+
+fn Model.done(edit self) -> Text {
+  var next = copy self
+  next.finish_trip()
+  if Food.all.any(food => Kind.all.any(kind => next.at_home(food, kind).is_over(200_000_000))) {
+    return "ERR too_large"
+  }
+
+  self = next
+  "OK"
 }
 
 fn Model.aisle(self, food: Food) -> Aisle? { try @aisles.get(food) }
@@ -290,7 +316,7 @@ type Step =
   | got(Person, Id, Food, Drawn)
   | got_as_shown(Person, Id, Food)
   | undo(Person, Id)
-  | done
+  | done(Person, Id?)
 
 // Takes the step, and returns the request that does the same, with the reply that it should get.
 fn Model.apply(edit self, step: Step, amount_of: fn(Drawn) -> Amount) -> (Text, Text) {
@@ -341,23 +367,14 @@ fn Model.apply(edit self, step: Step, amount_of: fn(Drawn) -> Amount) -> (Text, 
       @report(person, id, food, @step(food, kind).times(@to_buy(@entries, food, kind)))
     }
     :undo(person, id) => ("{person.name}> UNDO {id.name}", @undo(person, id))
-    :done => {
-      var next = copy self
-      next.finish_trip()
-      if Food.all.any(food => Kind.all.any(kind => next.at_home(food, kind).is_over(200_000_000))) {
-        return ("DONE", "ERR too_large")
-      }
-
-      self = next
-      ("DONE", "OK")
-    }
+    :done(person, id) => @once(person, id, "DONE {id?.name else ""}", model => model.done())
   }
 }
 
 fn Model.report(edit self, person: Person, id: Id, food: Food, amount: Amount) -> (Text, Text) {
-  request = "{person.name}> GOT {id.name} {amount.words()} {food.name}"
-  if amount.size().is_over(1_000_000) { return (request, "ERR too_large") }
-  (request, @check_off(person, id, food, amount))
+  words = "GOT {id.name} {amount.words()} {food.name}"
+  if amount.size().is_over(1_000_000) { return ("{person.name}> {words}", "ERR too_large") }
+  @once(person, id, words, model => model.check_off(person, id, food, amount))
 }
 
 fn compare(steps: [Step], amount_of: fn(Drawn) -> Amount) {

@@ -9,8 +9,8 @@ pub type Name = Text where 1 <= it.size <= max_name_size and it.chars.all(c => f
 // Commas and colons separate the fields of a line, and a control character could forge a line.
 fn fits_in_name(c: Char) -> Bool { c is not ',' | ':' and not c.is_unsafe_to_print() }
 
-// A phone makes up an id for each check-off. Ids are compared exactly.
-pub type CheckOffId = Text where 1 <= it.size <= max_name_size and it.bytes.all(c => c is '!'..='~')
+// A phone makes up an id for each request that has to count just once. Ids are compared exactly.
+pub type RequestId = Text where 1 <= it.size <= max_name_size and it.bytes.all(c => c is '!'..='~')
 
 pub fn parse(text: Str) -> Name {
   words = unicode.split_where(text, c => c.is_space()).filter(word => not word.is_empty())

@@ -1,6 +1,6 @@
 // Parses a line into a request. README.md lists the commands.
 import ./item { Aisle, Conversion }
-import ./names { CheckOffId, Name }
+import ./names { RequestId, Name }
 import ./quantity { Positive, Quantity }
 import ./rejection { Rejection }
 import ./state { Ingredient }
@@ -20,9 +20,9 @@ pub type Command =
   | set_package(item: Name, package: Positive?)
   | set_conversion(item: Name, conversion: Conversion?)
   | set_aisle(item: Name, aisle: Aisle?)
-  | check_off(id: CheckOffId, bought: Ingredient)
-  | undo(id: CheckOffId)
-  | finish_trip
+  | check_off(id: RequestId, bought: Ingredient)
+  | undo(id: RequestId)
+  | finish_trip(id: RequestId?)
 
 pub fn parse(line: [u8]) -> Request {
   text = line.utf8() else fail Rejection.bad_syntax
@@ -38,7 +38,7 @@ pub fn parse(line: [u8]) -> Request {
     "AISLE" => :command(parse_aisle(rest))
     "GOT" => :command(parse_check_off(rest))
     "UNDO" => :command(:undo(parse_id(rest)))
-    "DONE" => without_arguments(rest, :command(:finish_trip))
+    "DONE" => :command(:finish_trip(parse_optional_id(rest)))
     "RECIPES" => without_arguments(rest, :query(:recipes))
     "PANTRY" => without_arguments(rest, :query(:pantry))
     "SHOW" => :query(:show(names.parse(rest)))
@@ -109,7 +109,11 @@ fn parse_check_off(text: Str) -> Command {
   :check_off(parse_id(id), parse_ingredient(rest))
 }
 
-fn parse_id(text: Str) -> CheckOffId { CheckOffId.of(text.trim()) else fail Rejection.bad_id }
+fn parse_id(text: Str) -> RequestId { RequestId.of(text.trim()) else fail Rejection.bad_id }
+
+fn parse_optional_id(text: Str) -> RequestId? {
+  if text.is_empty() { none } else { parse_id(text) }
+}
 
 // "none flour" clears one of flour's settings.
 fn parse_none(text: Str) -> Name? {

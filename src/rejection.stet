@@ -9,6 +9,6 @@ pub type Rejection =
   | too_large     // An amount or an aisle is over the limit.
   | same_measure  // Both sides of a conversion are weights, or volumes, or counts.
   | missing       // There's no such thing to remove.
-  | id_in_use     // This person has given that id to a different check-off.
+  | id_in_use     // This person has given that id to a different request.
   | trip_over     // The check-off has been unpacked, so it can't be undone.
   | full          // There would be too many of something.

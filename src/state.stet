@@ -3,7 +3,7 @@
 import server/saved_state
 import server/store
 import ./item { Item, Purchase, Source }
-import ./names { CheckOffId, Name }
+import ./names { RequestId, Name }
 import ./quantity { Positive }
 import ./rejection { Rejection }
 import ./unpacking
@@ -13,12 +13,28 @@ const max_receipts = 1_000_000
 
 pub data Ingredient { item: Name, quantity: Positive }
 
-// Remembers a check-off for good, so that it isn't counted again if its phone resends it.
-data Receipt { bought: Ingredient, trip: Int }
+// What a request with an id asks for.
+pub type Action = check_off(Ingredient) | finish_trip
+
+// Remembers a request for good, so that it isn't carried out again if its phone resends it.
+data Receipt { action: Action, trip: Int }
+
+Receipt is store.Row {
+  version = 2
+
+  fn upgrade(take old: ReceiptV1) -> Receipt {
+    Receipt { action: :check_off(old.bought), trip: old.trip }
+  }
+}
+
+// A receipt as it was saved when only check-offs had ids.
+data ReceiptV1 { bought: Ingredient, trip: Int }
+
+ReceiptV1 is store.Row
 
 pub type State {
   pub readonly items: store.Table<Name, Item> = store.Table(max_rows: max_items),
-  receipts: store.Table<(Name, CheckOffId), Receipt> = store.Table(max_rows: max_receipts),
+  receipts: store.Table<(Name, RequestId), Receipt> = store.Table(max_rows: max_receipts),
   trip: Int = 0,  // How many trips have been finished.
   pub readonly is_shopping: Bool = false,
   pub readonly revision: Int = 0,  // Counts changes, so that connections know when to look again.
@@ -54,8 +70,10 @@ pub fn State.new() -> State { State {} }
 spec fn State.counts_once(self) -> Bool {
   every name: Name {
     every got in @row(name).purchases {
-      @receipts.row((got.shopper, got.id))
-        == Receipt { bought: Ingredient { item: name, quantity: got.quantity }, trip: @trip }
+      @receipts.row((got.shopper, got.id)) == Receipt {
+        action: :check_off(Ingredient { item: name, quantity: got.quantity }),
+        trip: @trip,
+      }
     } and has_no_repeats(@row(name).purchases)
   }
 }
@@ -255,30 +273,42 @@ pub fn State.cancel_request(edit self, person: Name, name: Name) {
   @remove_shares(name, :request(person))
 }
 
+// ## Ids
+
+// What this person had carried out under this id, in any trip.
+pub spec fn State.action_of(self, person: Name, id: RequestId) -> Action? {
+  @receipts.row((person, id))?.action
+}
+
+pub spec fn State.has_room_for_id(self) -> Bool { @receipts.count_in(:all) < 1_000_000 }
+
+// Fails if the id was used for something else.
+fn State.is_repeat(self, person: Name, id: RequestId, action: Action) -> Bool {
+  receipt = @receipts.get((person, id)) else return false
+  if receipt.action != action { fail Rejection.id_in_use }
+  true
+}
+
+fn State.add_receipt(edit self, person: Name, id: RequestId, action: Action) {
+  if @receipts.size() >= max_receipts { fail Rejection.full }
+  @receipts.insert((person, id), Receipt { action, trip: @trip })
+}
+
 // ## Check-offs
 
-pub spec fn State.has_receipt(self, shopper: Name, id: CheckOffId) -> Bool {
-  @receipts.row((shopper, id)) is not none
-}
-
-// What this shopper checked off under this id, in any trip.
-pub spec fn State.checked_off(self, shopper: Name, id: CheckOffId) -> Ingredient? {
-  @receipts.row((shopper, id))?.bought
-}
-
-pub spec fn State.can_undo(self, shopper: Name, id: CheckOffId) -> Bool {
-  @receipts.row((shopper, id)) is some(receipt) and receipt.trip == @trip
+pub spec fn State.can_undo(self, shopper: Name, id: RequestId) -> Bool {
+  @receipts.row((shopper, id)) is some(receipt)
+    and receipt.action is :check_off(_)
+    and receipt.trip == @trip
 }
 
 pub spec fn State.has_room_to_buy(self, name: Name) -> Bool {
-  @receipts.count_in(:all) < 1_000_000
-    and @row(name).purchases.size < 200
-    and @item_count_with(name) <= 2_000
+  @has_room_for_id() and @row(name).purchases.size < 200 and @item_count_with(name) <= 2_000
 }
 
 // Returns false if this check-off has been counted before. The item doesn't have to be on the list,
 // since it may have left it while the shopper had no signal.
-pub fn State.check_off(edit self, shopper: Name, id: CheckOffId, bought: Ingredient) -> Bool {
+pub fn State.check_off(edit self, shopper: Name, id: RequestId, bought: Ingredient) -> Bool {
   spec key = (shopper, id)
 
   // **Once.** A check-off that has a receipt changes nothing, and any other is given one.
@@ -290,7 +320,7 @@ pub fn State.check_off(edit self, shopper: Name, id: CheckOffId, bought: Ingredi
 
   // **Accepted.** A resend always is, and so is a new one if there's room, whatever the list shows.
   claim if old @receipts.row(key) is some(receipt) {
-    succeeds == (receipt.bought == bought)
+    succeeds == (receipt.action == :check_off(bought))
   } else if (old self).has_room_to_buy(bought.item) {
     succeeds
   }
@@ -310,39 +340,34 @@ pub fn State.check_off(edit self, shopper: Name, id: CheckOffId, bought: Ingredi
   }
 
   claim if succeeds and result {
-    @receipts.row(key) == Receipt { bought, trip: @trip }
+    @receipts.row(key) == Receipt { action: :check_off(bought), trip: @trip }
       and @receipts.differs_only_at(old @receipts, key)
       and @is_shopping
       and @trip == old @trip
   }
 
-  if @receipts.get((shopper, id)) is some(receipt) {
-    if receipt.bought != bought { fail Rejection.id_in_use }
-    return false
-  }
-
-  if @receipts.size() >= max_receipts { fail Rejection.full }
+  if @is_repeat(shopper, id, :check_off(bought)) { return false }
+  @add_receipt(shopper, id, :check_off(bought))
   if not @is_shopping { @begin_trip() }
   purchase = Purchase { shopper, id, quantity: bought.quantity }
   @edit_item(bought.item, item => item.add_purchase(purchase))
-  @receipts.insert((shopper, id), Receipt { bought, trip: @trip })
   true
 }
 
 // Takes back one of this shopper's check-offs. Its receipt stays, so a resend can't bring it back.
-pub fn State.undo(edit self, shopper: Name, id: CheckOffId) {
-  spec found = old @receipts.row((shopper, id))
+pub fn State.undo(edit self, shopper: Name, id: RequestId) {
   claim succeeds == (old self).can_undo(shopper, id)
 
   // **Only their own.** The purchase with this shopper and id goes, and nothing else changes.
-  claim if succeeds and found is some(receipt) {
-    @row(receipt.bought.item) == (old self).row(receipt.bought.item).without_purchase(shopper, id)
-      and @differs_only_in(old self, receipt.bought.item)
+  claim if succeeds and (old self).action_of(shopper, id) is some(:check_off(bought)) {
+    @row(bought.item) == (old self).row(bought.item).without_purchase(shopper, id)
+      and @differs_only_in(old self, bought.item)
   }
 
   receipt = @receipts.get((shopper, id)) else fail Rejection.missing
+  :check_off(bought) = receipt.action else fail Rejection.missing
   if receipt.trip != @trip { fail Rejection.trip_over }
-  @edit_item(receipt.bought.item, item => item.remove_purchase(shopper, id))
+  @edit_item(bought.item, item => item.remove_purchase(shopper, id))
 }
 
 // ## Trips
@@ -373,7 +398,15 @@ fn State.begin_trip(edit self) {
   }
 }
 
-pub fn State.finish_trip(edit self) {
+// Returns false if this request has been carried out before.
+pub fn State.finish_trip(edit self, person: Name, id: RequestId?) -> Bool {
+  if id is some(given) and @is_repeat(person, given, :finish_trip) { return false }
+  if id is some(given) { @add_receipt(person, given, :finish_trip) }
+  @end_trip()
+  true
+}
+
+fn State.end_trip(edit self) {
   // **DONE.** Every item is unpacked once, and it's only refused if one wouldn't fit in the pantry.
   claim if succeeds {
     every name: Name { unpacking.is_unpacked((old self).row(name), @row(name)) }
