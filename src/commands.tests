@@ -296,6 +296,18 @@ test "once a trip has begun, whatever is added to the list is an extra" {
   expect home.list() == ["BUY 2 kg rice, 2 x 1 kg"]
 }
 
+test "what's added after the first shopper sets out is an extra, before any check-off arrives" {
+  var home = after([
+    "RECIPE tea: 1 each lemon",
+    "ann> START s1",
+    "RECIPE salsa: 1 each lime",
+    "bob> START s1",
+  ])
+  expect home.list() == ["BUY 1 each lemon, loose", "BUY 1 each lime, loose", "EXTRA 1 each lime"]
+  home.tell(["ann> GOT a1 1 each lemon"])
+  expect home.list() == ["BUY 1 each lime, loose", "EXTRA 1 each lime"]
+}
+
 test "what a corrected conversion adds during a trip is an extra" {
   var home = after([
     "CONVERT 1 cup = 120 g flour",
