@@ -445,21 +445,34 @@ fn Change.request(self) -> Text {
   }
 }
 
-// This goes by the list that the shoppers had, and not by how the server or the model works it out.
+// Any of these shows that someone is shopping.
+type Sign = start | got
+
+fn Sign.request(self, id: Int) -> Text {
+  match self {
+    :start => "START {id}"
+    :got => "GOT {id} 1 g tea"
+  }
+}
+
+// This goes by the list that the first shopper had, and not by how the server or the model works it
+// out.
 test "whatever makes a line appear or grow during a trip, the shoppers are told" (
   ratio: (Number, Number),
   before: [Change; 3],
-  during: List<Change>,
+  first: Sign,
+  during: List<(Change, (Person, Sign)?)>,
 ) {
   var home = Household {}
   home.tell([Change.convert(ratio.0, ratio.1).request()])
   for change in before { home.tell([change.request()]) }
   seen = rice_on(home.list(), "BUY")
   was_joined = home.send("SHOW rice").contains("CONVERT")
-  home.tell(["GOT 1 1 g tea"])
+  home.tell(["ann> {first.request(0)}"])
 
-  for change in during {
+  for at, (change, later) in during {
     home.tell([change.request()])
+    if later is some((person, sign)) { home.tell(["{person.name}> {sign.request(at + 1)}"]) }
     is_joined = home.send("SHOW rice").contains("CONVERT")
     extras = rice_on(home.list(), "EXTRA")
     for unit, amount in rice_on(home.list(), "BUY") {
