@@ -95,6 +95,7 @@ pub fn run(edit state: State, person: Name, command: Command) -> Text {
       }
   }
 
+  claim if command is :set_out(_) and is_new { succeeds == (old state).has_room_for_id() }
   claim if command is :finish_trip(id) and is_new {
     succeeds
       == ((id is none or (old state).has_room_for_id())
@@ -148,13 +149,20 @@ pub fn run(edit state: State, person: Name, command: Command) -> Text {
     }
   }
 
-  // **Extras.** Only a check-off begins a trip, and only DONE ends one or forgets how it began.
-  claim if succeeds and ends_trip { not state.is_shopping }
-  claim if succeeds
-      and not ends_trip
-      and (old state.is_shopping or command is not :check_off(_, _)) {
-    state.is_shopping == old state.is_shopping
-      and every name: Name { state.row(name).began_like((old state).row(name)) }
+  // **Extras.** The first START or check-off begins a trip, and notes what each item lacks. Nothing
+  // else does, and only DONE ends one or forgets how it began.
+  spec begins_trip =
+    command is :set_out(_) | :check_off(_, _) and is_new and not old state.is_shopping
+  claim if succeeds {
+    if ends_trip {
+      not state.is_shopping
+    } else if begins_trip {
+      state.is_shopping
+        and every name: Name { state.row(name).began_like((old state).row(name).at_start()) }
+    } else {
+      state.is_shopping == old state.is_shopping
+        and every name: Name { state.row(name).began_like((old state).row(name)) }
+    }
   }
 
   match command {
@@ -169,6 +177,7 @@ pub fn run(edit state: State, person: Name, command: Command) -> Text {
     :set_aisle(name, aisle) => state.edit_item(name, item => { item.aisle = aisle })
     :check_off(id, bought) => if not state.check_off(person, id, bought) { return "OK repeat\n" }
     :undo(id) => state.undo(person, id)
+    :set_out(id) => if not state.set_out(person, id) { return "OK repeat\n" }
     :finish_trip(id) => if not state.finish_trip(person, id) { return "OK repeat\n" }
   }
 
@@ -179,6 +188,7 @@ pub fn run(edit state: State, person: Name, command: Command) -> Text {
 spec fn id_and_action(command: Command) -> (RequestId, Action)? {
   match command {
     :check_off(id, bought) => (id, :check_off(bought))
+    :set_out(id) => (id, :set_out)
     :finish_trip(some(id)) => (id, :finish_trip)
     else => none
   }

@@ -308,6 +308,13 @@ test "what's added after the first shopper sets out is an extra, before any chec
   expect home.list() == ["BUY 1 each lime, loose", "EXTRA 1 each lime"]
 }
 
+test "a START that's sent again after its trip doesn't begin another" {
+  var home = after(["ann> START s1", "ann> DONE"])
+  expect home.send("ann> START s1") == "OK repeat"
+  home.tell(["WANT 1 each lime"])
+  expect home.list() == ["BUY 1 each lime, loose"]
+}
+
 test "what a corrected conversion adds during a trip is an extra" {
   var home = after([
     "CONVERT 1 cup = 120 g flour",
@@ -434,6 +441,7 @@ test "a rejected request is told why, and changes nothing" {
     ("GOT é 1 l stock", "bad_id"),
     ("GOT 1 l stock", "bad_number"),
     ("GOT 1 0 l stock", "bad_number"),
+    ("START", "bad_id"),
     ("DONE é", "bad_id"),
     ("DONE d1 d2", "bad_id"),
     ("PACK none", "bad_name"),
@@ -445,7 +453,8 @@ test "a rejected request is told why, and changes nothing" {
 }
 
 test "any words at all get a reply" (command: u8, picks: List<u8>, junk: Text) {
-  commands = "RECIPE DROP WANT UNWANT HAVE PACK CONVERT AISLE GOT UNDO DONE SHOW".words().list()
+  commands =
+    "RECIPE DROP WANT UNWANT HAVE PACK CONVERT AISLE GOT UNDO START DONE SHOW".words().list()
   words = "0 1 1/3 0.5 9223372036854775807 g cup each none x : , = {junk}".split(' ').list()
   rest = picks.map(pick => words[Int(pick) % words.size]).join(" ")
   var home = after([])

@@ -7,7 +7,7 @@ type Number = Int where 1 <= it <= 6
 
 // ## Lost replies
 
-type Request = plan(Number) | have(Number) | undo(id: Number) | got(Number) | done
+type Request = plan(Number) | have(Number) | undo(id: Number) | got(Number) | start | done
 
 fn Request.has_id(self) -> Bool { self is not :plan(_) | :have(_) | :undo(_) }
 
@@ -17,6 +17,7 @@ fn Request.line(self, id: Int) -> Text {
     :have(number) => "HAVE {number} each egg"
     :undo(earlier) => "UNDO {earlier}"
     :got(number) => "GOT {id} {number} each egg"
+    :start => "START {id}"
     :done => "DONE {id}"
   }
 }

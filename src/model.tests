@@ -162,14 +162,21 @@ fn Model.once(
   (request, reply)
 }
 
+fn Model.begin_trip(edit self) {
+  if @at_start is not none { return }
+  @at_start = @entries
+  @ratios_at_start = @ratios
+}
+
+fn Model.start(edit self) -> Text {
+  @begin_trip()
+  "OK"
+}
+
 fn Model.check_off(edit self, person: Person, id: Id, food: Food, amount: Amount) -> Text {
   @reports[(person, id)] = (food, amount)
   @reported_this_trip.add((person, id))
-  if @at_start is none {
-    @at_start = @entries
-    @ratios_at_start = @ratios
-  }
-
+  @begin_trip()
   @add(:cart(person, id), food, amount)
   "OK"
 }
@@ -316,6 +323,7 @@ type Step =
   | got(Person, Id, Food, Drawn)
   | got_as_shown(Person, Id, Food)
   | undo(Person, Id)
+  | start(Person, Id)
   | done(Person, Id?)
 
 // Takes the step, and returns the request that does the same, with the reply that it should get.
@@ -367,6 +375,7 @@ fn Model.apply(edit self, step: Step, amount_of: fn(Drawn) -> Amount) -> (Text, 
       @report(person, id, food, @step(food, kind).times(@to_buy(@entries, food, kind)))
     }
     :undo(person, id) => ("{person.name}> UNDO {id.name}", @undo(person, id))
+    :start(person, id) => @once(person, id, "START {id.name}", model => model.start())
     :done(person, id) => @once(person, id, "DONE {id?.name else ""}", model => model.done())
   }
 }

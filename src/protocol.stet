@@ -22,6 +22,7 @@ pub type Command =
   | set_aisle(item: Name, aisle: Aisle?)
   | check_off(id: RequestId, bought: Ingredient)
   | undo(id: RequestId)
+  | set_out(id: RequestId)
   | finish_trip(id: RequestId?)
 
 pub fn parse(line: [u8]) -> Request {
@@ -38,6 +39,7 @@ pub fn parse(line: [u8]) -> Request {
     "AISLE" => :command(parse_aisle(rest))
     "GOT" => :command(parse_check_off(rest))
     "UNDO" => :command(:undo(parse_id(rest)))
+    "START" => :command(:set_out(parse_id(rest)))
     "DONE" => :command(:finish_trip(parse_optional_id(rest)))
     "RECIPES" => without_arguments(rest, :query(:recipes))
     "PANTRY" => without_arguments(rest, :query(:pantry))

@@ -14,7 +14,7 @@ const max_receipts = 1_000_000
 pub data Ingredient { item: Name, quantity: Positive }
 
 // What a request with an id asks for.
-pub type Action = check_off(Ingredient) | finish_trip
+pub type Action = check_off(Ingredient) | set_out | finish_trip
 
 // Remembers a request for good, so that it isn't carried out again if its phone resends it.
 data Receipt { action: Action, trip: Int }
@@ -372,7 +372,15 @@ pub fn State.undo(edit self, shopper: Name, id: RequestId) {
 
 // ## Trips
 
-// A trip begins with its first check-off.
+// Returns false if this request has been carried out before.
+pub fn State.set_out(edit self, person: Name, id: RequestId) -> Bool {
+  if @is_repeat(person, id, :set_out) { return false }
+  @add_receipt(person, id, :set_out)
+  if not @is_shopping { @begin_trip() }
+  true
+}
+
+// A trip begins with its first START or check-off.
 fn State.begin_trip(edit self) {
   claim succeeds and @is_shopping
   claim every name: Name { @row(name) == (old self).row(name).at_start() }
