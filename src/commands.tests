@@ -226,6 +226,19 @@ test "a late double is found, whatever has changed since its shopper looked" {
   expect home.list() == [notice]
 }
 
+test "a double is found when one shopper sends DONE before the other has reported" {
+  var home = after(["PACK 1 l milk", "WANT 1 l milk", "ann> START s1", "bob> START s1"])
+  home.tell(["ann> GOT a1 1 l milk"])
+  expect home.send("DONE") == "ERR still_out ann, bob"
+  expect home.send("ann> DONE d1") == "ERR still_out bob"
+  home.tell(["bob> GOT b1 1 l milk", "bob> BACK b2"])
+  expect home.list() == ["DOUBLE 1 l milk, ann, bob"]
+
+  home.tell(["ann> DONE d1"])
+  expect home.list().is_empty()
+  expect home.send("PANTRY") == "OK 1\nHAVE 1000 ml milk"
+}
+
 test "a double is found when the package has grown since the shoppers looked" {
   var home = after(["PACK 6 each egg", "WANT 6 each egg", "ann> GOT 1 6 each egg"])
   (got, larger) = ("bob> GOT 1 6 each egg", "PACK 12 each egg")
