@@ -1,6 +1,6 @@
 // Draws what a bad signal can do to a trip. These tests go by what the household needs, and not by
 // how the server or the model works it out.
-import ./household { Household }
+import ./household { after, Household }
 
 type Person = ann | bob | cook
 type Number = Int where 1 <= it <= 6
@@ -40,4 +40,45 @@ test "a request with an id counts once, however often it's sent" (
     expect noisy.list() == calm.list()
     expect noisy.send("SHOW egg") == calm.send("SHOW egg")
   }
+}
+
+// ## Late reports
+
+type Event = next_report(from: Person) | done(by: Person, has_id: Bool)
+
+// Ann and Bob have each taken all that was listed. Their phones send what they've kept in order,
+// but at any time, and anyone may try to end the trip meanwhile.
+test "however late the reports come, a trip can't end until its double has been shown" (
+  count: Number,
+  events: List<Event>,
+) {
+  var home = after(["WANT {count} each lime"]), kept = Map<Person, List<Text>>()
+  kept[:cook] = []
+  for person in [Person.ann, Person.bob] {
+    home.tell(["{person.name}> START s"])
+    kept[person] = List.filled_by(count, i => "GOT g{i} 1 each lime") + ["BACK b"]
+  }
+
+  for id, event in events + [:done(:ann, true), :done(:bob, true)] {
+    match event {
+      :next_report(person) => if not kept[person].is_empty() {
+        home.tell(["{person.name}> {kept[person].remove(0)}"])
+      }
+      :done(person, has_id) => {
+        for report in replace(edit kept[person], []) { home.tell(["{person.name}> {report}"]) }
+        list = home.list()
+        reply = home.send("{person.name}> DONE {if has_id { "{id}" } else { "" }}")
+        if reply == "OK" {
+          expect list == ["DOUBLE {count} each lime, ann, bob"]
+          return
+        }
+
+        late = Person.all.filter(other => not kept[other].is_empty())
+        expect reply == "ERR still_out {late.map(other => other.name).join(", ")}"
+        expect home.list() == list
+      }
+    }
+  }
+
+  panic("the trip didn't end, though everyone had reported")
 }
