@@ -95,10 +95,14 @@ pub fn run(edit state: State, person: Name, command: Command) -> Text {
       }
   }
 
-  claim if command is :set_out(_) and is_new { succeeds == (old state).has_room_for_id() }
+  claim if command is :set_out(_) | :come_back(_) and is_new {
+    succeeds == (old state).has_room_for_id()
+  }
+
   claim if command is :finish_trip(id) and is_new {
     succeeds
       == ((id is none or (old state).has_room_for_id())
+        and (every other: Name { other == person or not (old state).out.has(other) })
         and every name: Name { unpacking.fits_in_pantry((old state).row(name)) })
   }
 
@@ -165,6 +169,29 @@ pub fn run(edit state: State, person: Name, command: Command) -> Text {
     }
   }
 
+  // **Who's out.** You're out from your START until your BACK, or until the trip ends.
+  claim if succeeds {
+    every other: Name {
+      state.out.has(other)
+        == if ends_trip {
+          false
+        } else if other == person and is_new and command is :set_out(_) | :come_back(_) {
+          command is :set_out(_)
+        } else {
+          (old state).out.has(other)
+        }
+    }
+  }
+
+  // **Not without me.** While I'm out, nobody else can end the trip or say that I'm back.
+  claim if succeeds {
+    every me: Name {
+      if me != person and (old state).out.has(me) {
+        state.out.has(me) and state.is_on_same_trip(old state)
+      }
+    }
+  }
+
   match command {
     :set_recipe(recipe, ingredients) => state.set_recipe(recipe, ingredients)
     :drop_recipe(recipe) => state.drop_recipe(recipe)
@@ -178,6 +205,7 @@ pub fn run(edit state: State, person: Name, command: Command) -> Text {
     :check_off(id, bought) => if not state.check_off(person, id, bought) { return "OK repeat\n" }
     :undo(id) => state.undo(person, id)
     :set_out(id) => if not state.set_out(person, id) { return "OK repeat\n" }
+    :come_back(id) => if not state.come_back(person, id) { return "OK repeat\n" }
     :finish_trip(id) => if not state.finish_trip(person, id) { return "OK repeat\n" }
   }
 
@@ -189,6 +217,7 @@ spec fn id_and_action(command: Command) -> (RequestId, Action)? {
   match command {
     :check_off(id, bought) => (id, :check_off(bought))
     :set_out(id) => (id, :set_out)
+    :come_back(id) => (id, :come_back)
     :finish_trip(some(id)) => (id, :finish_trip)
     else => none
   }

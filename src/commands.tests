@@ -345,6 +345,46 @@ test "what a corrected conversion adds during a trip is an extra" {
   expect home.list() == ["BUY 474 ml flour, loose", "SPARE 1 each egg, ann"]
 }
 
+// ## Who is out
+
+test "a BACK that's sent again doesn't bring back someone who has set out since" {
+  var home = after(["ann> START s1", "ann> BACK b1", "ann> START s2"])
+  expect home.send("ann> BACK b1") == "OK repeat"
+  expect home.send("DONE") == "ERR still_out ann"
+  home.tell(["ann> DONE", "DONE"])
+}
+
+test "a person's requests share one stock of ids" {
+  var home = after(["ann> GOT a1 1 each egg", "ann> START s1"])
+  for line in ["START a1", "BACK s1", "DONE s1", "GOT s1 1 each egg"] {
+    expect home.send("ann> {line}") == "ERR id_in_use"
+  }
+
+  expect home.send("ann> UNDO s1") == "ERR missing"
+  expect home.send("ann> START") == "ERR bad_id"
+  home.tell(["bob> BACK s1"])
+  expect home.send("bob> DONE") == "ERR still_out ann"
+  expect home.list() == ["SPARE 1 each egg, ann"]
+
+  home.tell(["ann> DONE d1"])
+  for id in ["s1", "d1"] { expect home.send("ann> UNDO {id}") == "ERR missing" }
+}
+
+test "BACK neither begins nor ends a trip" {
+  var home = after(["ann> BACK b1", "WANT 1 each lime"])
+  expect home.list() == ["BUY 1 each lime, loose"]
+  home.tell(["ann> START s1", "WANT 2 each lime", "ann> BACK b2"])
+  expect home.list() == ["BUY 2 each lime, loose", "EXTRA 1 each lime"]
+}
+
+test "those who are out are named once each, in order, and check-offs don't change who is" {
+  var home = after(["cook> START 1", "bob> START 1", "bob> START 2"])
+  home.tell(["ann> GOT 1 1 g tea", "bob> GOT 3 1 g tea", "bob> UNDO 3"])
+  expect home.send("dee> DONE") == "ERR still_out bob, cook"
+  home.tell(["bob> BACK 4", "bob> GOT 5 1 g tea"])
+  expect home.send("dee> DONE") == "ERR still_out cook"
+}
+
 // ## Finishing a trip
 
 test "after a trip, only the leftovers count toward next week" {
@@ -455,6 +495,7 @@ test "a rejected request is told why, and changes nothing" {
     ("GOT 1 l stock", "bad_number"),
     ("GOT 1 0 l stock", "bad_number"),
     ("START", "bad_id"),
+    ("BACK", "bad_id"),
     ("DONE é", "bad_id"),
     ("DONE d1 d2", "bad_id"),
     ("PACK none", "bad_name"),
@@ -467,7 +508,7 @@ test "a rejected request is told why, and changes nothing" {
 
 test "any words at all get a reply" (command: u8, picks: List<u8>, junk: Text) {
   commands =
-    "RECIPE DROP WANT UNWANT HAVE PACK CONVERT AISLE GOT UNDO START DONE SHOW".words().list()
+    "RECIPE DROP WANT UNWANT HAVE PACK CONVERT AISLE GOT UNDO START BACK DONE SHOW".words().list()
   words = "0 1 1/3 0.5 9223372036854775807 g cup each none x : , = {junk}".split(' ').list()
   rest = picks.map(pick => words[Int(pick) % words.size]).join(" ")
   var home = after([])

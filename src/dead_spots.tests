@@ -7,7 +7,7 @@ type Number = Int where 1 <= it <= 6
 
 // ## Lost replies
 
-type Request = plan(Number) | have(Number) | undo(id: Number) | got(Number) | start | done
+type Request = plan(Number) | have(Number) | undo(id: Number) | got(Number) | start | back | done
 
 fn Request.has_id(self) -> Bool { self is not :plan(_) | :have(_) | :undo(_) }
 
@@ -18,6 +18,7 @@ fn Request.line(self, id: Int) -> Text {
     :undo(earlier) => "UNDO {earlier}"
     :got(number) => "GOT {id} {number} each egg"
     :start => "START {id}"
+    :back => "BACK {id}"
     :done => "DONE {id}"
   }
 }
@@ -26,17 +27,23 @@ fn Request.line(self, id: Int) -> Text {
 test "a request with an id counts once, however often it's sent" (
   requests: List<(Person, Request)>,
 ) {
-  var calm = Household {}, noisy = Household {}, carried_out = List<Text>()
+  var calm = Household {}, noisy = Household {}, carried_out = List<Text>(), out = Set<Person>()
   for id, (person, request) in requests {
     line = "{person.name}> {request.line(id)}"
     reply = calm.send(line)
     expect noisy.send(line) == reply
-    if request.has_id() {
+    if request == :start { out.add(person) }
+    if request == :back { out.swap_remove(person) }
+    if request == :done and out.any(other => other != person) {
+      expect reply.starts_with("ERR still_out ")
+    } else if request.has_id() {
       expect reply == "OK"
       carried_out.push(line)
+      if request == :done { out = Set() }
     }
 
     for earlier in carried_out { expect noisy.send(earlier) == "OK repeat" }
+    expect Person.all.all(other => noisy.state.out.has(other.name) == out.has(other))
     expect noisy.list() == calm.list()
     expect noisy.send("SHOW egg") == calm.send("SHOW egg")
   }

@@ -25,7 +25,7 @@ pub fn Household.send(edit self, text: Str) -> Text {
     :query(query) => queries.answer(draft, query)
     :command(command) => commands.run(edit draft, names.parse(person), command)
   } catch reason {
-    return "ERR {reason.name}"
+    return reason.reply().trim_end()
   }
 
   @state = draft

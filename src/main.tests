@@ -195,6 +195,45 @@ test "a check-off that races with DONE is counted once, in one trip or the other
   })
 }
 
+test "a START that races with DONE either holds it back or begins the next trip" {
+  with_server(() => {
+    for person in ["ann", "bob"] { _ = sign_in(person) }
+    _ = send("ann", "START s1\nGOT a1 1 each egg\n")
+    _ = receive("bob")
+    replies = simulate(only: [], () => tasks.map(["ann", "bob"], phone => {
+      send(phone, if phone == "ann" { "DONE d1\n" } else { "START s1\n" })
+    }))
+
+    list = sign_in("cook")
+    if list == "LIST 0\n" {
+      expect replies[0] == "OK\nLIST 0\n"
+      expect send("cook", "DONE\n") == "ERR still_out bob\n"
+    } else {
+      expect replies[0] == "ERR still_out bob\n"
+      expect list == "LIST 1\nSPARE 1 each egg, ann\n"
+      expect send("cook", "DONE\n") == "ERR still_out ann, bob\n"
+    }
+  })
+}
+
+test "whatever fails, a shopper whose START was confirmed is still out" {
+  with_server(() => {
+    _ = sign_in("bob")
+    reply = simulate(() => send("bob", "START s1\n"))
+
+    power_loss()
+    start([])
+    _ = sign_in("cook")
+    done = send("cook", "DONE\n")
+    again = send("new", "HELLO {token_of("bob")}\nSTART s1\n").lines()[1].trim()
+    if reply.starts_with("OK") or again != "OK" {
+      expect done == "ERR still_out bob\n" and again == "OK repeat"
+    } else {
+      expect done == "OK\n"
+    }
+  })
+}
+
 test "whatever fails, a DONE with an id counts once" {
   with_server(() => {
     _ = sign_in("ann")

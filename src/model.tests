@@ -7,7 +7,7 @@ import ./household { Household }
 type Food = rice | tea
 type Person = ann | bob
 type Dish = pie | soup
-type Id = a | b | c
+type Id = a | b | c | d | e | f
 type Aisle = Int where it is 0 | 9 | 10 | 9_999
 
 // ## Amounts
@@ -79,6 +79,7 @@ type Model {
   reports: Map<(Person, Id), (Food, Amount)> = Map(),
   reported_this_trip: Set<(Person, Id)> = Set(),
   carried_out: Map<(Person, Id), Text> = Map(),  // Each request that had an id, as it was sent.
+  out: Set<Person> = Set(),
 }
 
 fn Model.add(edit self, reason: Reason, food: Food, amount: Amount) {
@@ -168,8 +169,14 @@ fn Model.begin_trip(edit self) {
   @ratios_at_start = @ratios
 }
 
-fn Model.start(edit self) -> Text {
+fn Model.start(edit self, person: Person) -> Text {
   @begin_trip()
+  @out.add(person)
+  "OK"
+}
+
+fn Model.back(edit self, person: Person) -> Text {
+  @out.swap_remove(person)
   "OK"
 }
 
@@ -208,10 +215,13 @@ fn Model.finish_trip(edit self) {
   }
 
   @at_start = none
+  @out = Set()
   @reported_this_trip = Set()
 }
 
-fn Model.done(edit self) -> Text {
+fn Model.done(edit self, person: Person) -> Text {
+  other = if person == :ann { Person.bob } else { Person.ann }
+  if @out.has(other) { return "ERR still_out {other.name}" }
   var next = copy self
   next.finish_trip()
   if Food.all.any(food => Kind.all.any(kind => next.at_home(food, kind).is_over(200_000_000))) {
@@ -324,6 +334,7 @@ type Step =
   | got_as_shown(Person, Id, Food)
   | undo(Person, Id)
   | start(Person, Id)
+  | back(Person, Id)
   | done(Person, Id?)
 
 // Takes the step, and returns the request that does the same, with the reply that it should get.
@@ -375,8 +386,9 @@ fn Model.apply(edit self, step: Step, amount_of: fn(Drawn) -> Amount) -> (Text, 
       @report(person, id, food, @step(food, kind).times(@to_buy(@entries, food, kind)))
     }
     :undo(person, id) => ("{person.name}> UNDO {id.name}", @undo(person, id))
-    :start(person, id) => @once(person, id, "START {id.name}", model => model.start())
-    :done(person, id) => @once(person, id, "DONE {id?.name else ""}", model => model.done())
+    :start(person, id) => @once(person, id, "START {id.name}", model => model.start(person))
+    :back(person, id) => @once(person, id, "BACK {id.name}", model => model.back(person))
+    :done(person, id) => @once(person, id, "DONE {id?.name else ""}", model => model.done(person))
   }
 }
 
@@ -470,7 +482,7 @@ test "whatever makes a line appear or grow during a trip, the shoppers are told"
   ratio: (Number, Number),
   before: [Change; 3],
   first: Sign,
-  during: List<(Change, (Person, Sign)?)>,
+  during: List<(Change, (Person, Sign)?, Person?)>,
 ) {
   var home = Household {}
   home.tell([Change.convert(ratio.0, ratio.1).request()])
@@ -479,9 +491,10 @@ test "whatever makes a line appear or grow during a trip, the shoppers are told"
   was_joined = home.send("SHOW rice").contains("CONVERT")
   home.tell(["ann> {first.request(0)}"])
 
-  for at, (change, later) in during {
+  for at, (change, later, back) in during {
     home.tell([change.request()])
     if later is some((person, sign)) { home.tell(["{person.name}> {sign.request(at + 1)}"]) }
+    if back is some(person) { home.tell(["{person.name}> BACK b{at}"]) }
     is_joined = home.send("SHOW rice").contains("CONVERT")
     extras = rice_on(home.list(), "EXTRA")
     for unit, amount in rice_on(home.list(), "BUY") {

@@ -23,6 +23,7 @@ pub type Command =
   | check_off(id: RequestId, bought: Ingredient)
   | undo(id: RequestId)
   | set_out(id: RequestId)
+  | come_back(id: RequestId)
   | finish_trip(id: RequestId?)
 
 pub fn parse(line: [u8]) -> Request {
@@ -40,6 +41,7 @@ pub fn parse(line: [u8]) -> Request {
     "GOT" => :command(parse_check_off(rest))
     "UNDO" => :command(:undo(parse_id(rest)))
     "START" => :command(:set_out(parse_id(rest)))
+    "BACK" => :command(:come_back(parse_id(rest)))
     "DONE" => :command(:finish_trip(parse_optional_id(rest)))
     "RECIPES" => without_arguments(rest, :query(:recipes))
     "PANTRY" => without_arguments(rest, :query(:pantry))

@@ -1,4 +1,6 @@
-// Why a request was rejected. The phone gets "ERR" and the case's name, and nothing changes.
+// Why a request was rejected. The phone gets "ERR" and the reason, and nothing changes.
+import ./names { Name }
+
 pub type Rejection =
   | unknown_command
   | bad_syntax
@@ -6,9 +8,14 @@ pub type Rejection =
   | bad_id
   | bad_number
   | bad_unit
-  | too_large     // An amount or an aisle is over the limit.
-  | same_measure  // Both sides of a conversion are weights, or volumes, or counts.
-  | missing       // There's no such thing to remove.
-  | id_in_use     // This person has given that id to a different request.
-  | trip_over     // The check-off has been unpacked, so it can't be undone.
-  | full          // There would be too many of something.
+  | too_large                      // An amount or an aisle is over the limit.
+  | same_measure                   // Both sides of a conversion are weights, or volumes, or counts.
+  | missing                        // There's no such thing to remove.
+  | id_in_use                      // This person has given that id to a different request.
+  | trip_over                      // The check-off has been unpacked, so it can't be undone.
+  | full                           // There would be too many of something.
+  | still_out(people: List<Name>)  // They may have check-offs that haven't arrived.
+
+pub fn Rejection.reply(self) -> Text {
+  if self is :still_out(people) { "ERR {@name} {people.join(", ")}\n" } else { "ERR {@name}\n" }
+}

@@ -14,7 +14,7 @@ const max_receipts = 1_000_000
 pub data Ingredient { item: Name, quantity: Positive }
 
 // What a request with an id asks for.
-pub type Action = check_off(Ingredient) | set_out | finish_trip
+pub type Action = check_off(Ingredient) | set_out | come_back | finish_trip
 
 // Remembers a request for good, so that it isn't carried out again if its phone resends it.
 data Receipt { action: Action, trip: Int }
@@ -38,6 +38,7 @@ pub type State {
   trip: Int = 0,  // How many trips have been finished.
   pub readonly is_shopping: Bool = false,
   pub readonly revision: Int = 0,  // Counts changes, so that connections know when to look again.
+  pub readonly out: Set<Name> = Set(),  // Who has set out on this trip, and isn't back.
 }
 
 pub State is store.Tables
@@ -372,11 +373,26 @@ pub fn State.undo(edit self, shopper: Name, id: RequestId) {
 
 // ## Trips
 
+// Whether no trip has ended since `before`.
+pub spec fn State.is_on_same_trip(self, before: State) -> Bool {
+  @trip == before.trip and (@is_shopping or not before.is_shopping)
+}
+
 // Returns false if this request has been carried out before.
 pub fn State.set_out(edit self, person: Name, id: RequestId) -> Bool {
   if @is_repeat(person, id, :set_out) { return false }
   @add_receipt(person, id, :set_out)
   if not @is_shopping { @begin_trip() }
+  @out.add(person)
+  true
+}
+
+// Returns false if this request has been carried out before. The trip goes on even if nobody is
+// left out, so that its notices can still be read.
+pub fn State.come_back(edit self, person: Name, id: RequestId) -> Bool {
+  if @is_repeat(person, id, :come_back) { return false }
+  @add_receipt(person, id, :come_back)
+  @out.swap_remove(person)
   true
 }
 
@@ -409,6 +425,8 @@ fn State.begin_trip(edit self) {
 // Returns false if this request has been carried out before.
 pub fn State.finish_trip(edit self, person: Name, id: RequestId?) -> Bool {
   if id is some(given) and @is_repeat(person, given, :finish_trip) { return false }
+  others = @out.keys().filter(other => other != person)
+  if not others.is_empty() { fail Rejection.still_out(others.sorted()) }
   if id is some(given) { @add_receipt(person, given, :finish_trip) }
   @end_trip()
   true
@@ -421,9 +439,10 @@ fn State.end_trip(edit self) {
   }
 
   claim succeeds == every name: Name { unpacking.fits_in_pantry((old self).row(name)) }
-  claim not @is_shopping
+  claim not @is_shopping and @out.is_empty()
 
   @is_shopping = false
+  @out = Set()
   @trip += 1
   names = @items.all().keys()
   for done, name in names {

@@ -59,7 +59,7 @@ fn serve(edit connection: listener.Connection, person: Name) {
     line = read_line_or_news(edit connection, screen) else continue
     reply = respond(person, line) catch e {
       match e {
-        Rejection(reason) => "ERR {reason.name}\n"
+        Rejection(reason) => reason.reply()
         error.Error(failure) => {
           // The change may have been saved. Hanging up keeps later ones from overtaking its retry.
           Log.line("can't save a change: {failure}")
