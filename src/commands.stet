@@ -10,7 +10,7 @@ import ./unpacking
 // command that's added later to leaving alone whatever isn't its own.
 pub fn run(edit state: State, person: Name, command: Command) -> Text {
   spec is_new = is_unseen(old state, person, command)
-  spec ends_trip = command is :finish_trip(_) and is_new
+  spec ends_trip = command is :finish_trip(_, _) and is_new
 
   // **Once.** A request that was carried out before is told so, and changes nothing. Any other use
   // of its id is refused. A new one that's accepted is remembered, and no other id is used up.
@@ -99,10 +99,10 @@ pub fn run(edit state: State, person: Name, command: Command) -> Text {
     succeeds == (old state).has_room_for_id()
   }
 
-  claim if command is :finish_trip(id) and is_new {
+  claim if command is :finish_trip(id, is_forced) and is_new {
     succeeds
       == ((id is none or (old state).has_room_for_id())
-        and (every other: Name { other == person or not (old state).out.has(other) })
+        and (is_forced or every other: Name { other == person or not (old state).out.has(other) })
         and every name: Name { unpacking.fits_in_pantry((old state).row(name)) })
   }
 
@@ -183,8 +183,9 @@ pub fn run(edit state: State, person: Name, command: Command) -> Text {
     }
   }
 
-  // **Not without me.** While I'm out, nobody else can end the trip or say that I'm back.
-  claim if succeeds {
+  // **Not without me.** While I'm out, nobody else can end the trip or say that I'm back, unless
+  // they force it.
+  claim if succeeds and command is not :finish_trip(_, true) {
     every me: Name {
       if me != person and (old state).out.has(me) {
         state.out.has(me) and state.is_on_same_trip(old state)
@@ -206,7 +207,9 @@ pub fn run(edit state: State, person: Name, command: Command) -> Text {
     :undo(id) => state.undo(person, id)
     :set_out(id) => if not state.set_out(person, id) { return "OK repeat\n" }
     :come_back(id) => if not state.come_back(person, id) { return "OK repeat\n" }
-    :finish_trip(id) => if not state.finish_trip(person, id) { return "OK repeat\n" }
+    :finish_trip(id, is_forced) => if not state.finish_trip(person, id, is_forced) {
+      return "OK repeat\n"
+    }
   }
 
   "OK\n"
@@ -218,7 +221,7 @@ spec fn id_and_action(command: Command) -> (RequestId, Action)? {
     :check_off(id, bought) => (id, :check_off(bought))
     :set_out(id) => (id, :set_out)
     :come_back(id) => (id, :come_back)
-    :finish_trip(some(id)) => (id, :finish_trip)
+    :finish_trip(some(id), is_forced) => (id, :finish_trip(is_forced))
     else => none
   }
 }

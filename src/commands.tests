@@ -385,6 +385,21 @@ test "those who are out are named once each, in order, and check-offs don't chan
   expect home.send("dee> DONE") == "ERR still_out cook"
 }
 
+test "FORCE DONE ends the trip whoever is out, and then nobody is" {
+  var home = after(["ann> START s1", "bob> START s1", "ann> GOT a1 1 each egg"])
+  home.tell([each("FORCE DONE", "force  done d1")])
+  expect home.send("PANTRY") == "OK 1\nHAVE 1 each egg"
+  home.tell(["DONE"])
+}
+
+test "forcing a DONE makes it a different request" {
+  var home = after(["DONE d1", "FORCE DONE d2", "bob> START s1"])
+  expect home.send("FORCE DONE d1") == "ERR id_in_use"
+  expect home.send("DONE d2") == "ERR id_in_use"
+  expect home.send("FORCE DONE d2") == "OK repeat"
+  expect home.send("DONE") == "ERR still_out bob"
+}
+
 // ## Finishing a trip
 
 test "after a trip, only the leftovers count toward next week" {
@@ -456,6 +471,7 @@ test "a DONE that's sent again doesn't use up a recipe that came in between" {
 test "a DONE that's refused doesn't use up its id" {
   var home = after(["CONVERT 1 ml = 1000 kg lead", "WANT 1 g lead", "GOT 1 1 l lead"])
   expect home.send("DONE d1") == "ERR too_large"
+  expect home.send("FORCE DONE d1") == "ERR too_large"
   home.tell(["UNDO 1", "DONE d1"])
 }
 
@@ -498,6 +514,9 @@ test "a rejected request is told why, and changes nothing" {
     ("BACK", "bad_id"),
     ("DONE é", "bad_id"),
     ("DONE d1 d2", "bad_id"),
+    ("FORCE", "unknown_command"),
+    ("FORCE DROP soup", "unknown_command"),
+    ("FORCE DONE d1 d2", "bad_id"),
     ("PACK none", "bad_name"),
     ("HAVE 1 l stock, 1 g salt", "bad_name"),
   ] {
@@ -508,8 +527,9 @@ test "a rejected request is told why, and changes nothing" {
 
 test "any words at all get a reply" (command: u8, picks: List<u8>, junk: Text) {
   commands =
-    "RECIPE DROP WANT UNWANT HAVE PACK CONVERT AISLE GOT UNDO START BACK DONE SHOW".words().list()
-  words = "0 1 1/3 0.5 9223372036854775807 g cup each none x : , = {junk}".split(' ').list()
+    "RECIPE DROP WANT UNWANT HAVE PACK CONVERT AISLE GOT UNDO START BACK DONE FORCE SHOW".words()
+      .list()
+  words = "0 1 1/3 0.5 9223372036854775807 g cup each none done x : , = {junk}".split(' ').list()
   rest = picks.map(pick => words[Int(pick) % words.size]).join(" ")
   var home = after([])
   reply = home.send("ann> {commands[Int(command) % commands.size]} {rest}")

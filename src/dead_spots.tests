@@ -7,7 +7,15 @@ type Number = Int where 1 <= it <= 6
 
 // ## Lost replies
 
-type Request = plan(Number) | have(Number) | undo(id: Number) | got(Number) | start | back | done
+type Request =
+  | plan(Number)
+  | have(Number)
+  | undo(id: Number)
+  | got(Number)
+  | start
+  | back
+  | done
+  | force_done
 
 fn Request.has_id(self) -> Bool { self is not :plan(_) | :have(_) | :undo(_) }
 
@@ -20,6 +28,7 @@ fn Request.line(self, id: Int) -> Text {
     :start => "START {id}"
     :back => "BACK {id}"
     :done => "DONE {id}"
+    :force_done => "FORCE DONE {id}"
   }
 }
 
@@ -39,7 +48,7 @@ test "a request with an id counts once, however often it's sent" (
     } else if request.has_id() {
       expect reply == "OK"
       carried_out.push(line)
-      if request == :done { out = Set() }
+      if request is :done | :force_done { out = Set() }
     }
 
     for earlier in carried_out { expect noisy.send(earlier) == "OK repeat" }

@@ -22,6 +22,14 @@ fn sign_in(person: Str) -> Text {
   reply.strip_prefix("OK {person}\n") else panic("{person} couldn't sign in: {reply}")
 }
 
+// Cuts the power, and then has these people sign in again.
+fn restart(people: [Str]) {
+  for person in people { close(person) }
+  power_loss()
+  start([])
+  for person in people { _ = sign_in(person) }
+}
+
 test "a stranger can't read or change the list" {
   with_server(() => {
     (first_line, reason) = each(
@@ -192,6 +200,35 @@ test "a check-off that races with DONE is counted once, in one trip or the other
 
     expect sign_in("bob").lines()[1] == "BUY 7 each egg, loose, no aisle"
     expect send("bob", "DONE\nPANTRY\n").starts_with("OK\nOK 1\nHAVE 2 each egg\n")
+  })
+}
+
+test "a DONE is still a repeat after a restart, and while someone is out" {
+  with_server(() => {
+    for person in ["cook", "ann", "bob"] { _ = sign_in(person) }
+    expect send("cook", "HAVE 6 each egg\n") == "OK\n"
+    expect send("ann", "DONE d1\n") == "OK\n"
+    expect send("cook", "RECIPE omelet: 2 each egg\n") == "OK\n"
+    expect send("bob", "START s1\n") == "OK\n"
+    expect send("ann", "DONE d1\n") == "OK repeat\n"
+
+    restart(["cook", "ann", "bob"])
+    expect send("ann", "DONE d1\n") == "OK repeat\n"
+    expect send("cook", "RECIPES\nPANTRY\n") == "OK 1\nRECIPE omelet\nOK 1\nHAVE 6 each egg\n"
+  })
+}
+
+test "a dead phone is still out after a restart, until someone forces the trip to end" {
+  with_server(() => {
+    for person in ["cook", "bob"] { _ = sign_in(person) }
+    expect send("bob", "START s1\n") == "OK\n"
+
+    restart(["cook", "bob"])
+    expect send("cook", "DONE d1\n") == "ERR still_out bob\n"
+    expect send("cook", "FORCE DONE d1\n") == "OK\n"
+    expect send("bob", "START s1\n") == "OK repeat\n"
+    expect send("cook", "WANT 1 each lime\n") == "OK\nLIST 1\nBUY 1 each lime, loose, no aisle\n"
+    expect send("cook", "DONE\n") == "OK\n"
   })
 }
 

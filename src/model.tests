@@ -221,7 +221,10 @@ fn Model.finish_trip(edit self) {
 
 fn Model.done(edit self, person: Person) -> Text {
   other = if person == :ann { Person.bob } else { Person.ann }
-  if @out.has(other) { return "ERR still_out {other.name}" }
+  if @out.has(other) { "ERR still_out {other.name}" } else { @force_done() }
+}
+
+fn Model.force_done(edit self) -> Text {
   var next = copy self
   next.finish_trip()
   if Food.all.any(food => Kind.all.any(kind => next.at_home(food, kind).is_over(200_000_000))) {
@@ -336,6 +339,7 @@ type Step =
   | start(Person, Id)
   | back(Person, Id)
   | done(Person, Id?)
+  | force_done(Person, Id?)
 
 // Takes the step, and returns the request that does the same, with the reply that it should get.
 fn Model.apply(edit self, step: Step, amount_of: fn(Drawn) -> Amount) -> (Text, Text) {
@@ -389,6 +393,8 @@ fn Model.apply(edit self, step: Step, amount_of: fn(Drawn) -> Amount) -> (Text, 
     :start(person, id) => @once(person, id, "START {id.name}", model => model.start(person))
     :back(person, id) => @once(person, id, "BACK {id.name}", model => model.back(person))
     :done(person, id) => @once(person, id, "DONE {id?.name else ""}", model => model.done(person))
+    :force_done(person, id) =>
+      @once(person, id, "FORCE DONE {id?.name else ""}", model => model.force_done())
   }
 }
 

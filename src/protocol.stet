@@ -24,7 +24,7 @@ pub type Command =
   | undo(id: RequestId)
   | set_out(id: RequestId)
   | come_back(id: RequestId)
-  | finish_trip(id: RequestId?)
+  | finish_trip(id: RequestId?, is_forced: Bool)
 
 pub fn parse(line: [u8]) -> Request {
   text = line.utf8() else fail Rejection.bad_syntax
@@ -42,7 +42,8 @@ pub fn parse(line: [u8]) -> Request {
     "UNDO" => :command(:undo(parse_id(rest)))
     "START" => :command(:set_out(parse_id(rest)))
     "BACK" => :command(:come_back(parse_id(rest)))
-    "DONE" => :command(:finish_trip(parse_optional_id(rest)))
+    "DONE" => :command(:finish_trip(parse_optional_id(rest), false))
+    "FORCE" => :command(parse_forced(rest))
     "RECIPES" => without_arguments(rest, :query(:recipes))
     "PANTRY" => without_arguments(rest, :query(:pantry))
     "SHOW" => :query(:show(names.parse(rest)))
@@ -111,6 +112,13 @@ fn parse_aisle(text: Str) -> Command {
 fn parse_check_off(text: Str) -> Command {
   (id, rest) = first_word(text)
   :check_off(parse_id(id), parse_ingredient(rest))
+}
+
+// DONE d1, which is the only thing that can be forced
+fn parse_forced(text: Str) -> Command {
+  (word, rest) = first_word(text)
+  if not word.equals_no_case_ascii("DONE") { fail Rejection.unknown_command }
+  :finish_trip(parse_optional_id(rest), true)
 }
 
 fn parse_id(text: Str) -> RequestId { RequestId.of(text.trim()) else fail Rejection.bad_id }

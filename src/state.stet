@@ -14,7 +14,7 @@ const max_receipts = 1_000_000
 pub data Ingredient { item: Name, quantity: Positive }
 
 // What a request with an id asks for.
-pub type Action = check_off(Ingredient) | set_out | come_back | finish_trip
+pub type Action = check_off(Ingredient) | set_out | come_back | finish_trip(is_forced: Bool)
 
 // Remembers a request for good, so that it isn't carried out again if its phone resends it.
 data Receipt { action: Action, trip: Int }
@@ -423,11 +423,12 @@ fn State.begin_trip(edit self) {
 }
 
 // Returns false if this request has been carried out before.
-pub fn State.finish_trip(edit self, person: Name, id: RequestId?) -> Bool {
-  if id is some(given) and @is_repeat(person, given, :finish_trip) { return false }
+pub fn State.finish_trip(edit self, person: Name, id: RequestId?, is_forced: Bool) -> Bool {
+  action = Action.finish_trip(is_forced)
+  if id is some(given) and @is_repeat(person, given, action) { return false }
   others = @out.keys().filter(other => other != person)
-  if not others.is_empty() { fail Rejection.still_out(others.sorted()) }
-  if id is some(given) { @add_receipt(person, given, :finish_trip) }
+  if not is_forced and not others.is_empty() { fail Rejection.still_out(others.sorted()) }
+  if id is some(given) { @add_receipt(person, given, action) }
   @end_trip()
   true
 }

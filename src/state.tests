@@ -5,7 +5,7 @@ test "a change that loses a receipt is refused" {
   expect before.check_off("ann", "1", eggs)
 
   var after = copy before, tx = saved_state.fake_tx("", Moment.epoch())
-  expect after.finish_trip("ann", none)
+  expect after.finish_trip("ann", none, is_forced: false)
   saved_state.run_rules(before, after, edit tx)
   expect tx.broken_rule is none
 
