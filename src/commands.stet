@@ -158,15 +158,15 @@ pub fn run(edit state: State, person: Name, command: Command) -> Text {
   spec begins_trip =
     command is :set_out(_) | :check_off(_, _) and is_new and not old state.is_shopping
   claim if succeeds {
-    if ends_trip {
-      not state.is_shopping
-    } else if begins_trip {
-      state.is_shopping
-        and every name: Name { state.row(name).began_like((old state).row(name).at_start()) }
-    } else {
-      state.is_shopping == old state.is_shopping
-        and every name: Name { state.row(name).began_like((old state).row(name)) }
-    }
+    state.is_shopping == (begins_trip or (old state.is_shopping and not ends_trip))
+  }
+
+  claim if succeeds and begins_trip {
+    every name: Name { state.row(name).began_like((old state).row(name).at_start()) }
+  }
+
+  claim if succeeds and not begins_trip and not ends_trip {
+    every name: Name { state.row(name).began_like((old state).row(name)) }
   }
 
   // **Who's out.** You're out from your START until your BACK, or until the trip ends.
