@@ -1,7 +1,8 @@
 #!/usr/bin/env python3
-# Runs the built server on real sockets: a whole trip with a kill in the middle, and then a
-# household at its limits. The test runner sets PROGRAM and PORT.
+# Runs the built server on real sockets: on old data, through a whole trip with a kill in the middle,
+# and then at a household's limits. The test runner sets PROGRAM and PORT.
 import os
+import shutil
 import socket
 import subprocess
 import sys
@@ -24,6 +25,12 @@ def kill_and_restart():
     server.kill()
     server.wait()
     start()
+
+
+def stop_and_erase():
+    server.terminate()
+    assert server.wait(timeout=30) == 0, "the server didn't stop cleanly"
+    shutil.rmtree("data")
 
 
 class Phone:
@@ -61,6 +68,22 @@ class Phone:
     def wait_for(self, expected):
         while self.list != expected:
             self.receive()
+
+
+# A build in which only check-offs had ids saved this, after Ann had sent it GOT a1 6 each egg, DONE,
+# WANT 2 each lime and GOT a2 1 each lime.
+def check_old_data():
+    shutil.unpack_archive(os.path.join(os.path.dirname(__file__), "old_data.tar.xz"))
+    start()
+    ann = Phone("ann")
+    assert ann.list == ["BUY 1 each lime, loose, no aisle", "EXTRA 1 each lime"]
+    assert ann.send("START a1", "UNDO a1", "UNDO a2") == ["ERR id_in_use", "ERR trip_over", "OK"]
+    Phone("cook").tell("DONE d1")
+
+    kill_and_restart()
+    ann = Phone("ann")
+    assert ann.send("GOT a1 6 each egg", "GOT a2 1 each lime") == ["OK repeat"] * 2
+    assert ann.ask("PANTRY") == ["HAVE 6 each egg"]
 
 
 def check_trip():
@@ -135,11 +158,13 @@ try:
     for tokens in [{}, {"TOKENS": '{"0123456789abcdef": "ann, bob"}'}]:
         assert subprocess.run(COMMAND, env=tokens, timeout=30).returncode == 2
 
+    check_old_data()
+    stop_and_erase()
+
     start()
     check_trip()
     check_largest_household()
-    server.terminate()
-    assert server.wait(timeout=30) == 0, "the server didn't stop cleanly"
+    stop_and_erase()
 finally:
     if server:
         server.kill()
