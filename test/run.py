@@ -7,6 +7,7 @@ import socket
 import subprocess
 import sys
 import time
+from concurrent.futures import ThreadPoolExecutor
 
 PORT = int(os.environ["PORT"])
 COMMAND = [os.environ["PROGRAM"], "--listen", f"127.0.0.1:{PORT}"]
@@ -90,6 +91,7 @@ def check_trip():
     cook, ann = Phone("cook"), Phone("ann")
     cook.tell("PACK 1 l milk", "AISLE 2 milk", "RECIPE pancakes: 2 cup milk")
     ann.wait_for(["BUY 1 l milk, 1 x 1 l, aisle 2"])
+    Phone("bob").tell("START s")
     cook.tell("RECIPE pudding: 1 l milk")
     ann.tell("GOT 1 1 l milk")
     cook.wait_for(["BUY 1 l milk, 1 x 1 l, aisle 2", "EXTRA 1 l milk"])
@@ -97,7 +99,8 @@ def check_trip():
     kill_and_restart()
     cook, ann, bob = Phone("cook"), Phone("ann"), Phone("bob")
     assert ann.send("GOT 1 1 l milk") == ["OK repeat"]
-    bob.tell("GOT 1 2 l milk")
+    assert ann.send("DONE d") == ["ERR still_out bob"]
+    bob.tell("GOT 1 2 l milk", "BACK b")
     for phone in [cook, ann, bob]:
         phone.wait_for(["DOUBLE 1 l milk, ann, bob"])
 
@@ -151,7 +154,33 @@ def check_largest_household():
     assert cook.list == expected
     timed("DONE", lambda: cook.tell("DONE"))
     assert cook.ask("PANTRY") == [f"HAVE 67000000 g {long_name(0)}"]
+    timed("START", lambda: Phone("bob").tell("START largest"))
+    timed("FORCE DONE", lambda: cook.tell("FORCE DONE largest"))
     timed("DROP", lambda: cook.tell(f"DROP {long_name(3800)}"))
+
+
+# Every kind of id counts toward the million, and a trip can still be ended once they're used up.
+def check_million_ids():
+    def use_ids(first):
+        phone = Phone("ann")
+        for batch in range(first, 250_000, 2_500):
+            phone.tell(*(
+                request
+                for i in range(4 * batch, 4 * batch + 100, 4)
+                for request in [f"START {i:064}", f"GOT {i + 1:064} 1 g tea", f"BACK {i + 2:064}",
+                                f"DONE {i + 3:064}"]
+            ))
+
+    with ThreadPoolExecutor(100) as pool:
+        list(pool.map(use_ids, range(0, 2_500, 25)))
+
+    timed("a restart", kill_and_restart)
+    ann = Phone("ann")
+    for request in ["START x", "GOT x 1 g tea", "BACK x", "DONE x", "FORCE DONE x"]:
+        assert ann.send(request) == ["ERR full"]
+    assert ann.send(f"START {0:064}", f"DONE {3:064}") == ["OK repeat"] * 2
+    ann.tell("DONE", "FORCE DONE")
+    assert ann.ask("PANTRY") == ["HAVE 250000 g tea"]
 
 
 try:
@@ -165,6 +194,11 @@ try:
     check_trip()
     check_largest_household()
     stop_and_erase()
+
+    if "--full" in sys.argv:
+        start()
+        timed("a million ids", check_million_ids)
+        stop_and_erase()
 finally:
     if server:
         server.kill()
