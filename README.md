@@ -8,6 +8,8 @@ A TCP server that combines one household's recipes and requests into a live shop
 
 Each person needs a token of their own. Connections aren't encrypted, so have phones come in through a VPN or a TLS tunnel.
 
+Data from an earlier build opens as it is. That build can't open it afterwards, so take a backup before you upgrade.
+
 Here the cook asks for more milk, and Ann checks off the one carton that she had seen. Lines that are sent begin with the sender, which isn't part of the line, and the rest is what the sender receives.
 
     cook> HELLO $COOK
@@ -51,7 +53,10 @@ A request is one line of UTF-8, and the first has to be `HELLO token`. Each gets
 | `AISLE 4 flour` | Says where it is. `AISLE none flour` clears that, and so it is for PACK and CONVERT |
 | `GOT a1 2 kg flour` | Checks off an amount, under an id that the phone makes up |
 | `UNDO a1` | Takes back one of your check-offs. To return only part, undo it and check off the rest |
-| `DONE` | Ends the trip. Send it once everyone has reported |
+| `START s1` | Says that you're out shopping, and begins a trip if none is under way. So does a check-off, but that doesn't make you out |
+| `BACK b1` | Says that you've reported everything, and are no longer out. It never begins or ends a trip |
+| `DONE d1`, `DONE` | Ends the trip. While anyone else is out, it gets their names, as in `ERR still_out ann, bob` |
+| `FORCE DONE d1`, `FORCE DONE` | Ends the trip whoever is out, as when a phone has died |
 | `RECIPES`, `PANTRY`, `SHOW flour` | Replies with `OK n` and n lines |
 | `PING` | Replies with `OK`, to show that there's a signal |
 
@@ -63,14 +68,24 @@ A number is written as `2`, `0.75`, `1/3` or `1 1/2`. The weights are `g kg oz l
 | Line | What it means |
 |-|-|
 | `BUY 2 kg flour, 2 x 1 kg, aisle 4` | This is left to buy. With no package, it's `loose`, and rounded up to 1 g, 1 ml or 1 each |
-| `EXTRA 1 kg flour` | This much of a BUY line is news. Either the line has been checked off and that didn't cover it, or more is needed than at the trip's first check-off |
+| `EXTRA 1 kg flour` | This much of a BUY line is news. Either the line has been checked off and that didn't cover it, or more is needed than when the trip began |
 | `DOUBLE 1 kg flour, ann, bob` | These people have all bought it, and this much can go back |
 | `SPARE 1 kg flour, ann` | One person has bought this much more than is needed |
 
 A DOUBLE or a SPARE counts whole packages, or whole g, ml or things. If there's less than one of those too much, it gives the largest check-off that could go back, and if none could, there's no notice.
 
+### From setting out to coming home
+1. Before it can lose its signal, a phone sends `START` and a new id, and waits for the reply. The server only knows that you're out once that has arrived.
+2. To check a line off, it sends `GOT`, a new id, and the line's first field just as it showed it. `UNDO` takes that back.
+3. After its last check-off, it sends `BACK` and a new id. The notices stay, so everyone can read them and put back any double. GOT and UNDO still work.
+4. At home, one phone sends `DONE` and a new id. If that gets `ERR still_out`, wait for those people's BACK and send it again, or send `FORCE DONE` if a phone is dead. Either way, nobody is out once the trip has ended.
+
 ### Out of signal
-To check a line off, a phone sends `GOT`, a new id, and the line's first field just as it showed it. It keeps that request until it has a reply, and after reconnecting it resends what it has kept, in order. One that was already counted gets `OK repeat`. Ids last for good, so make them random. Each is up to 64 visible ASCII characters.
+A phone keeps each request until it has a reply, and after reconnecting it resends what it has kept, in order. One whose id was already carried out gets `OK repeat` and changes nothing, whatever has happened since. A DONE with no id is carried out each time, so a phone should always give one.
+
+Each person has one stock of ids for GOT, START, BACK and DONE. Using one for a different request gets `ERR id_in_use`, but a request that was refused doesn't use its id up. Ids last for good, so make them random. Each is up to 64 visible ASCII characters.
+
+**A check-off that first arrives after its trip has ended still counts toward the next one.** That can happen after FORCE DONE, or if its shopper wasn't out. A double then shows as SPARE, or covers the next trip's needs with no notice. It's in a cart until the next DONE, so a HAVE that includes it counts it twice. A START that first arrives that late joins the next trip too.
 
 ### After a trip
 `DONE` puts what was bought in the pantry. Where an item has nothing left to buy, its recipes' and requests' shares count as used up, and only the leftovers stay in the pantry. Any other item keeps its shares, and stays on the list.
@@ -80,7 +95,7 @@ These go by the numbers of the rules in NOTES.md. The proofs start at a request 
 
 1. **Enough, and no more.**
    - A line asks for enough to cover its item's shares, after the pantry and the check-offs, and one package fewer wouldn't do. Working that out can't overflow.
-   - DONE never changes what's left to buy. It adds an item's purchases to the pantry, or if the two together cover all its shares, leaves just the leftovers there. Those are rounded up, by less than a hundred-billionth of a g, a ml or a thing. It's only refused if the pantry couldn't hold the result.
+   - DONE never changes what's left to buy. It adds an item's purchases to the pantry, or if the two together cover all its shares, leaves just the leftovers there. Those are rounded up, by less than a hundred-billionth of a g, a ml or a thing. A new DONE is refused just if someone else is out and it isn't forced, if the pantry couldn't hold the result, or if there's no room for its id.
    - Apart from DONE, an item's pantry, package, conversion and aisle are only changed by the command that sets them, and to what it gave. That command is accepted whenever there's room for the item.
 2. **Only what I saw.**
    - A check-off covers just its own amount, whatever has happened to the item since its shopper looked.
@@ -100,14 +115,23 @@ These go by the numbers of the rules in NOTES.md. The proofs start at a request 
 7. **The list, for the household alone.**
    - The text is a heading with the right count, and then one line for each BUY, EXTRA, DOUBLE or SPARE that's due, and no others. The BUY lines come first, and both groups are in aisle order. Each line begins with its kind, its amount and its item.
    - A connection can't read or change the data until its token has been accepted, and its changes are made as that token's owner.
+8. **Not without me.**
+   - While you're out, no command of anyone else's but FORCE DONE ends the trip or makes you no longer out.
+   - You're out from your START until your BACK or the trip's end, and nothing else changes who is out. A START or a BACK with a new id is accepted whenever there's room for the id.
+9. **Once for each id.**
+   - A GOT, START, BACK or DONE that's accepted is remembered under its sender and its id, and uses up no other id. Sent again, it gets `OK repeat` and changes nothing. Any other request with that id is refused.
+   - UNDO is refused for an id that isn't a check-off's.
+10. **Extras from the start.** If no trip is under way, a new START or check-off begins one, and notes what each item lacks. Nothing else begins a trip, and only DONE ends one or changes what it noted. Rule 2 says how much of a line is then an EXTRA.
 
-Items are only edited within `commands.run`, and a change's reply is the one that it gave. So the claims there also cover a command that's added later.
+Items and who is out are only edited within `commands.run`, and a change's reply is the one that it gave. So the claims there also cover a command that's added later.
 
 ## What's only tested
 - Reading a request, and the units' sizes.
-- Which reason an `ERR` gives.
+- Which reason an `ERR` gives, and the names after `still_out`.
+- That a refused request changes nothing and leaves its id free, since it's the store that discards its edits.
 - How numbers are written, the rest of each line after its item, that a line has no line break in it, and the order of names within an aisle.
 - RECIPES, PANTRY and SHOW.
 - That every phone is sent the latest list, and that a confirmed change survives a crash.
+- That an earlier build's data opens, with its ids and with nobody out.
 
-src/model.tests compares the replies, the list and the pantry with a plain model in exact fractions, with every unit, uneven conversions and aisles. src/main.tests simulates strangers, races and failures, and test/run.py and slow/largest.sh run the built server up to its limits.
+src/model.tests compares the replies, the list and the pantry with a plain model in exact fractions, with every unit, uneven conversions and aisles. src/dead_spots.tests draws lost replies and late reports, src/main.tests simulates strangers, races and failures, and test/run.py and slow/largest.sh run the built server up to its limits.
