@@ -1,5 +1,5 @@
 // One thing that can be bought, and everything that the household has said about it.
-import ./names { RequestId, Name }
+import ./names { Name, RequestId }
 import ./quantity { max_ticks, Measure, Positive, Quantity, Ticks }
 import ./rejection { Rejection }
 import ./tally { max_terms, Stock, Tally }

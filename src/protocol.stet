@@ -1,6 +1,6 @@
 // Parses a line into a request. README.md lists the commands.
 import ./item { Aisle, Conversion }
-import ./names { RequestId, Name }
+import ./names { Name, RequestId }
 import ./quantity { Positive, Quantity }
 import ./rejection { Rejection }
 import ./state { Ingredient }

@@ -3,7 +3,7 @@
 import server/saved_state
 import server/store
 import ./item { Item, Purchase, Source }
-import ./names { RequestId, Name }
+import ./names { Name, RequestId }
 import ./quantity { Positive }
 import ./rejection { Rejection }
 import ./unpacking

@@ -1,6 +1,6 @@
 #!/usr/bin/env python3
-# Runs the built server on real sockets: on old data, through a whole trip with a kill in the middle,
-# and then at a household's limits. The test runner sets PROGRAM and PORT.
+# Runs the built server on real sockets: on old data, through a whole trip with a kill in the
+# middle, and then at a household's limits. The test runner sets PROGRAM and PORT.
 import os
 import shutil
 import socket
@@ -71,8 +71,8 @@ class Phone:
             self.receive()
 
 
-# A build in which only check-offs had ids saved this, after Ann had sent it GOT a1 6 each egg, DONE,
-# WANT 2 each lime and GOT a2 1 each lime.
+# A build in which only check-offs had ids saved this, after Ann had sent it GOT a1 6 each egg,
+# DONE, WANT 2 each lime and GOT a2 1 each lime.
 def check_old_data():
     shutil.unpack_archive(os.path.join(os.path.dirname(__file__), "old_data.tar.xz"))
     start()
