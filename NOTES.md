@@ -1,8 +1,8 @@
 # Notes
 
 ## Open questions
-- **Should START count extras afresh if nobody is out?** It doesn't, since it leaves the beginning of a trip that's under way. So if nobody sent DONE last week, or a late check-off came after it, extras count from then. This week's recipes are then all EXTRA, and a line that shrank before START and grows back after it isn't one. Rule 10 takes "the first of us set out" to be that earlier time. A DONE before planning avoids it.
-- **Is a need an extra if it takes no more packages?** No. Rule 10 counts in the packages that a thing is now sold in. So going from 1.5 kg to 2 kg of rice in 1 kg bags isn't an EXTRA, and nor is going from 1 l to 2 l of milk if the carton also goes from 1 l to 2 l. Checking off too little still makes one.
+- **Is `SAVE 1 1/2 stew: …` a mistake?** It's taken as one serving of "1/2 stew". The servings are one word of digits, as an aisle is, so that a recipe can be called "1/2 pound burgers". Refusing it as `bad_number` would rule out such names.
+- **Should a one-off RECIPE's food be safe from COOKED?** It isn't, and nor is another meal's. COOKED takes what its meal needs from all that the pantry has, and the list still has whatever the others lack. So a meal that was `ready` may lack something once another has been cooked.
 
 ## Rules that must always hold
 1. The list has enough for everything we planned, after the pantry and the carts, and not one package more.
@@ -15,6 +15,9 @@
 8. Unless someone forces it, nobody else can end the trip while I'm out.
 9. A request with an id counts once, however often my phone sends it.
 10. If we need more than when the first of us set out, it's pointed out as an extra.
+11. A planned meal's food stays set aside until we cook, unplan or replan it, however many trips end.
+12. Cooking a meal takes just its own ingredients from the pantry, and only once.
+13. Changing the book never changes what we've already planned.
 
 ## Other rules
 - Everyone who has a token may do everything, including FORCE DONE.
@@ -23,23 +26,31 @@
 - A request is counted like a recipe's share. Each person has one for each item, and only they can cancel it.
 - A check-off is accepted even if its item has left the list, so a misspelled one shows up as SPARE.
 - Checking off less than the line showed leaves the rest as an EXTRA, since the server can't tell that from an increase.
+- START leaves the beginning of a trip that's under way. So if nobody sent DONE last week, or a late check-off came after it, rule 10 counts from then, and this week's meals are all EXTRA. A DONE before planning avoids that.
+- Rule 10 counts in the packages that a thing is now sold in, so a need that takes no more of them isn't an EXTRA.
 - Changing or clearing a conversion during a trip makes an EXTRA of whatever more is then needed. Giving an item its first conversion or a new package size doesn't, unless the line has been checked off.
 - A check-off from before DONE can't be undone.
-- After DONE, a recipe has only the ingredients that are still to be bought, and it's gone if there are none.
-- DONE uses up a recipe item by item. With 6 eggs at home and a recipe for 2 eggs and beef that wasn't bought, DONE leaves 4 eggs, and dropping the recipe doesn't give the 2 back. Sending the recipe again counts them twice.
-- DONE rounds up a leftover that the pantry can't hold exactly, such as 4/7 kg. So on later trips, rule 1's "enough" holds to within a hundred-billionth of a g, a ml or a thing for each DONE.
+- After DONE, a RECIPE has only the ingredients that are still to be bought, and it's gone if there are none.
+- DONE uses up a RECIPE item by item. With 6 eggs at home and a recipe for 2 eggs and beef that wasn't bought, DONE leaves 4 eggs, and dropping the recipe doesn't give the 2 back. Sending the recipe again counts them twice.
+- DONE never uses up a meal's shares, and only uses up an item's other shares if there's enough for its meals too.
+- A meal's shares are its recipe's amounts, scaled and rounded down to 1/6000 of their own unit, but never to 0. Those are what rule 1 means by "everything we planned".
+- DONE and COOKED round up a leftover that the pantry can't hold exactly, such as 4/7 kg. So afterwards, rule 1's "enough" holds to within a hundred-billionth of a g, a ml or a thing for each of them.
+- When DONE uses up an item's shares, or COOKED takes a meal's, all that's left of the item is kept in the measures of its lines, by its conversion at the time. That includes the other meals' food.
 - DONE is carried out even if no trip is under way.
 - `DONE d1` and `FORCE DONE d1` are different requests, so once either has been carried out, the other gets `ERR id_in_use`.
 - A DONE is judged first by its id, then by who is out, and then by the limits. FORCE only overrides who is out.
+- A COOKED is judged by its id, then by whether there's such a meal, then by the carts, and then by the limits. A check-off that was undone isn't in a cart.
+- A PLAN is judged by whether there's such a recipe, then by its scaled amounts, and then by the room for it. One that's refused leaves any meal of that name as it was.
+- Servings are written in digits alone, so `2.0` and `100.5` get `ERR bad_number`.
 - Being out belongs to a person, and not to a phone or a connection. It doesn't time out, so someone who has left TOKENS stays out until FORCE DONE.
-- Of requests that have no id, the last to arrive wins. A resent DROP or UNWANT gets `ERR missing`.
+- Of requests that have no id, the last to arrive wins. A resent DROP, UNWANT, FORGET or UNPLAN gets `ERR missing`, and a resent PLAN plans its meal again, even if it has been cooked since.
 - An item has one package size and one conversion. An amount in a measure that neither reaches gets a loose line of its own.
 - Names aren't matched by meaning, so "egg" and "eggs" are two items. They're shown with their case folded, so "Weißwurst" is "weisswurst".
 - A person is their name in TOKENS, exactly as it's written. If "ann" becomes "Ann", she can't cancel her old requests or undo her check-offs, and a resent one counts again.
 - A number has to be a whole count of 1/6000ths, which allows thousandths, thirds and sixteenths. Any other is refused, and not rounded.
 - PANTRY and SHOW give the pantry in g, ml and each, rounded down to hundredths. They leave out anything under 1/6000.
-- One quantity may be up to 1,000 kg, 1,000 l or a million things, so a larger line takes several check-offs. DONE is refused if it would leave over 200 times that of one item in the pantry.
-- The limits are 2,000 items, 100 ingredients in a recipe, 200 shares and 200 check-offs a trip for an item, a million ids in all, 64 bytes in a name, and aisles 0 to 9,999.
-- Once the ids are used up, BACK gets `ERR full` as any new id does. DONE and FORCE DONE still work without one.
+- One quantity may be up to 1,000 kg, 1,000 l or a million things, so a larger line takes several check-offs. DONE or COOKED gets `ERR too_large` if it would leave over 200 times that of one item in the pantry.
+- The limits are 2,000 items, 1,000 saved recipes, 200 meals, 100 ingredients in a recipe, 200 shares and 200 check-offs a trip for an item, a million ids in all, 64 bytes in a name, and aisles 0 to 9,999. A saved recipe's ingredients only count as items and shares once it's planned.
+- Once the ids are used up, BACK and COOKED get `ERR full` as any new id does. DONE and FORCE DONE still work without one.
 - A line may have 16 KB, and may stall for 60 s partway. A phone that has signed in may otherwise be silent for as long as it likes, and a mistyped command doesn't end its connection.
 - If a change can't be saved, the phone gets `BYE down`. The change may or may not have happened.
