@@ -193,6 +193,25 @@ pub fn run(edit state: State, person: Name, command: Command) -> Text {
     }
   }
 
+  // **The book.** A saved recipe is what its last SAVE gave, until it's forgotten.
+  claim if succeeds {
+    every name: Name {
+      state.book.row(name) == match command {
+        :save_recipe(saved, recipe) if saved == name => recipe
+        :forget_recipe(forgotten) if forgotten == name => none
+        else => (old state).book.row(name)
+      }
+    }
+  }
+
+  claim if command is :save_recipe(name, _) { succeeds == (old state).has_room_in_book(name) }
+  claim if command is :forget_recipe(name) { succeeds == ((old state).book.row(name) is not none) }
+
+  // **Already planned.** Changing the book changes nothing else.
+  claim if command is :save_recipe(_, _) | :forget_recipe(_) {
+    state.differs_only_in_book(old state)
+  }
+
   match command {
     :set_recipe(recipe, ingredients) => state.set_recipe(recipe, ingredients)
     :drop_recipe(recipe) => state.drop_recipe(recipe)
@@ -210,6 +229,8 @@ pub fn run(edit state: State, person: Name, command: Command) -> Text {
     :finish_trip(id, is_forced) => if not state.finish_trip(person, id, is_forced) {
       return "OK repeat\n"
     }
+    :save_recipe(name, recipe) => state.save_recipe(name, recipe)
+    :forget_recipe(name) => state.forget_recipe(name)
   }
 
   "OK\n"

@@ -1,4 +1,5 @@
 // Parses a line into a request. README.md lists the commands.
+import ./book { SavedRecipe, Servings }
 import ./item { Aisle, Conversion }
 import ./names { Name, RequestId }
 import ./quantity { Positive, Quantity }
@@ -9,7 +10,7 @@ const max_ingredients = 100
 
 pub type Request = query(Query) | command(Command)
 
-pub type Query = ping | recipes | pantry | show(item: Name)
+pub type Query = ping | recipes | pantry | show(item: Name) | book | saved_recipe(Name)
 
 pub type Command =
   | set_recipe(recipe: Name, ingredients: List<Ingredient>)
@@ -25,6 +26,8 @@ pub type Command =
   | set_out(id: RequestId)
   | come_back(id: RequestId)
   | finish_trip(id: RequestId?, is_forced: Bool)
+  | save_recipe(name: Name, recipe: SavedRecipe)
+  | forget_recipe(name: Name)
 
 pub fn parse(line: [u8]) -> Request {
   text = line.utf8() else fail Rejection.bad_syntax
@@ -44,6 +47,9 @@ pub fn parse(line: [u8]) -> Request {
     "BACK" => :command(:come_back(parse_id(rest)))
     "DONE" => :command(:finish_trip(parse_optional_id(rest), false))
     "FORCE" => :command(parse_forced(rest))
+    "SAVE" => :command(parse_saved_recipe(rest))
+    "FORGET" => :command(:forget_recipe(names.parse(rest)))
+    "BOOK" => :query(if rest.is_empty() { :book } else { :saved_recipe(names.parse(rest)) })
     "RECIPES" => without_arguments(rest, :query(:recipes))
     "PANTRY" => without_arguments(rest, :query(:pantry))
     "SHOW" => :query(:show(names.parse(rest)))
@@ -70,10 +76,33 @@ fn without_arguments(rest: Str, take request: Request) -> Request {
 
 // chili: 500 g beef, 2 each onion
 fn parse_recipe(text: Str) -> Command {
-  (name, after) = text.cut(':')
+  (name, parts) = split_recipe(text)
+  :set_recipe(names.parse(name), parts.map(part => parse_ingredient(part)))
+}
+
+// 4 chili: 500 g beef, 2 each onion
+fn parse_saved_recipe(text: Str) -> Command {
+  (heading, parts) = split_recipe(text)
+  (servings, name) = parse_servings_of(heading)
+  ingredients = parts.map(part => parse_ingredient(part))
+  :save_recipe(name, SavedRecipe { servings, ingredients })
+}
+
+// Returns what's before the colon, and each ingredient's text.
+fn split_recipe(text: Str) -> (Str, List<Str>) {
+  (heading, after) = text.cut(':')
   parts = (after else fail Rejection.bad_syntax).split(',').list()
   if parts.size > max_ingredients { fail Rejection.full }
-  :set_recipe(names.parse(name), parts.map(part => parse_ingredient(part)))
+  (heading, parts)
+}
+
+// 4 chili. The servings are a single word, since a name may begin with a fraction.
+fn parse_servings_of(text: Str) -> (Servings, Name) {
+  (word, name) = first_word(text)
+  if word.is_empty() or not word.bytes.all(c => c.is_digit()) { fail Rejection.bad_number }
+  number = word.parse_digits(10) else fail Rejection.too_large
+  if number == 0 { fail Rejection.bad_number }
+  (Servings.of(number) else fail Rejection.too_large, names.parse(name))
 }
 
 // 300 g flour, which may also be 0 g

@@ -5,6 +5,7 @@ import ./names { Name }
 import ./numbers
 import ./protocol { Query }
 import ./quantity { Measure }
+import ./rejection { Rejection }
 import ./state { State }
 
 // Returns the reply.
@@ -14,6 +15,8 @@ pub fn answer(state: State, query: Query) -> Text {
     :recipes => listing.block("OK", recipes(state))
     :pantry => listing.block("OK", pantry(state))
     :show(name) => listing.block("OK", details(name, state.item(name)))
+    :book => listing.block("OK", book(state))
+    :saved_recipe(name) => listing.block("OK", [saved_recipe(state, name)])
   }
 }
 
@@ -26,6 +29,18 @@ fn recipes(state: State) -> List<Text> {
   }
 
   found.keys().sorted().map(recipe => "RECIPE {recipe}")
+}
+
+fn book(state: State) -> List<Text> {
+  var lines = List<Text>()
+  for row in state.book.all() { lines.push("SAVE {row.value().servings} {row.key()}") }
+  lines
+}
+
+fn saved_recipe(state: State, name: Name) -> Text {
+  recipe = state.book.get(name) else fail Rejection.missing
+  ingredients = recipe.ingredients.map(each => "{each.quantity.text()} {each.item}")
+  "SAVE {recipe.servings} {name}: {ingredients.join(", ")}"
 }
 
 fn pantry(state: State) -> List<Text> {

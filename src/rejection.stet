@@ -8,9 +8,9 @@ pub type Rejection =
   | bad_id
   | bad_number
   | bad_unit
-  | too_large                      // An amount or an aisle is over the limit.
+  | too_large                      // An amount, an aisle or the servings are over the limit.
   | same_measure                   // Both sides of a conversion are weights, or volumes, or counts.
-  | missing                        // There's no such thing to remove.
+  | missing                        // There's no such thing.
   | id_in_use                      // This person has given that id to a different request.
   | trip_over                      // The check-off has been unpacked, so it can't be undone.
   | full                           // There would be too many of something.

@@ -2,6 +2,7 @@
 // discarded if it's rejected, so it doesn't have to undo its earlier edits.
 import server/saved_state
 import server/store
+import ./book { SavedRecipe }
 import ./item { Item, Purchase, Source }
 import ./names { Name, RequestId }
 import ./quantity { Positive }
@@ -10,6 +11,7 @@ import ./unpacking
 
 const max_items = 2_000
 const max_receipts = 1_000_000
+const max_saved_recipes = 1_000
 
 pub data Ingredient { item: Name, quantity: Positive }
 
@@ -39,6 +41,7 @@ pub type State {
   pub readonly is_shopping: Bool = false,
   pub readonly revision: Int = 0,  // Counts changes, so that connections know when to look again.
   pub readonly out: Set<Name> = Set(),  // Who has set out on this trip, and isn't back.
+  pub readonly book: store.Table<Name, SavedRecipe> = store.Table(max_rows: max_saved_recipes),
 }
 
 pub State is store.Tables
@@ -246,6 +249,26 @@ fn State.remove_shares(edit self, name: Name, source: Source) {
   claim @differs_only_in(old self, name)
 
   @edit_item(name, item => item.set_shares(source, []))
+}
+
+// ## The book
+
+pub spec fn State.has_room_in_book(self, name: Name) -> Bool {
+  @book.row(name) is not none or @book.count_in(:all) < 1_000
+}
+
+pub spec fn State.differs_only_in_book(self, before: State) -> Bool {
+  identical(self, State { ..before, book: @book })
+}
+
+pub fn State.save_recipe(edit self, name: Name, recipe: SavedRecipe) {
+  if @book.size() >= max_saved_recipes and not @book.has(name) { fail Rejection.full }
+  @book.put(name, recipe)
+}
+
+pub fn State.forget_recipe(edit self, name: Name) {
+  if not @book.has(name) { fail Rejection.missing }
+  @book.remove(name)
 }
 
 // ## Requests
