@@ -126,9 +126,9 @@ pub fn State.edit_item(edit self, name: Name, make_edit: fn(edit Item) fails Rej
   @items.put(name, item)
 }
 
-// ## Recipes
+// ## Ingredients
 
-// A recipe is only stored as its shares, so there's no second copy that could disagree with them.
+// Ingredients are only stored as shares, so there's no second copy that could disagree with them.
 fn State.items_needed_by(self, source: Source) -> List<Name> {
   claim every name: Name { result.has(name) == @row(name).has_share(source) }
 
@@ -140,25 +140,23 @@ pub spec fn amounts_of(ingredients: [Ingredient], name: Name) -> [Positive] {
 }
 
 // Whether there's room for its shares, and for every ingredient to be a new item.
-pub spec fn State.has_room_for_recipe(self, recipe: Name, ingredients: [Ingredient]) -> Bool {
+pub spec fn State.has_room_for_all(self, source: Source, ingredients: [Ingredient]) -> Bool {
   @item_count() + ingredients.size <= 2_000 and every name: Name {
-    @row(name).has_room(:recipe(recipe), amounts_of(ingredients, name).size)
+    @row(name).has_room(source, amounts_of(ingredients, name).size)
   }
 }
 
-// Adds a recipe, or replaces the one that has this name.
-pub fn State.set_recipe(edit self, recipe: Name, ingredients: [Ingredient]) {
-  // **Exactly its share.** The recipe's shares are now its ingredients, and no others have changed.
+// Replaces whatever this source needed.
+pub fn State.set_ingredients(edit self, source: Source, ingredients: [Ingredient]) {
+  // **Exactly its share.** The source's shares are now its ingredients, and no others have changed.
   claim if succeeds {
     every name: Name {
-      @row(name)
-        .has_new_shares((old self).row(name), :recipe(recipe), amounts_of(ingredients, name))
+      @row(name).has_new_shares((old self).row(name), source, amounts_of(ingredients, name))
     }
   }
 
-  claim if (old self).has_room_for_recipe(recipe, ingredients) { succeeds }
+  claim if (old self).has_room_for_all(source, ingredients) { succeeds }
 
-  source = Source.recipe(recipe)
   names = @items_touched_by(source, ingredients)
   prove every name: Name {
     names.has(name) or @row(name).has_new_shares(@row(name), source, amounts_of(ingredients, name))
@@ -182,7 +180,7 @@ pub fn State.set_recipe(edit self, recipe: Name, ingredients: [Ingredient]) {
   }
 }
 
-// Those of the old recipe come first, so that the ones it gives up make room for new ones.
+// Those that it needed before come first, so that the ones it gives up make room for new ones.
 fn State.items_touched_by(self, source: Source, ingredients: [Ingredient]) -> List<Name> {
   claim every name: Name {
     result.has(name)
@@ -208,16 +206,16 @@ proof fn counts_one_more(ingredients: [Ingredient], names: [Name], name: Name) {
 }
 
 pub fn State.drop_recipe(edit self, recipe: Name) {
-  // **Exactly its share.** Every item loses this recipe's shares, and is otherwise as it was.
-  claim if succeeds {
-    every name: Name { @row(name) == (old self).row(name).without(:recipe(recipe)) }
-  }
+  if not @remove_ingredients(:recipe(recipe)) { fail Rejection.missing }
+}
 
-  claim succeeds == any name: Name { (old self).row(name).has_share(:recipe(recipe)) }
+// Returns false if there were none.
+fn State.remove_ingredients(edit self, source: Source) -> Bool {
+  // **Exactly its share.** Every item loses this source's shares, and is otherwise as it was.
+  claim every name: Name { @row(name) == (old self).row(name).without(source) }
+  claim succeeds and result == any name: Name { (old self).row(name).has_share(source) }
 
-  source = Source.recipe(recipe)
   names = @items_needed_by(source)
-  if names.is_empty() { fail Rejection.missing }
   for done, name in names {
     invariant every other: Name {
       @row(other)
@@ -230,6 +228,8 @@ pub fn State.drop_recipe(edit self, recipe: Name) {
 
     @remove_shares(name, source)
   }
+
+  not names.is_empty()
 }
 
 fn State.set_shares(edit self, name: Name, source: Source, quantities: [Positive]) {
