@@ -34,7 +34,7 @@ pub fn run(edit state: State, person: Name, command: Command) -> Text {
     }
   }
 
-  // **Nobody else's.** A share is only changed by its own recipe or its own person, or by DONE.
+  // **Nobody else's.** A share is only changed by its own recipe, meal or person, or by DONE.
   claim if succeeds and not ends_trip {
     every name: Name {
       every source: Source {
@@ -207,6 +207,44 @@ pub fn run(edit state: State, person: Name, command: Command) -> Text {
   claim if command is :save_recipe(name, _) { succeeds == (old state).has_room_in_book(name) }
   claim if command is :forget_recipe(name) { succeeds == ((old state).book.row(name) is not none) }
 
+  // **Meals.** A meal is what its last PLAN gave, until it's unplanned.
+  claim if succeeds {
+    every name: Name {
+      state.meals.row(name) == match command {
+        :plan(planned, meal) if planned == name => meal
+        :unplan(removed) if removed == name => none
+        else => (old state).meals.row(name)
+      }
+    }
+  }
+
+  // Its shares are its recipe's ingredients, scaled from the book as it is when it's planned.
+  claim if command is :plan(name, meal) {
+    if (old state).book.row(meal.recipe) is some(recipe) and recipe.can_serve(meal.servings) {
+      spec ingredients = recipe.scaled_for(meal.servings)
+      if succeeds {
+        every item: Name {
+          state.row(item)
+            .has_new_shares((old state).row(item), :meal(name), amounts_of(ingredients, item))
+        }
+      } else {
+        not ((old state).has_room_for_meal(name)
+          and (old state).has_room_for_all(:meal(name), ingredients))
+      }
+    } else {
+      fails
+    }
+  }
+
+  claim if command is :unplan(meal) {
+    succeeds == ((old state).meals.row(meal) is not none)
+      and if succeeds {
+        every name: Name {
+          state.row(name) == (old state).row(name).without(:meal(meal))
+        }
+      }
+  }
+
   // **Already planned.** Changing the book changes nothing else.
   claim if command is :save_recipe(_, _) | :forget_recipe(_) {
     state.differs_only_in_book(old state)
@@ -231,6 +269,8 @@ pub fn run(edit state: State, person: Name, command: Command) -> Text {
     }
     :save_recipe(name, recipe) => state.save_recipe(name, recipe)
     :forget_recipe(name) => state.forget_recipe(name)
+    :plan(name, meal) => state.plan(name, meal)
+    :unplan(name) => state.unplan(name)
   }
 
   "OK\n"
@@ -258,6 +298,7 @@ spec fn is_about(command: Command, person: Name, name: Name, source: Source) -> 
     :set_recipe(recipe, _) | :drop_recipe(recipe) => source == :recipe(recipe)
     :request(wanted) => source == :request(person) and name == wanted.item
     :cancel_request(item) => source == :request(person) and name == item
+    :plan(meal, _) | :unplan(meal) => source == :meal(meal)
     else => false
   }
 }

@@ -527,7 +527,7 @@ test "a rejected request is told why, and changes nothing" {
 
 test "any words at all get a reply" (command: u8, picks: List<u8>, junk: Text) {
   verbs = "RECIPE DROP WANT UNWANT HAVE PACK CONVERT AISLE GOT UNDO START BACK DONE FORCE SHOW "
-    + "SAVE FORGET BOOK"
+    + "SAVE FORGET BOOK PLAN UNPLAN"
   commands = verbs.words().list()
   words = "0 1 1/3 0.5 9223372036854775807 g cup each none done x : , = {junk}".split(' ').list()
   rest = picks.map(pick => words[Int(pick) % words.size]).join(" ")
@@ -546,7 +546,8 @@ test "a recipe has up to 100 ingredients, and a household up to 2,000 items" {
   for i in 0..20 { home.tell([recipe_of_many("r{i}-", 100)]) }
 
   expect home.send("RECIPE b: 1 g r0-0, 1 g salt") == "ERR full"
-  home.tell([recipe_of_many("r0-", 99), "RECIPE b: 1 g r0-0, 1 g salt"])
+  home.tell([recipe_of_many("r0-", 99), "RECIPE b: 1 g r0-0, 1 g salt", "SAVE 1 c: 1 g tea"])
+  expect home.send("PLAN monday: 1 c") == "ERR full"
 }
 
 test "an item has up to 200 shares" {

@@ -5,7 +5,7 @@ import ./rejection { Rejection }
 import ./tally { max_terms, Stock, Tally }
 
 // What an item is needed for.
-pub type Source = recipe(Name) | request(person: Name)
+pub type Source = recipe(Name) | request(person: Name) | meal(Name)
 
 // Each need is kept as it was given, and never merged into a total, so it can be removed exactly.
 pub data Share { source: Source, quantity: Positive }

@@ -1,5 +1,5 @@
 // Parses a line into a request. README.md lists the commands.
-import ./book { SavedRecipe, Servings }
+import ./book { Meal, SavedRecipe, Servings }
 import ./item { Aisle, Conversion }
 import ./names { Name, RequestId }
 import ./quantity { Positive, Quantity }
@@ -28,6 +28,8 @@ pub type Command =
   | finish_trip(id: RequestId?, is_forced: Bool)
   | save_recipe(name: Name, recipe: SavedRecipe)
   | forget_recipe(name: Name)
+  | plan(name: Name, meal: Meal)
+  | unplan(name: Name)
 
 pub fn parse(line: [u8]) -> Request {
   text = line.utf8() else fail Rejection.bad_syntax
@@ -49,6 +51,8 @@ pub fn parse(line: [u8]) -> Request {
     "FORCE" => :command(parse_forced(rest))
     "SAVE" => :command(parse_saved_recipe(rest))
     "FORGET" => :command(:forget_recipe(names.parse(rest)))
+    "PLAN" => :command(parse_plan(rest))
+    "UNPLAN" => :command(:unplan(names.parse(rest)))
     "BOOK" => :query(if rest.is_empty() { :book } else { :saved_recipe(names.parse(rest)) })
     "RECIPES" => without_arguments(rest, :query(:recipes))
     "PANTRY" => without_arguments(rest, :query(:pantry))
@@ -94,6 +98,13 @@ fn split_recipe(text: Str) -> (Str, List<Str>) {
   parts = (after else fail Rejection.bad_syntax).split(',').list()
   if parts.size > max_ingredients { fail Rejection.full }
   (heading, parts)
+}
+
+// monday: 6 chili
+fn parse_plan(text: Str) -> Command {
+  (name, after) = text.cut(':')
+  (servings, recipe) = parse_servings_of(after else fail Rejection.bad_syntax)
+  :plan(names.parse(name), Meal { servings, recipe })
 }
 
 // 4 chili. The servings are a single word, since a name may begin with a fraction.

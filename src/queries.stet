@@ -65,6 +65,7 @@ fn details(name: Name, item: Item) -> List<Text> {
   var lines = item.shares.map(share => match share.source {
     :recipe(recipe) => "RECIPE {recipe}: {share.quantity.text()} {name}"
     :request(person) => "WANT {share.quantity.text()} {name}, {person}"
+    :meal(meal) => "MEAL {meal}: {share.quantity.text()} {name}"
   })
 
   lines += pantry_lines(name, item)

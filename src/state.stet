@@ -2,7 +2,7 @@
 // discarded if it's rejected, so it doesn't have to undo its earlier edits.
 import server/saved_state
 import server/store
-import ./book { SavedRecipe }
+import ./book { Meal, SavedRecipe }
 import ./item { Item, Purchase, Source }
 import ./names { Name, RequestId }
 import ./quantity { Positive }
@@ -12,6 +12,7 @@ import ./unpacking
 const max_items = 2_000
 const max_receipts = 1_000_000
 const max_saved_recipes = 1_000
+const max_meals = 200
 
 pub data Ingredient { item: Name, quantity: Positive }
 
@@ -42,6 +43,7 @@ pub type State {
   pub readonly revision: Int = 0,  // Counts changes, so that connections know when to look again.
   pub readonly out: Set<Name> = Set(),  // Who has set out on this trip, and isn't back.
   pub readonly book: store.Table<Name, SavedRecipe> = store.Table(max_rows: max_saved_recipes),
+  pub readonly meals: store.Table<Name, Meal> = store.Table(max_rows: max_meals),
 }
 
 pub State is store.Tables
@@ -269,6 +271,27 @@ pub fn State.save_recipe(edit self, name: Name, recipe: SavedRecipe) {
 pub fn State.forget_recipe(edit self, name: Name) {
   if not @book.has(name) { fail Rejection.missing }
   @book.remove(name)
+}
+
+// ## Meals
+
+pub spec fn State.has_room_for_meal(self, name: Name) -> Bool {
+  @meals.row(name) is not none or @meals.count_in(:all) < 200
+}
+
+// Adds a meal, or replaces the one that has this name.
+pub fn State.plan(edit self, name: Name, meal: Meal) {
+  recipe = @book.get(meal.recipe) else fail Rejection.missing
+  ingredients = recipe.scaled_for(meal.servings)
+  if @meals.size() >= max_meals and not @meals.has(name) { fail Rejection.full }
+  @meals.put(name, meal)
+  @set_ingredients(:meal(name), ingredients)
+}
+
+pub fn State.unplan(edit self, name: Name) {
+  if not @meals.has(name) { fail Rejection.missing }
+  @meals.remove(name)
+  _ = @remove_ingredients(:meal(name))
 }
 
 // ## Requests

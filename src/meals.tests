@@ -1,0 +1,100 @@
+import ./household { after }
+
+// ## Planning
+
+test "a meal is planned from the book as it is, and stays so whatever happens to the book" {
+  var home = after(["SAVE 4 pancakes: 2 cup milk, 3 each egg", "PACK 1 l milk"])
+  expect home.list().is_empty()
+  expect home.send("BOOK") == "OK 1\nSAVE 4 pancakes"
+  expect home.send("BOOK Pancakes") == "OK 1\nSAVE 4 pancakes: 2 cup milk, 3 each egg"
+
+  home.tell(["PLAN monday: 6 pancakes"])
+  for line in ["PLAN friday: 2 pancakes", "SAVE 2 pancakes: 9 each egg", "FORGET pancakes"] {
+    home.tell([line])
+    expect home.list() == ["BUY 6 each egg, loose", "BUY 1 l milk, 1 x 1 l"]
+  }
+
+  home.tell(["UNPLAN friday"])
+  expect home.send("SHOW egg") == "OK 1\nMEAL monday: 4.5 each egg"
+}
+
+test "shares are rounded down, so that two parts of a recipe don't need more than the whole" {
+  var home = after([
+    "PACK 1 l stock",
+    "SAVE 7 soup: 1 l stock",
+    "PLAN monday: 3 soup",
+    "PLAN tuesday: 4 soup",
+  ])
+  expect home.list() == ["BUY 1 l stock, 1 x 1 l"]
+  expect home.send("SHOW stock")
+    == "OK 3\nMEAL monday: 857/2000 l stock\nMEAL tuesday: 857/1500 l stock\nPACK 1 l stock"
+
+  home.tell(["ann> START s1", "PLAN tuesday: 5 soup"])
+  expect home.list() == ["BUY 2 l stock, 2 x 1 l", "EXTRA 1 l stock"]
+}
+
+test "each ingredient is scaled by itself, and never to 0" {
+  var home = after(["SAVE 100 rice: 0.001 g saffron, 0.001 kg saffron", "PLAN monday: 1 rice"])
+  expect home.send("SHOW saffron")
+    == "OK 2\nMEAL monday: 1/6000 g saffron\nMEAL monday: 1/6000 kg saffron"
+}
+
+test "planning a meal again replaces all its shares, and unplanning it leaves the pantry" {
+  var home = after(["HAVE 1 g salt", "SAVE 1 a: 5 g salt, 1 g tea", "SAVE 1 b: 2 g salt"])
+  home.tell(["PLAN Monday: 1 a", "plan monday:2 B"])
+  expect home.list() == ["BUY 3 g salt, loose"]
+  home.tell(["UNPLAN MONDAY"])
+  expect home.send("SHOW salt") == "OK 1\nHAVE 1 g salt"
+  expect home.send("UNPLAN monday") == "ERR missing"
+}
+
+test "a meal, a saved recipe and a RECIPE may have the same name" {
+  var home = after(["SAVE 1 pie: 1 g salt", "PLAN pie: 2 pie", "RECIPE pie: 10 g salt"])
+  (line, left) = each(("DROP pie", 2), ("UNPLAN pie", 10), ("FORGET pie", 12))
+  home.tell([line])
+  expect home.list() == ["BUY {left} g salt, loose"]
+}
+
+test "a request about a meal that's rejected is told why, and changes nothing" {
+  var home = after(["SAVE 1 feast: 600 kg rice", "PLAN feast: 1 feast"])
+  for (line, reason) in [
+    ("PLAN feast: 2 feast", "too_large"),
+    ("SAVE 101 stew: 1 g salt", "too_large"),
+    ("PLAN feast: 101 stew", "too_large"),
+    ("PLAN feast: 0 feast", "bad_number"),
+    ("PLAN feast: 1.5 feast", "bad_number"),
+    ("PLAN feast: feast", "bad_number"),
+    ("PLAN feast: 1 stew", "missing"),
+    ("BOOK stew", "missing"),
+    ("FORGET stew", "missing"),
+    ("UNPLAN stew", "missing"),
+    ("DROP feast", "missing"),
+    ("PLAN feast", "bad_syntax"),
+    ("PLAN : 1 feast", "bad_name"),
+    ("PLAN feast: 1", "bad_name"),
+    ("UNPLAN", "bad_name"),
+  ] {
+    expect home.send(line) == "ERR {reason}"
+    expect home.send("RECIPES") == "OK 0"
+    expect home.list() == ["BUY 600000 g rice, loose"]
+  }
+}
+
+test "an amount may be scaled right up to the limit" {
+  var home = after(["SAVE 1 a: 10 kg rice", "SAVE 100 b: 1000 kg rice", "SAVE 1 c: 10.001 kg rice"])
+  home.tell(["PLAN a: 100 a", "PLAN b: 100 b"])
+  expect home.send("PLAN c: 100 c") == "ERR too_large"
+  expect home.list() == ["BUY 2000000 g rice, loose"]
+}
+
+test "there are up to 200 meals, whose shares count toward an item's 200" {
+  var home = after(["SAVE 1 a: 1 g salt", "SAVE 1 b: 1 g tea", "SAVE 1 c: 1 g salt, 1 g salt"])
+  for i in 0..200 { home.tell(["PLAN m{i}: 1 a"]) }
+
+  for line in ["PLAN more: 1 b", "PLAN m0: 1 c", "WANT 1 g salt"] {
+    expect home.send(line) == "ERR full"
+  }
+
+  home.tell(["PLAN m0: 2 a", "UNPLAN m1", "PLAN more: 1 b"])
+  expect home.list() == ["BUY 200 g salt, loose", "BUY 1 g tea, loose"]
+}
