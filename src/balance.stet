@@ -18,7 +18,7 @@ pub spec fn shortfall(item: Item, line: Measure) -> Int {
   needed(item, line) - at_home(item, line) - in_carts(item, line)
 }
 
-spec fn needed(item: Item, line: Measure) -> Int {
+pub spec fn needed(item: Item, line: Measure) -> Int {
   item.ticks_needed(:weight) * item.rate(line, :weight)
     + item.ticks_needed(:volume) * item.rate(line, :volume)
     + item.ticks_needed(:count) * item.rate(line, :count)

@@ -172,6 +172,8 @@ pub spec fn Item.shares_of(self, source: Source) -> [Share] {
   @shares.filter(share => share.source == source)
 }
 
+pub spec fn Item.meal_shares(self) -> [Share] { @shares.filter(share => share.source is :meal(_)) }
+
 // The item with this source's shares gone, and all else as it was.
 pub spec fn Item.without(self, source: Source) -> Item {
   claim every other: Source {

@@ -98,3 +98,48 @@ test "there are up to 200 meals, whose shares count toward an item's 200" {
   home.tell(["PLAN m0: 2 a", "UNPLAN m1", "PLAN more: 1 b"])
   expect home.list() == ["BUY 200 g salt, loose", "BUY 1 g tea, loose"]
 }
+
+// ## Finishing a trip
+
+test "a meal's food stays set aside, however many trips end" {
+  var home = after(["PACK 12 each egg", "SAVE 2 omelet: 7 each egg", "PLAN monday: 2 omelet"])
+  home.tell(["ann> GOT a1 12 each egg", "DONE", "DONE"])
+  expect home.list().is_empty()
+  expect home.send("PANTRY") == "OK 1\nHAVE 12 each egg"
+
+  home.tell(["HAVE 12 each egg", "RECIPE cake: 10 each egg"])
+  expect home.list() == ["BUY 12 each egg, 1 x 12 each"]
+  home.tell(["UNPLAN monday"])
+  expect home.list().is_empty()
+  expect home.send("PANTRY") == "OK 1\nHAVE 12 each egg"
+}
+
+test "DONE only uses up an item's other shares once there's enough for its meals too" {
+  var home = after(["SAVE 1 cocoa: 250 ml milk", "PLAN monday: 2 cocoa", "PACK 1 l milk"])
+  home.tell(["WANT 1 l milk", "ann> GOT a1 1 l milk", "DONE"])
+  expect home.send("PANTRY") == "OK 1\nHAVE 1000 ml milk"
+  expect home.list() == ["BUY 1 l milk, 1 x 1 l"]
+
+  home.tell(["ann> GOT a2 1 l milk", "DONE"])
+  expect home.send("SHOW milk")
+    == "OK 3\nMEAL monday: 500 ml milk\nHAVE 1000 ml milk\nPACK 1 l milk"
+}
+
+test "a meal's food that doesn't convert evenly is still enough for it after DONE" {
+  var home = after(["PACK 1 kg apple", "CONVERT 7 each = 1 kg apple", "SAVE 1 pie: 4 each apple"])
+  home.tell(["PLAN monday: 1 pie", "WANT 3 each apple", "GOT 1 1 kg apple", "DONE"])
+  expect home.list().is_empty()
+  expect home.send("PANTRY") == "OK 1\nHAVE 571.42 g apple"
+}
+
+test "DONE doesn't convert what's at home if only meals need it" {
+  var home = after(["CONVERT 1 ml = 2 g honey", "HAVE 9 ml honey", "SAVE 1 tea: 4 g honey"])
+  home.tell(["PLAN monday: 1 tea", "DONE"])
+  expect home.send("PANTRY") == "OK 1\nHAVE 9 ml honey"
+}
+
+test "the meals' food counts toward what the pantry can hold" {
+  var home = after(["CONVERT 1 ml = 1000 kg lead", "HAVE 1 l lead", "SAVE 1 a: 999 ml lead"])
+  home.tell(["PLAN monday: 1 a", "WANT 1 g lead"])
+  expect home.send("DONE") == "ERR too_large"
+}

@@ -1,6 +1,7 @@
 // What happens to an item when a trip ends. None of it changes what's left to buy.
-import ./balance { at_home, shortfall }
+import ./balance { at_home, needed, shortfall }
 import ./item { Item }
+import ./names { Name }
 import ./quantity { max_ticks, Measure }
 import ./rejection { Rejection }
 import ./tally { Stock, Tally, Total }
@@ -22,15 +23,23 @@ pub spec fn is_unpacked(before: Item, after: Item) -> Bool {
     }
 }
 
+// Whether it has shares that aren't a meal's, and nothing is left to buy for any share.
 spec fn is_used_up(item: Item) -> Bool {
-  item.shares.size > 0 and every line: Measure { shortfall(item, line) <= 0 }
+  item.shares.size > item.meal_shares().size and every line: Measure { shortfall(item, line) <= 0 }
 }
 
-// The pantry has all that the shares didn't need, and less than a tick more.
+spec fn for_meals(item: Item, line: Measure) -> Int {
+  needed(Item { ..item, shares: item.meal_shares() }, line)
+}
+
+// The meals' food, and all that no share needed.
+spec fn to_keep(item: Item, line: Measure) -> Int { for_meals(item, line) - shortfall(item, line) }
+
+// Just the meals' shares stay. The pantry has what's to be kept, and less than a tick more.
 spec fn has_only_leftovers(before: Item, after: Item) -> Bool {
-  after.shares.size == 0 and every line: Measure {
+  after.shares == before.meal_shares() and every line: Measure {
     if before.line_for(line) == line {
-      0 <= at_home(after, line) + shortfall(before, line) < before.rate(line, line)
+      0 <= at_home(after, line) - to_keep(before, line) < before.rate(line, line)
     }
   }
 }
@@ -48,7 +57,7 @@ pub spec fn fits_in_pantry(item: Item) -> Bool {
 
 spec fn fits(item: Item, measure: Measure) -> Bool {
   if is_used_up(item) {
-    -shortfall(item, measure) <= 200 * max_ticks * item.rate(measure, measure)
+    to_keep(item, measure) <= 200 * max_ticks * item.rate(measure, measure)
   } else {
     item.pantry.get(measure) + item.ticks_bought(measure) <= 200 * max_ticks
   }
@@ -64,15 +73,31 @@ pub proof fn the_list_stays(before: Item, after: Item, line: Measure) {
   claim balance.of_line(after, line).spare == 0
 }
 
-// What was bought goes into the pantry. If that covers every share, they count as used up, so that
-// next week's recipes and requests can't rely on the same food. Otherwise they all stay.
+// **Set aside.** Ending a trip leaves the meals' shares as they were, and takes none of the food
+// that they need from what was at home or in the carts.
+pub proof fn meals_keep_their_food(before: Item, after: Item, line: Measure) {
+  require is_unpacked(before, after)
+
+  claim every meal: Name {
+    after.shares_of(:meal(meal)) == before.shares_of(:meal(meal))
+  }
+
+  claim at_home(after, line)
+    >= min(for_meals(before, line), at_home(before, line) + balance.in_carts(before, line))
+}
+
+// What was bought goes into the pantry. If that covers every share, those of RECIPEs and requests
+// count as used up, so that next week's can't rely on the same food. Otherwise they all stay. A
+// meal's always stay, until it's cooked.
 pub fn unpack(edit item: Item) {
   claim if succeeds { is_unpacked(old item, item) }
   claim succeeds == fits_in_pantry(old item)
 
-  if is_covered(item) and not item.shares.is_empty() {
+  if is_covered(item) and item.shares.any(share => share.source is not :meal(_)) {
+    meal_shares = item.shares.filter(share => share.source is :meal(_))
+    item.shares.retain(share => share.source is not :meal(_))
     item.pantry = stock_of(line => leftover(item, line))
-    item.shares = []
+    item.shares = meal_shares
   } else {
     bought = item.bought()
     item.pantry = stock_of(measure => item.pantry.get(measure) + bought.get(measure))
