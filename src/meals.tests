@@ -16,6 +16,7 @@ test "a meal is planned from the book as it is, and stays so whatever happens to
 
   home.tell(["UNPLAN friday"])
   expect home.send("SHOW egg") == "OK 1\nMEAL monday: 4.5 each egg"
+  expect home.send("MEALS") == "OK 1\nPLAN monday: 6 pancakes, lacks egg, milk"
 }
 
 test "shares are rounded down, so that two parts of a recipe don't need more than the whole" {
@@ -73,9 +74,11 @@ test "a request about a meal that's rejected is told why, and changes nothing" {
     ("PLAN : 1 feast", "bad_name"),
     ("PLAN feast: 1", "bad_name"),
     ("UNPLAN", "bad_name"),
+    ("MEALS feast", "bad_syntax"),
   ] {
     expect home.send(line) == "ERR {reason}"
     expect home.send("RECIPES") == "OK 0"
+    expect home.send("MEALS") == "OK 1\nPLAN feast: 1 feast, lacks rice"
     expect home.list() == ["BUY 600000 g rice, loose"]
   }
 }
@@ -99,6 +102,23 @@ test "there are up to 200 meals, whose shares count toward an item's 200" {
   expect home.list() == ["BUY 200 g salt, loose", "BUY 1 g tea, loose"]
 }
 
+// ## What's ready
+
+test "a meal is ready if the pantry covers it, whatever else is needed or in a cart" {
+  var home = after(["HAVE 4 each egg", "SAVE 1 omelet: 1 each egg, 1 each egg", "WANT 9 each egg"])
+  home.tell(["PLAN c: 2 omelet", "PLAN a: 2 omelet", "PLAN b: 3 omelet", "GOT 1 50 each egg"])
+  expect home.send("MEALS").lines()
+    == ["OK 3", "PLAN a: 2 omelet, ready", "PLAN b: 3 omelet, lacks egg", "PLAN c: 2 omelet, ready"]
+}
+
+test "what a meal lacks is sorted, and named once however many measures it's needed in" {
+  var home = after(["SAVE 1 a: 1 g tea, 1 g épice, 1 g corn, 1 ml corn, 1 g salt", "PLAN m: 1 a"])
+  home.tell(["HAVE 1 g salt", each("HAVE 0 g corn", "HAVE 1 kg corn")])
+  expect home.send("MEALS") == "OK 1\nPLAN m: 1 a, lacks corn, tea, épice"
+  home.tell(["HAVE 3 g corn", "CONVERT 1 ml = 2 g corn"])
+  expect home.send("MEALS") == "OK 1\nPLAN m: 1 a, lacks tea, épice"
+}
+
 // ## Finishing a trip
 
 test "a meal's food stays set aside, however many trips end" {
@@ -106,6 +126,7 @@ test "a meal's food stays set aside, however many trips end" {
   home.tell(["ann> GOT a1 12 each egg", "DONE", "DONE"])
   expect home.list().is_empty()
   expect home.send("PANTRY") == "OK 1\nHAVE 12 each egg"
+  expect home.send("MEALS") == "OK 1\nPLAN monday: 2 omelet, ready"
 
   home.tell(["HAVE 12 each egg", "RECIPE cake: 10 each egg"])
   expect home.list() == ["BUY 12 each egg, 1 x 12 each"]
@@ -130,6 +151,7 @@ test "a meal's food that doesn't convert evenly is still enough for it after DON
   home.tell(["PLAN monday: 1 pie", "WANT 3 each apple", "GOT 1 1 kg apple", "DONE"])
   expect home.list().is_empty()
   expect home.send("PANTRY") == "OK 1\nHAVE 571.42 g apple"
+  expect home.send("MEALS") == "OK 1\nPLAN monday: 1 pie, ready"
 }
 
 test "DONE doesn't convert what's at home if only meals need it" {

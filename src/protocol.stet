@@ -10,7 +10,7 @@ const max_ingredients = 100
 
 pub type Request = query(Query) | command(Command)
 
-pub type Query = ping | recipes | pantry | show(item: Name) | book | saved_recipe(Name)
+pub type Query = ping | recipes | pantry | show(item: Name) | book | saved_recipe(Name) | meals
 
 pub type Command =
   | set_recipe(recipe: Name, ingredients: List<Ingredient>)
@@ -54,6 +54,7 @@ pub fn parse(line: [u8]) -> Request {
     "PLAN" => :command(parse_plan(rest))
     "UNPLAN" => :command(:unplan(names.parse(rest)))
     "BOOK" => :query(if rest.is_empty() { :book } else { :saved_recipe(names.parse(rest)) })
+    "MEALS" => without_arguments(rest, :query(:meals))
     "RECIPES" => without_arguments(rest, :query(:recipes))
     "PANTRY" => without_arguments(rest, :query(:pantry))
     "SHOW" => :query(:show(names.parse(rest)))

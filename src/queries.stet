@@ -1,4 +1,5 @@
 // Answers the requests that only read.
+import ./cooking
 import ./item { Item }
 import ./listing
 import ./names { Name }
@@ -17,6 +18,7 @@ pub fn answer(state: State, query: Query) -> Text {
     :show(name) => listing.block("OK", details(name, state.item(name)))
     :book => listing.block("OK", book(state))
     :saved_recipe(name) => listing.block("OK", [saved_recipe(state, name)])
+    :meals => listing.block("OK", meals(state))
   }
 }
 
@@ -41,6 +43,34 @@ fn saved_recipe(state: State, name: Name) -> Text {
   recipe = state.book.get(name) else fail Rejection.missing
   ingredients = recipe.ingredients.map(each => "{each.quantity.text()} {each.item}")
   "SAVE {recipe.servings} {name}: {ingredients.join(", ")}"
+}
+
+fn meals(state: State) -> List<Text> {
+  lacking = items_lacking_by_meal(state)
+  state.meals.all().to_list().map(((name, meal)) => {
+    status: Text = if lacking.get(name) is some(items) {
+      "lacks {items.join(", ")}"
+    } else {
+      "ready"
+    }
+
+    "PLAN {name}: {meal.servings} {meal.recipe}, {status}"
+  })
+}
+
+// Each meal's are in the order of their names. One that lacks nothing is left out.
+fn items_lacking_by_meal(state: State) -> Map<Name, List<Name>> {
+  var lacking = Map<Name, List<Name>>()
+  for row in state.items.all() {
+    item = row.value()
+    for share in item.shares {
+      if share.source is :meal(meal) and not cooking.short_lines(item, meal).is_empty() {
+        lacking.get_or_insert(meal, []).push_unique(row.key())
+      }
+    }
+  }
+
+  lacking
 }
 
 fn pantry(state: State) -> List<Text> {
