@@ -11,6 +11,7 @@ import ./unpacking
 pub fn run(edit state: State, person: Name, command: Command) -> Text {
   spec is_new = is_unseen(old state, person, command)
   spec ends_trip = command is :finish_trip(_, _) and is_new
+  spec cooks = command is :cook(_, _) and is_new
 
   // **Once.** A request that was carried out before is told so, and changes nothing. Any other use
   // of its id is refused. A new one that's accepted is remembered, and no other id is used up.
@@ -146,8 +147,9 @@ pub fn run(edit state: State, person: Name, command: Command) -> Text {
     }
   }
 
-  // **As given.** An item's pantry and settings are what the household last said, DONE aside.
-  claim if succeeds and not ends_trip {
+  // **As given.** An item's pantry and settings are what the household last said, DONE and
+  // COOKED aside.
+  claim if succeeds and not ends_trip and not cooks {
     every name: Name {
       has_given_settings(command, name, (old state).row(name), state.row(name))
     }
@@ -207,12 +209,13 @@ pub fn run(edit state: State, person: Name, command: Command) -> Text {
   claim if command is :save_recipe(name, _) { succeeds == (old state).has_room_in_book(name) }
   claim if command is :forget_recipe(name) { succeeds == ((old state).book.row(name) is not none) }
 
-  // **Meals.** A meal is what its last PLAN gave, until it's unplanned.
+  // **Meals.** A meal is what its last PLAN gave, until it's unplanned or cooked.
   claim if succeeds {
     every name: Name {
       state.meals.row(name) == match command {
         :plan(planned, meal) if planned == name => meal
         :unplan(removed) if removed == name => none
+        :cook(_, cooked) if cooked == name and is_new => none
         else => (old state).meals.row(name)
       }
     }
@@ -245,6 +248,27 @@ pub fn run(edit state: State, person: Name, command: Command) -> Text {
       }
   }
 
+  // **Cooking.** It takes just the meal's own ingredients, and is only refused for these reasons.
+  claim if command is :cook(_, meal) and is_new {
+    succeeds
+      == ((old state).meals.row(meal) is not none
+        and (old state).can_cook(meal)
+        and (old state).has_room_for_id())
+  }
+
+  claim if succeeds and command is :cook(_, meal) and is_new { state.has_cooked(old state, meal) }
+
+  // **Set aside.** Whatever the command, a meal keeps its shares unless it's the one that's being
+  // cooked, unplanned or planned again.
+  claim if succeeds {
+    every name: Name {
+      every meal: Name {
+        is_about(command, person, name, :meal(meal))
+          or state.row(name).shares_of(:meal(meal)) == (old state).row(name).shares_of(:meal(meal))
+      }
+    }
+  }
+
   // **Already planned.** Changing the book changes nothing else.
   claim if command is :save_recipe(_, _) | :forget_recipe(_) {
     state.differs_only_in_book(old state)
@@ -271,6 +295,7 @@ pub fn run(edit state: State, person: Name, command: Command) -> Text {
     :forget_recipe(name) => state.forget_recipe(name)
     :plan(name, meal) => state.plan(name, meal)
     :unplan(name) => state.unplan(name)
+    :cook(id, meal) => if not state.cook(person, id, meal) { return "OK repeat\n" }
   }
 
   "OK\n"
@@ -283,6 +308,7 @@ spec fn id_and_action(command: Command) -> (RequestId, Action)? {
     :set_out(id) => (id, :set_out)
     :come_back(id) => (id, :come_back)
     :finish_trip(some(id), is_forced) => (id, :finish_trip(is_forced))
+    :cook(id, meal) => (id, :cook(meal))
     else => none
   }
 }
@@ -298,7 +324,7 @@ spec fn is_about(command: Command, person: Name, name: Name, source: Source) -> 
     :set_recipe(recipe, _) | :drop_recipe(recipe) => source == :recipe(recipe)
     :request(wanted) => source == :request(person) and name == wanted.item
     :cancel_request(item) => source == :request(person) and name == item
-    :plan(meal, _) | :unplan(meal) => source == :meal(meal)
+    :plan(meal, _) | :unplan(meal) | :cook(_, meal) => source == :meal(meal)
     else => false
   }
 }

@@ -75,6 +75,10 @@ test "a request about a meal that's rejected is told why, and changes nothing" {
     ("PLAN feast: 1", "bad_name"),
     ("UNPLAN", "bad_name"),
     ("MEALS feast", "bad_syntax"),
+    ("COOKED", "bad_id"),
+    ("COOKED é feast", "bad_id"),
+    ("COOKED feast", "bad_name"),
+    ("COOKED c1 stew", "missing"),
   ] {
     expect home.send(line) == "ERR {reason}"
     expect home.send("RECIPES") == "OK 0"
@@ -144,6 +148,9 @@ test "DONE only uses up an item's other shares once there's enough for its meals
   home.tell(["ann> GOT a2 1 l milk", "DONE"])
   expect home.send("SHOW milk")
     == "OK 3\nMEAL monday: 500 ml milk\nHAVE 1000 ml milk\nPACK 1 l milk"
+  home.tell(["COOKED c1 monday"])
+  expect home.send("PANTRY") == "OK 1\nHAVE 500 ml milk"
+  expect home.send("MEALS") == "OK 0"
 }
 
 test "a meal's food that doesn't convert evenly is still enough for it after DONE" {
@@ -164,4 +171,85 @@ test "the meals' food counts toward what the pantry can hold" {
   var home = after(["CONVERT 1 ml = 1000 kg lead", "HAVE 1 l lead", "SAVE 1 a: 999 ml lead"])
   home.tell(["PLAN monday: 1 a", "WANT 1 g lead"])
   expect home.send("DONE") == "ERR too_large"
+}
+
+// ## Cooking
+
+test "a COOKED counts once, and its id follows the rules for all ids" {
+  var home = after(["HAVE 10 each egg", "SAVE 1 omelet: 2 each egg", "PLAN lunch: 2 omelet"])
+  home.tell(["COOKED c1 lunch", "PLAN lunch: 1 omelet"])
+  expect home.send("COOKED c1 Lunch") == "OK repeat"
+  expect home.send("PANTRY") == "OK 1\nHAVE 6 each egg"
+  expect home.send("MEALS") == "OK 1\nPLAN lunch: 1 omelet, ready"
+  for line in ["COOKED c1 supper", "START c1"] { expect home.send(line) == "ERR id_in_use" }
+  for line in ["UNDO c1", "COOKED c2 supper"] { expect home.send(line) == "ERR missing" }
+
+  home.tell(["COOKED c2 lunch"])
+  expect home.send("ann> COOKED c2 lunch") == "ERR missing"
+  expect home.send("PANTRY") == "OK 1\nHAVE 4 each egg"
+}
+
+test "a meal can't be cooked from a cart, but we can make do without what nobody bought" {
+  var home = after(["HAVE 1 each onion", "SAVE 4 chili: 500 g beef, 2 each onion"])
+  home.tell(["PLAN monday: 4 chili", "ann> GOT a1 500 g beef"])
+  expect home.send("MEALS") == "OK 1\nPLAN monday: 4 chili, lacks beef, onion"
+  expect home.send("COOKED c1 monday") == "ERR in_cart beef"
+
+  home.tell(["DONE", "COOKED c1 monday"])
+  expect home.list().is_empty()
+  for query in ["PANTRY", "MEALS"] { expect home.send(query) == "OK 0" }
+}
+
+test "in_cart names just the items that are short on a line with a check-off" {
+  var home = after(["SAVE 1 a: 5 g tea, 5 g corn, 5 g corn, 5 g rice, 5 g salt", "PLAN m: 1 a"])
+  home.tell([
+    "HAVE 5 g salt", "GOT 1 1 g tea", "GOT 2 1 g corn", "GOT 3 1 l rice", "GOT 4 1 g salt",
+  ])
+  expect home.send("COOKED c1 m") == "ERR in_cart corn, tea"
+  home.tell(["CONVERT 1 l = 1 kg rice", "UNDO 1", "UNDO 2"])
+  expect home.send("COOKED c1 m") == "ERR in_cart rice"
+
+  home.tell(["CONVERT none rice", "COOKED c1 m"])
+  expect home.list() == ["SPARE 1000 ml rice, cook", "SPARE 1 g salt, cook"]
+}
+
+test "a meal is taken from the pantry by the present conversion, and by no other" {
+  var home = after(["HAVE 1 kg flour", "SAVE 4 bread: 2 cup flour", "PLAN monday: 4 bread"])
+  expect home.send("MEALS") == "OK 1\nPLAN monday: 4 bread, lacks flour"
+  home.tell(["COOKED c1 monday"])
+  expect home.send("PANTRY") == "OK 1\nHAVE 1000 g flour"
+
+  home.tell(["CONVERT 1 cup = 120 g flour", "PLAN monday: 6 bread"])
+  expect home.send("MEALS") == "OK 1\nPLAN monday: 6 bread, ready"
+  home.tell(["COOKED c2 monday"])
+  expect home.send("PANTRY") == "OK 1\nHAVE 640 g flour"
+}
+
+test "what's left after cooking still covers the rest of its package" {
+  var home = after(["HAVE 1 kg apple", "CONVERT 7 each = 1 kg apple", "SAVE 1 snack: 1 each apple"])
+  for day in 0..7 { home.tell(["PLAN day {day}: 1 snack"]) }
+  for day in 0..7 {
+    expect home.list().is_empty() and not home.send("MEALS").contains("lacks")
+    home.tell(["COOKED {day} day {day}"])
+  }
+
+  expect home.send("PANTRY") == "OK 0"
+}
+
+test "cooking leaves the other shares, and neither begins nor ends a trip" {
+  var home = after(["HAVE 5 g tea", "SAVE 1 a: 2 g tea", "PLAN m: 1 a", "PLAN n: 1 a"])
+  home.tell(["COOKED c1 m", "WANT 2 g tea"])
+  expect home.list() == ["BUY 1 g tea, loose"]
+  home.tell(["ann> START s1", "WANT 3 g tea", "ann> COOKED c2 n"])
+  expect home.list() == ["BUY 2 g tea, loose", "EXTRA 1 g tea"]
+  expect home.send("DONE") == "ERR still_out ann"
+}
+
+test "a COOKED is judged by the carts before the limits, and keeps its id if it's refused" {
+  var home = after(["CONVERT 1 ml = 1000 kg lead", "HAVE 1 l lead", "SAVE 1 a: 1 g lead, 1 g tin"])
+  home.tell(["PLAN m: 1 a", "GOT 1 1 g tin"])
+  expect home.send("COOKED c1 m") == "ERR in_cart tin"
+  home.tell(["UNDO 1"])
+  expect home.send("COOKED c1 m") == "ERR too_large"
+  home.tell(["CONVERT none lead", "COOKED c1 m"])
 }

@@ -30,6 +30,7 @@ pub type Command =
   | forget_recipe(name: Name)
   | plan(name: Name, meal: Meal)
   | unplan(name: Name)
+  | cook(id: RequestId, meal: Name)
 
 pub fn parse(line: [u8]) -> Request {
   text = line.utf8() else fail Rejection.bad_syntax
@@ -53,6 +54,7 @@ pub fn parse(line: [u8]) -> Request {
     "FORGET" => :command(:forget_recipe(names.parse(rest)))
     "PLAN" => :command(parse_plan(rest))
     "UNPLAN" => :command(:unplan(names.parse(rest)))
+    "COOKED" => :command(parse_cooked(rest))
     "BOOK" => :query(if rest.is_empty() { :book } else { :saved_recipe(names.parse(rest)) })
     "MEALS" => without_arguments(rest, :query(:meals))
     "RECIPES" => without_arguments(rest, :query(:recipes))
@@ -153,6 +155,12 @@ fn parse_aisle(text: Str) -> Command {
 fn parse_check_off(text: Str) -> Command {
   (id, rest) = first_word(text)
   :check_off(parse_id(id), parse_ingredient(rest))
+}
+
+// c1 monday
+fn parse_cooked(text: Str) -> Command {
+  (id, meal) = first_word(text)
+  :cook(parse_id(id), names.parse(meal))
 }
 
 // DONE d1, which is the only thing that can be forced

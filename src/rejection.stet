@@ -15,7 +15,11 @@ pub type Rejection =
   | trip_over                      // The check-off has been unpacked, so it can't be undone.
   | full                           // There would be too many of something.
   | still_out(people: List<Name>)  // They may have check-offs that haven't arrived.
+  | in_cart(items: List<Name>)     // A meal needs these, and DONE hasn't put them in the pantry.
 
 pub fn Rejection.reply(self) -> Text {
-  if self is :still_out(people) { "ERR {@name} {people.join(", ")}\n" } else { "ERR {@name}\n" }
+  match self {
+    :still_out(named) | :in_cart(named) => "ERR {@name} {named.join(", ")}\n"
+    else => "ERR {@name}\n"
+  }
 }

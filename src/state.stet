@@ -3,6 +3,7 @@
 import server/saved_state
 import server/store
 import ./book { Meal, SavedRecipe }
+import ./cooking
 import ./item { Item, Purchase, Source }
 import ./names { Name, RequestId }
 import ./quantity { Positive }
@@ -17,7 +18,12 @@ const max_meals = 200
 pub data Ingredient { item: Name, quantity: Positive }
 
 // What a request with an id asks for.
-pub type Action = check_off(Ingredient) | set_out | come_back | finish_trip(is_forced: Bool)
+pub type Action =
+  | check_off(Ingredient)
+  | set_out
+  | come_back
+  | finish_trip(is_forced: Bool)
+  | cook(meal: Name)
 
 // Remembers a request for good, so that it isn't carried out again if its phone resends it.
 data Receipt { action: Action, trip: Int }
@@ -133,6 +139,7 @@ pub fn State.edit_item(edit self, name: Name, make_edit: fn(edit Item) fails Rej
 // Ingredients are only stored as shares, so there's no second copy that could disagree with them.
 fn State.items_needed_by(self, source: Source) -> List<Name> {
   claim every name: Name { result.has(name) == @row(name).has_share(source) }
+  claim every j in 0..result.size { not result[..j].has(result[j]) }
 
   @items.all().to_list().filter(((_, item)) => item.has_share(source)).map(((name, _)) => name)
 }
@@ -292,6 +299,57 @@ pub fn State.unplan(edit self, name: Name) {
   if not @meals.has(name) { fail Rejection.missing }
   @meals.remove(name)
   _ = @remove_ingredients(:meal(name))
+}
+
+// Returns false if this request has been carried out before.
+pub fn State.cook(edit self, person: Name, id: RequestId, meal: Name) -> Bool {
+  if @is_repeat(person, id, :cook(meal)) { return false }
+  if not @meals.has(meal) { fail Rejection.missing }
+  @use_ingredients(meal)
+  @add_receipt(person, id, :cook(meal))
+  @meals.remove(meal)
+  true
+}
+
+// Whether none of the meal's ingredients waits for DONE, and the pantry can hold what's left.
+pub spec fn State.can_cook(self, meal: Name) -> Bool {
+  every name: Name {
+    if @row(name).has_share(:meal(meal)) {
+      not cooking.waits_for_cart(@row(name), meal) and cooking.fits_in_pantry(@row(name), meal)
+    }
+  }
+}
+
+// **Just its own.** The meal's shares have been taken from their items, and no other has changed.
+pub spec fn State.has_cooked(self, before: State, meal: Name) -> Bool {
+  every name: Name {
+    if before.row(name).has_share(:meal(meal)) {
+      cooking.is_cooked(before.row(name), @row(name), meal)
+    } else {
+      @row(name) == before.row(name)
+    }
+  }
+}
+
+fn State.use_ingredients(edit self, meal: Name) {
+  claim if succeeds { @has_cooked(old self, meal) }
+  claim succeeds == (old self).can_cook(meal)
+
+  names = @items_needed_by(:meal(meal))
+  in_cart = names.filter(name => cooking.is_in_cart(@item(name), meal))
+  if not in_cart.is_empty() { fail Rejection.in_cart(in_cart) }
+  for done, name in names {
+    invariant every other: Name {
+      if names[..done].has(other) {
+        cooking.is_cooked((old self).row(other), @row(other), meal)
+          and cooking.fits_in_pantry((old self).row(other), meal)
+      } else {
+        @items.row(other) == (old self).items.row(other)
+      }
+    }
+
+    @edit_item(name, item => cooking.cook(edit item, meal))
+  }
 }
 
 // ## Requests

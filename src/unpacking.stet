@@ -96,7 +96,7 @@ pub fn unpack(edit item: Item) {
   if is_covered(item) and item.shares.any(share => share.source is not :meal(_)) {
     meal_shares = item.shares.filter(share => share.source is :meal(_))
     item.shares.retain(share => share.source is not :meal(_))
-    item.pantry = stock_of(line => leftover(item, line))
+    item.pantry = leftovers(item)
     item.shares = meal_shares
   } else {
     bought = item.bought()
@@ -115,16 +115,17 @@ fn is_covered(item: Item) -> Bool {
   item.lines().all(line => balance.of_line(item, line).to_buy == 0)
 }
 
+// What's at home and in the carts beyond the item's shares. A line that's short has nothing.
+pub fn leftovers(item: Item) -> Stock { stock_of(line => leftover(item, line)) }
+
 // In ticks. A conversion may leave part of a tick, which counts as a whole one. If it were dropped,
 // the 4 apples that are left of a bag of 7 wouldn't cover 4 apples, and another bag would be
 // bought.
 fn leftover(item: Item, line: Measure) -> i128 {
-  proved require shortfall(item, line) <= 0
-
   spec rate = item.rate(line, line)
   claim result >= 0
   claim if item.line_for(line) == line {
-    0 <= result * rate + shortfall(item, line) < rate
+    0 <= result * rate - max(-shortfall(item, line), 0) < rate
   } else {
     result == 0
   }
