@@ -1,6 +1,6 @@
 // Draws what a bad signal can do to a trip. These tests go by what the household needs, and not by
 // how the server or the model works it out.
-import ./household { after, Household }
+import ./household { after }
 
 type Person = ann | bob | cook
 type Number = Int where 1 <= it <= 6
@@ -16,8 +16,10 @@ type Request =
   | back
   | done
   | force_done
+  | meal(servings: Number)
+  | cooked
 
-fn Request.has_id(self) -> Bool { self is not :plan(_) | :have(_) | :undo(_) }
+fn Request.has_id(self) -> Bool { self is not :plan(_) | :have(_) | :undo(_) | :meal(_) }
 
 fn Request.line(self, id: Int) -> Text {
   match self {
@@ -29,6 +31,8 @@ fn Request.line(self, id: Int) -> Text {
     :back => "BACK {id}"
     :done => "DONE {id}"
     :force_done => "FORCE DONE {id}"
+    :meal(servings) => "PLAN lunch: {servings} omelet"
+    :cooked => "COOKED {id} lunch"
   }
 }
 
@@ -36,15 +40,22 @@ fn Request.line(self, id: Int) -> Text {
 test "a request with an id counts once, however often it's sent" (
   requests: List<(Person, Request)>,
 ) {
-  var calm = Household {}, noisy = Household {}, carried_out = List<Text>(), out = Set<Person>()
+  var calm = after(["SAVE 1 omelet: 2 each egg"]), noisy = copy calm
+  var carried_out = List<Text>(), out = Set<Person>()
   for id, (person, request) in requests {
     line = "{person.name}> {request.line(id)}"
+    meals = calm.send("MEALS")
+    is_in_cart = meals.contains("lacks") and calm.send("SHOW egg").contains("GOT")
     reply = calm.send(line)
     expect noisy.send(line) == reply
     if request == :start { out.add(person) }
     if request == :back { out.swap_remove(person) }
     if request == :done and out.any(other => other != person) {
       expect reply.starts_with("ERR still_out ")
+    } else if request == :cooked and meals == "OK 0" {
+      expect reply == "ERR missing"
+    } else if request == :cooked and is_in_cart {
+      expect reply == "ERR in_cart egg"
     } else if request.has_id() {
       expect reply == "OK"
       carried_out.push(line)

@@ -1,12 +1,12 @@
-// Compares the replies, the list and the pantry with a plain model, written from README.md. The
-// model keeps one flat history in exact fractions, converts by dividing, and shares no code with
-// the server.
+// Compares the replies, the list, the pantry and the meals with a plain model, written from
+// README.md. The model keeps one flat history in exact fractions, converts by dividing, and shares
+// no code with the server.
 import ./fraction { Fraction }
 import ./household { Household }
 
 type Food = rice | tea
 type Person = ann | bob
-type Dish = pie | soup
+type Dish = pie | soup  // RECIPEs, saved recipes and meals all go by these names.
 type Id = a | b | c | d | e | f
 type Aisle = Int where it is 0 | 9 | 10 | 9_999
 
@@ -66,7 +66,7 @@ fn steps_in(size: Fraction, step: Amount) -> Int {
 
 // ## The model
 
-type Reason = dish(Dish) | wish(Person) | cart(Person, Id) | pantry
+type Reason = dish(Dish) | wish(Person) | meal(Dish) | cart(Person, Id) | pantry
 data Entry { reason: Reason, food: Food, kind: Kind, size: Fraction }
 
 type Model {
@@ -80,6 +80,8 @@ type Model {
   reported_this_trip: Set<(Person, Id)> = Set(),
   carried_out: Map<(Person, Id), Text> = Map(),  // Each request that had an id, as it was sent.
   out: Set<Person> = Set(),
+  book: Map<Dish, (Int, List<(Food, Amount)>)> = Map(),  // Each one's servings and ingredients.
+  meals: Map<Dish, (Int, Dish)> = Map(),                 // Each one's servings and recipe.
 }
 
 fn Model.add(edit self, reason: Reason, food: Food, amount: Amount) {
@@ -119,7 +121,8 @@ fn Model.surplus(self, entries: [Entry], food: Food, kind: Kind) -> Fraction {
   var total = Fraction(0)
   for entry in entries {
     size = @size_on(entry, food, kind) else continue
-    total = total.plus(if entry.reason is :dish(_) | :wish(_) { size.negated() } else { size })
+    is_need = entry.reason is :dish(_) | :wish(_) | :meal(_)
+    total = total.plus(if is_need { size.negated() } else { size })
   }
 
   total
@@ -195,18 +198,19 @@ fn Model.undo(edit self, person: Person, id: Id) -> Text {
   "OK"
 }
 
+// What these entries leave in the pantry, which is never less than nothing.
+fn Model.left_of(self, entries: [Entry], food: Food) -> List<Entry> {
+  Kind.all
+    .map(kind => Entry { reason: :pantry, food, kind, size: @surplus(entries, food, kind) })
+    .filter(e => e.size.is_over(0))
+}
+
 fn Model.finish_trip(edit self) {
   for food in Food.all {
     is_needed = @entries.any(e => e.food == food and e.reason is :dish(_) | :wish(_))
     if is_needed and Kind.all.all(kind => @to_buy(@entries, food, kind) == 0) {
-      left = Kind.all.map(kind => Entry {
-        reason: :pantry,
-        food,
-        kind,
-        size: @surplus(@entries, food, kind),
-      })
-
-      @entries = @entries.filter(e => e.food != food) + left
+      left = @left_of(@entries.filter(e => e.reason is not :meal(_)), food)
+      @entries = @entries.filter(e => e.food != food or e.reason is :meal(_)) + left
     }
   }
 
@@ -227,12 +231,74 @@ fn Model.done(edit self, person: Person) -> Text {
 fn Model.force_done(edit self) -> Text {
   var next = copy self
   next.finish_trip()
+  @become(next)
+}
+
+fn Model.become(edit self, next: Model) -> Text {
   if Food.all.any(food => Kind.all.any(kind => next.at_home(food, kind).is_over(200_000_000))) {
     return "ERR too_large"
   }
 
   self = next
   "OK"
+}
+
+fn Model.plan(edit self, meal: Dish, servings: Int, dish: Dish) -> Text {
+  (serves, ingredients) = copy (@book.get(dish) else return "ERR missing")
+  _ = @remove(:meal(meal))
+  for (food, amount) in ingredients {
+    top = max(6000 * amount.top * servings / (amount.bottom * serves), 1)
+    @add(:meal(meal), food, Amount { top, bottom: 6000, unit: amount.unit })
+  }
+
+  @meals[meal] = (servings, dish)
+  "OK"
+}
+
+fn Model.meal_and_pantry(self, meal: Dish) -> List<Entry> {
+  @entries.filter(e => e.reason == :meal(meal) or e.reason == :pantry)
+}
+
+fn Model.lacks(self, meal: Dish, food: Food, kind: Kind) -> Bool {
+  @surplus(@meal_and_pantry(meal), food, kind).negated().is_over(0)
+}
+
+fn Model.cook(edit self, meal: Dish) -> Text {
+  if not @meals.has(meal) { return "ERR missing" }
+  carts = @entries.filter(e => e.reason is :cart(_, _))
+  waiting = Food.all.filter(food => Kind.all.any(kind => {
+    @lacks(meal, food, kind) and @surplus(carts, food, kind).is_over(0)
+  }))
+
+  if not waiting.is_empty() {
+    return "ERR in_cart {waiting.map(food => food.name).join(", ")}"
+  }
+
+  var next = copy self
+  for food in Food.all {
+    if @entries.any(e => e.food == food and e.reason == :meal(meal)) {
+      _ = next.remove(:pantry, food)
+      next.entries += @left_of(@meal_and_pantry(meal), food)
+    }
+  }
+
+  _ = next.unplan(meal)
+  @become(next)
+}
+
+fn Model.unplan(edit self, meal: Dish) -> Text {
+  @meals.swap_remove(meal)
+  @remove(:meal(meal))
+}
+
+fn Model.meal_lines(self) -> List<Text> {
+  Dish.all.filter_map(meal => {
+    (servings, dish) = try @meals.get(meal)
+    lacking = Food.all.filter(food => Kind.all.any(kind => @lacks(meal, food, kind)))
+    names = lacking.map(food => food.name).join(", ")
+    status: Text = if lacking.is_empty() { "ready" } else { "lacks {names}" }
+    "PLAN {meal.name}: {servings} {dish.name}, {status}"
+  })
 }
 
 fn Model.aisle(self, food: Food) -> Aisle? { try @aisles.get(food) }
@@ -340,6 +406,11 @@ type Step =
   | back(Person, Id)
   | done(Person, Id?)
   | force_done(Person, Id?)
+  | save(Dish, Number, Food, Drawn, Food, Drawn)
+  | forget(Dish)
+  | plan(meal: Dish, servings: Number, dish: Dish)
+  | unplan(Dish)
+  | cooked(Person, Id, Dish)
 
 // Takes the step, and returns the request that does the same, with the reply that it should get.
 fn Model.apply(edit self, step: Step, amount_of: fn(Drawn) -> Amount) -> (Text, Text) {
@@ -395,6 +466,18 @@ fn Model.apply(edit self, step: Step, amount_of: fn(Drawn) -> Amount) -> (Text, 
     :done(person, id) => @once(person, id, "DONE {id?.name else ""}", model => model.done(person))
     :force_done(person, id) =>
       @once(person, id, "FORCE DONE {id?.name else ""}", model => model.force_done())
+    :save(dish, servings, first, first_drawn, second, second_drawn) => {
+      (a, b) = (amount_of(first_drawn), amount_of(second_drawn))
+      @book[dish] = (servings, [(first, a), (second, b)])
+      ("SAVE {servings} {dish.name}: {a.words()} {first.name}, {b.words()} {second.name}", "OK")
+    }
+    :forget(dish) =>
+      ("FORGET {dish.name}", if @book.swap_remove(dish) is none { "ERR missing" } else { "OK" })
+    :plan(meal, servings, dish) =>
+      ("PLAN {meal.name}: {servings} {dish.name}", @plan(meal, servings, dish))
+    :unplan(meal) => ("UNPLAN {meal.name}", @unplan(meal))
+    :cooked(person, id, meal) =>
+      @once(person, id, "COOKED {id.name} {meal.name}", model => model.cook(meal))
   }
 }
 
@@ -411,6 +494,7 @@ fn compare(steps: [Step], amount_of: fn(Drawn) -> Amount) {
     expect home.send(request) == reply
     expect home.list() == model.list()
     expect home.send("PANTRY").lines()[1..].join("\n") == model.pantry().join("\n")
+    expect home.send("MEALS").lines()[1..].join("\n") == model.meal_lines().join("\n")
   }
 }
 
@@ -421,6 +505,38 @@ test "the server agrees with a plain model, in whole g, ml and things" (steps: L
 
 test "the server agrees with a plain model, in fractions of any unit" (steps: List<Step>) {
   compare(steps, drawn => Amount { top: drawn.top, bottom: drawn.bottom, unit: drawn.unit })
+}
+
+// Steps that are drawn one by one seldom get as far as cooking, so each of these weeks does.
+data Week {
+  serves: Number,
+  ingredients: [(Food, Drawn); 2],
+  meal: Dish,
+  servings: Number,
+  before_done: [Step; 2],
+  before_cooking: [Step; 2],
+  cooked: (Person, Id, Dish),
+}
+
+fn Week.steps(self, number: Int) -> List<Step> {
+  [(first, a), (second, b)] = @ingredients
+  id = Id.all[number % Id.all.size]
+  var steps: List<Step> = [:save(:pie, @serves, first, a, second, b), :plan(@meal, @servings, :pie)]
+  steps.extend(@before_done)
+  steps.extend([:got_as_shown(:ann, id, first), :got_as_shown(:bob, id, second), :done(:ann, none)])
+  steps.extend(@before_cooking)
+  steps + [:cooked(@cooked.0, @cooked.1, @cooked.2)]
+}
+
+test "the server agrees with a plain model, over weeks of meals" (
+  weeks: [Week; 3],
+  is_whole: Bool,
+) {
+  compare(weeks[0].steps(0) + weeks[1].steps(1) + weeks[2].steps(2), drawn => if is_whole {
+    Amount { top: drawn.top, bottom: 1, unit: drawn.unit.kind.unit }
+  } else {
+    Amount { top: drawn.top, bottom: drawn.bottom, unit: drawn.unit }
+  })
 }
 
 // Steps that are drawn one by one seldom use a leftover up exactly, which is where rounding shows.
