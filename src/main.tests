@@ -311,3 +311,69 @@ test "whatever fails during DONE, every purchase is unpacked once or none is" {
     }
   })
 }
+
+test "the book, a meal and its food are still there after a restart" {
+  with_server(() => {
+    for person in ["cook", "ann"] { _ = sign_in(person) }
+    _ = send("cook", "PACK 12 each egg\nSAVE 2 omelet: 7 each egg\nPLAN monday: 2 omelet\n")
+    _ = send("ann", "GOT a1 12 each egg\n")
+    _ = send("cook", "DONE\n")
+
+    restart(["cook", "ann"])
+    expect send("cook", "DONE\nPANTRY\nMEALS\n")
+      == "OK\nOK 1\nHAVE 12 each egg\nOK 1\nPLAN monday: 2 omelet, ready\n"
+    expect send("cook", "BOOK omelet\n") == "OK 1\nSAVE 2 omelet: 7 each egg\n"
+    expect send("cook", "RECIPE cake: 10 each egg\n")
+      == "OK\nLIST 1\nBUY 12 each egg, 1 x 12 each, no aisle\n"
+    expect send("cook", "UNPLAN monday\nPANTRY\n") == "OK\nOK 1\nHAVE 12 each egg\nLIST 0\n"
+  })
+}
+
+fn plan_lunch() {
+  _ = sign_in("cook")
+  expect send("cook", "HAVE 10 each egg\nSAVE 1 omelet: 2 each egg\nPLAN lunch: 2 omelet\n")
+    == "OK\nOK\nOK\n"
+}
+
+test "a COOKED is still a repeat after a restart, though its meal has been planned again" {
+  with_server(() => {
+    plan_lunch()
+    expect send("cook", "COOKED c1 lunch\nPLAN lunch: 1 omelet\n") == "OK\nOK\n"
+
+    restart(["cook"])
+    expect send("cook", "COOKED c1 lunch\nPANTRY\nMEALS\n")
+      == "OK repeat\nOK 1\nHAVE 6 each egg\nOK 1\nPLAN lunch: 1 omelet, ready\n"
+  })
+}
+
+test "when two people say at once that a meal is cooked, it's taken from the pantry once" {
+  with_server(() => {
+    plan_lunch()
+    _ = sign_in("ann")
+    replies =
+      simulate(only: [], () => tasks.map(["ann", "cook"], phone => send(phone, "COOKED c lunch\n")))
+
+    expect replies.sorted() == ["ERR missing\n", "OK\n"]
+    expect send("cook", "PANTRY\n") == "OK 1\nHAVE 6 each egg\n"
+  })
+}
+
+test "whatever fails, a meal is either still planned or cooked once" {
+  with_server(() => {
+    plan_lunch()
+    first = simulate(() => send("cook", "COOKED c1 lunch\n"))
+
+    power_loss()
+    start([])
+    _ = sign_in("ann")
+    seen = send("ann", "MEALS\nPANTRY\n")
+    was_cooked = seen == "OK 0\nOK 1\nHAVE 6 each egg\n"
+    if not was_cooked {
+      expect not first.starts_with("OK")
+      expect seen == "OK 1\nPLAN lunch: 2 omelet, ready\nOK 1\nHAVE 10 each egg\n"
+    }
+
+    expect send("new", "HELLO {token_of("cook")}\nCOOKED c1 lunch\nPANTRY\n")
+      == "OK cook\n{if was_cooked { "OK repeat" } else { "OK" }}\nOK 1\nHAVE 6 each egg\nLIST 0\n"
+  })
+}
