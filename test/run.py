@@ -87,6 +87,25 @@ def check_old_data():
     assert ann.ask("PANTRY") == ["HAVE 6 each egg"]
 
 
+# The last build without meals saved this, after Ann had sent it DONE d1, HAVE 6 each egg,
+# RECIPE cake: 2 each egg, WANT 1 each egg, START s1 and GOT a1 1 each egg.
+def check_data_before_meals():
+    shutil.unpack_archive(os.path.join(os.path.dirname(__file__), "data_before_meals.tar.xz"))
+    start()
+    ann = Phone("ann")
+    assert ann.ask("BOOK") == ann.ask("MEALS") == []
+    ann.tell("SAVE 1 cake: 4 each egg", "PLAN cake: 1 cake")
+    assert ann.send("DONE d1", "COOKED s1 cake") == ["OK repeat", "ERR id_in_use"]
+    assert Phone("cook").send("DONE") == ["ERR still_out ann"]
+    ann.tell("DONE d2")
+
+    kill_and_restart()
+    ann = Phone("ann")
+    assert ann.ask("SHOW egg") == ["MEAL cake: 4 each egg", "HAVE 4 each egg"]
+    ann.tell("COOKED c1 cake")
+    assert ann.ask("SHOW egg") == []
+
+
 def check_trip():
     cook, ann = Phone("cook"), Phone("ann")
     cook.tell("PACK 1 l milk", "AISLE 2 milk", "RECIPE pancakes: 2 cup milk")
@@ -188,6 +207,9 @@ try:
         assert subprocess.run(COMMAND, env=tokens, timeout=30).returncode == 2
 
     check_old_data()
+    stop_and_erase()
+
+    check_data_before_meals()
     stop_and_erase()
 
     start()
