@@ -1,6 +1,6 @@
 #!/bin/sh
 # Runs test/run.py with every item at its limit of shares, and then with a million ids, which takes
-# about three minutes. Run it in an empty folder, with the built program's path in PROGRAM and a
+# about six minutes. Run it in an empty folder, with the built program's path in PROGRAM and a
 # free port in PORT.
 set -e
 exec "$(dirname "$0")/../test/run.py" --full

@@ -178,6 +178,45 @@ def check_largest_household():
     timed("DROP", lambda: cook.tell(f"DROP {long_name(3800)}"))
 
 
+# 1,000 saved recipes and 200 meals, each of 100 items with the longest names. With --full, RECIPEs
+# bring all 2,000 items up to 200 shares.
+def check_most_meals():
+    cook = Phone("cook")
+
+    def items(number):
+        return [long_name(100 * (number % 20) + i) for i in range(100)]
+
+    def ingredients(number):
+        return ", ".join(f"9 5999/6000 kg {item}" for item in items(number))
+
+    saves = [f"SAVE 1 {long_name(i)}: {ingredients(i)}" for i in range(1000)]
+    plans = [f"PLAN {long_name(i)}: 100 {long_name(i)}" for i in range(200)]
+    for group in range(20 if "--full" in sys.argv else 1):
+        cook.tell(*(f"RECIPE {long_name(i)}: {ingredients(i)}" for i in range(group, 3800, 20)))
+    timed("1,000 SAVEs", lambda: cook.tell(*saves))
+    timed("200 PLANs", lambda: cook.tell(*plans))
+    assert cook.send("SAVE 1 more: 1 g salt", f"PLAN more: 1 {long_name(1)}") == ["ERR full"] * 2
+
+    timed("a restart", kill_and_restart)
+    cook = Phone("cook")
+    assert cook.ask("BOOK") == [save.split(":")[0] for save in saves]
+    assert cook.ask(f"BOOK {long_name(999)}") == [saves[999]]
+
+    def check_meals():
+        lacking = [f"{plan}, lacks {', '.join(items(i))}" for i, plan in enumerate(plans)]
+        assert cook.ask("MEALS") == lacking
+
+    timed("MEALS", check_meals)
+    cook.tell(*(f"GOT {i}-{int(item)} 1000 kg {item}" for item in items(0) for i in range(12)))
+    assert cook.send(f"COOKED c0 {long_name(0)}") == [f"ERR in_cart {', '.join(items(0))}"]
+    timed("DONE", lambda: cook.tell("DONE"))
+    assert cook.ask("MEALS")[0] == f"{plans[0]}, ready"
+    timed("COOKED", lambda: cook.tell(f"COOKED c0 {long_name(0)}"))
+    assert cook.ask("PANTRY") == [f"HAVE 9100048.33 g {item}" for item in items(0)]
+    timed("UNPLAN", lambda: cook.tell(f"UNPLAN {long_name(1)}"))
+    timed("FORGET", lambda: cook.tell(f"FORGET {long_name(1)}"))
+
+
 # Every kind of id counts toward the million, and a trip can still be ended once they're used up.
 def check_million_ids():
     def use_ids(first):
@@ -195,7 +234,8 @@ def check_million_ids():
 
     timed("a restart", kill_and_restart)
     ann = Phone("ann")
-    for request in ["START x", "GOT x 1 g tea", "BACK x", "DONE x", "FORCE DONE x"]:
+    ann.tell("SAVE 1 pot: 1 g tea", "PLAN m: 1 pot")
+    for request in ["START x", "GOT x 1 g tea", "BACK x", "DONE x", "FORCE DONE x", "COOKED x m"]:
         assert ann.send(request) == ["ERR full"]
     assert ann.send(f"START {0:064}", f"DONE {3:064}") == ["OK repeat"] * 2
     ann.tell("DONE", "FORCE DONE")
@@ -215,6 +255,10 @@ try:
     start()
     check_trip()
     check_largest_household()
+    stop_and_erase()
+
+    start()
+    check_most_meals()
     stop_and_erase()
 
     if "--full" in sys.argv:
