@@ -1,9 +1,9 @@
 // What one meal needs of an item, and what cooking it leaves. Only the pantry can be cooked from.
-import ./balance { at_home, needed }
+import ./balance { at_home, needed, shortfall }
 import ./item { Item }
 import ./names { Name }
-import ./quantity { max_ticks, Measure }
-import ./unpacking
+import ./quantity { Measure }
+import ./unpacking { can_hold, holds }
 
 // What the pantry has on a line beyond this meal's shares. It's negative if it has too little.
 pub spec fn left_after(item: Item, meal: Name, line: Measure) -> Int {
@@ -12,6 +12,10 @@ pub spec fn left_after(item: Item, meal: Name, line: Measure) -> Int {
 
 // The item as it would be if only this meal needed it, and nobody had checked any off.
 fn for_meal(item: Item, meal: Name) -> Item {
+  claim result.package == item.package and result.conversion == item.conversion
+  claim result.purchases.is_empty()
+  claim every line: Measure { -shortfall(result, line) == left_after(item, meal, line) }
+
   Item {
     shares: item.shares.filter(share => share.source == :meal(meal)),
     pantry: item.pantry,
@@ -24,8 +28,10 @@ fn for_meal(item: Item, meal: Name) -> Item {
 pub fn short_lines(item: Item, meal: Name) -> List<Measure> {
   claim every line: Measure { result.has(line) == (left_after(item, meal, line) < 0) }
 
-  lacking = for_meal(item, meal).lacking()
-  Measure.all.filter(line => item.tally_worth(line, lacking) > 0)
+  alone = for_meal(item, meal)
+  lacking = alone.lacking()
+  prove every line: Measure { alone.tally_worth(line, lacking) == shortfall(alone, line) }
+  Measure.all.filter(line => alone.tally_worth(line, lacking) > 0)
 }
 
 // Whether the pantry has too little for this meal on a line that has a check-off.
@@ -47,16 +53,34 @@ pub fn is_in_cart(item: Item, meal: Name) -> Bool {
 pub spec fn is_cooked(before: Item, after: Item, meal: Name) -> Bool {
   after == Item { ..before.without(:meal(meal)), pantry: after.pantry } and every line: Measure {
     if before.line_for(line) == line {
-      0 <= at_home(after, line) - max(left_after(before, meal, line), 0) < before.rate(line, line)
+      holds(before, after.pantry, line, max(left_after(before, meal, line), 0))
     }
   }
 }
 
+// **Nobody goes short.** Cooking a meal never leaves more to buy than there was.
+pub proof fn the_list_never_grows(before: Item, after: Item, meal: Name, line: Measure) {
+  require is_cooked(before, after, meal) and before.line_for(line) == line
+
+  claim shortfall(after, line) <= shortfall(before, line)
+
+  spec own = Item { ..before, shares: before.shares_of(:meal(meal)) }
+  prove every measure: Measure {
+    before.ticks_needed(measure) == after.ticks_needed(measure) + own.ticks_needed(measure)
+  }
+
+  prove every measure: Measure {
+    after.rate(line, measure) == before.rate(line, measure)
+      and own.rate(line, measure) == before.rate(line, measure)
+  }
+
+  prove needed(before, line) == needed(after, line) + needed(own, line)
+  prove at_home(after, line) >= left_after(before, meal, line)
+}
+
 // A conversion can make what's left more than the pantry holds of its line's measure.
 pub spec fn fits_in_pantry(item: Item, meal: Name) -> Bool {
-  every line: Measure {
-    left_after(item, meal, line) <= 200 * max_ticks * item.rate(line, line)
-  }
+  every line: Measure { can_hold(item, line, left_after(item, meal, line)) }
 }
 
 pub fn cook(edit item: Item, meal: Name) {

@@ -13,11 +13,13 @@ import ./names { Name }
 import ./state { database }
 import ./talk
 
-// Items and who is out are only edited by a command, so what's proved of `commands.run` covers
-// every edit.
+// Items, the book and who is out are only edited by a command, so what's proved of `commands.run`
+// covers every edit.
 claim never uses saved_state.Database.change except [talk.save]
 claim never uses state.State.edit_item except [commands.run]
 claim never uses state.State.come_back except [commands.run]
+claim never uses state.State.save_recipe except [commands.run]
+claim never uses state.State.forget_recipe except [commands.run]
 
 // It's only read or changed for a connection, which has to sign in first.
 claim never uses saved_state.Database.state except [talk.handle_connection]

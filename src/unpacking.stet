@@ -1,6 +1,6 @@
 // What happens to an item when a trip ends. None of it changes what's left to buy.
 import ./balance { at_home, needed, shortfall }
-import ./item { Item }
+import ./item { Item, Share }
 import ./names { Name }
 import ./quantity { max_ticks, Measure }
 import ./rejection { Rejection }
@@ -8,6 +8,14 @@ import ./tally { Stock, Tally, Total }
 
 // Whether `after` is `before` with its trip ended.
 pub spec fn is_unpacked(before: Item, after: Item) -> Bool {
+  claim if result {
+    every meal: Name {
+      after.shares_of(:meal(meal)) == before.shares_of(:meal(meal))
+    }
+  }
+
+  proof meals_stay(before.shares)
+
   after == Item {
     ..before,
     shares: after.shares,
@@ -35,12 +43,15 @@ spec fn for_meals(item: Item, line: Measure) -> Int {
 // The meals' food, and all that no share needed.
 spec fn to_keep(item: Item, line: Measure) -> Int { for_meals(item, line) - shortfall(item, line) }
 
-// Just the meals' shares stay. The pantry has what's to be kept, and less than a tick more.
+// Whether a pantry has this much on one of the item's lines, and less than a tick more.
+pub spec fn holds(item: Item, pantry: Stock, line: Measure, worth: Int) -> Bool {
+  0 <= at_home(Item { ..item, pantry }, line) - worth < item.rate(line, line)
+}
+
+// Just the meals' shares stay, and the pantry has what's to be kept.
 spec fn has_only_leftovers(before: Item, after: Item) -> Bool {
   after.shares == before.meal_shares() and every line: Measure {
-    if before.line_for(line) == line {
-      0 <= at_home(after, line) - to_keep(before, line) < before.rate(line, line)
-    }
+    if before.line_for(line) == line { holds(before, after.pantry, line, to_keep(before, line)) }
   }
 }
 
@@ -57,10 +68,14 @@ pub spec fn fits_in_pantry(item: Item) -> Bool {
 
 spec fn fits(item: Item, measure: Measure) -> Bool {
   if is_used_up(item) {
-    to_keep(item, measure) <= 200 * max_ticks * item.rate(measure, measure)
+    can_hold(item, measure, to_keep(item, measure))
   } else {
     item.pantry.get(measure) + item.ticks_bought(measure) <= 200 * max_ticks
   }
+}
+
+pub spec fn can_hold(item: Item, line: Measure, worth: Int) -> Bool {
+  worth <= 200 * max_ticks * item.rate(line, line)
 }
 
 // **DONE.** Ending a trip never changes what's left to buy, and leaves nothing to put back.
@@ -71,19 +86,64 @@ pub proof fn the_list_stays(before: Item, after: Item, line: Measure) {
   claim balance.of_line(after, line).step == balance.of_line(before, line).step
   claim balance.of_line(after, line).to_buy == balance.of_line(before, line).to_buy
   claim balance.of_line(after, line).spare == 0
+
+  prove every measure: Measure { after.rate(line, measure) == before.rate(line, measure) }
+
+  if is_used_up(before) {
+    prove needed(after, line) == for_meals(before, line)
+    prove at_home(after, line) >= to_keep(before, line)
+    prove shortfall(after, line) <= 0 and shortfall(before, line) <= 0
+    prove balance.of_line(after, line).to_buy == 0 and balance.of_line(before, line).to_buy == 0
+  } else {
+    prove shortfall(after, line) == shortfall(before, line)
+  }
 }
 
-// **Set aside.** Ending a trip leaves the meals' shares as they were, and takes none of the food
-// that they need from what was at home or in the carts.
+// **Set aside.** Of what was at home or in the carts, DONE takes none that the meals need.
 pub proof fn meals_keep_their_food(before: Item, after: Item, line: Measure) {
-  require is_unpacked(before, after)
-
-  claim every meal: Name {
-    after.shares_of(:meal(meal)) == before.shares_of(:meal(meal))
-  }
+  require is_unpacked(before, after) and before.line_for(line) == line
 
   claim at_home(after, line)
     >= min(for_meals(before, line), at_home(before, line) + balance.in_carts(before, line))
+
+  prove every measure: Measure { after.rate(line, measure) == before.rate(line, measure) }
+
+  if is_used_up(before) {
+    prove at_home(after, line) >= to_keep(before, line)
+    prove shortfall(before, line) <= 0
+  } else {
+    prove at_home(after, line) == at_home(before, line) + balance.in_carts(before, line)
+  }
+}
+
+proof fn meals_stay(shares: [Share]) {
+  claim every meal: Name {
+    shares.filter(share => share.source is :meal(_)).filter(share => share.source == :meal(meal))
+      == shares.filter(share => share.source == :meal(meal))
+  }
+
+  if shares.size > 0 { meals_stay(shares[..shares.size - 1]) }
+}
+
+// Without the meals' shares, what's left over is just what's to be kept.
+proof fn meals_are_left_over(item: Item, rest: Item) {
+  require rest == Item { ..item, shares: item.shares.filter(share => share.source is not :meal(_)) }
+
+  claim every line: Measure { -shortfall(rest, line) == to_keep(item, line) }
+  claim every line: Measure { for_meals(item, line) >= 0 }
+
+  spec meals = Item { ..item, shares: item.meal_shares() }
+  prove every measure: Measure {
+    item.ticks_needed(measure) == rest.ticks_needed(measure) + meals.ticks_needed(measure)
+      and meals.ticks_needed(measure) >= 0
+  }
+
+  prove every line: Measure {
+    every measure: Measure {
+      rest.rate(line, measure) == item.rate(line, measure)
+        and meals.rate(line, measure) == item.rate(line, measure)
+    }
+  }
 }
 
 // What was bought goes into the pantry. If that covers every share, those of RECIPEs and requests
@@ -96,9 +156,15 @@ pub fn unpack(edit item: Item) {
   if is_covered(item) and item.shares.any(share => share.source is not :meal(_)) {
     meal_shares = item.shares.filter(share => share.source is :meal(_))
     item.shares.retain(share => share.source is not :meal(_))
+    proof meals_are_left_over(old item, item)
+    prove is_used_up(old item)
+    prove every line: Measure { to_keep(old item, line) >= 0 }
+    prove fits_in_pantry(old item)
+      == every line: Measure { can_hold(item, line, -shortfall(item, line)) }
     item.pantry = leftovers(item)
     item.shares = meal_shares
   } else {
+    prove not is_used_up(old item)
     bought = item.bought()
     item.pantry = stock_of(measure => item.pantry.get(measure) + bought.get(measure))
   }
@@ -116,7 +182,17 @@ fn is_covered(item: Item) -> Bool {
 }
 
 // What's at home and in the carts beyond the item's shares. A line that's short has nothing.
-pub fn leftovers(item: Item) -> Stock { stock_of(line => leftover(item, line)) }
+pub fn leftovers(item: Item) -> Stock {
+  claim if succeeds {
+    every line: Measure {
+      if item.line_for(line) == line { holds(item, result, line, max(-shortfall(item, line), 0)) }
+    }
+  }
+
+  claim succeeds == every line: Measure { can_hold(item, line, -shortfall(item, line)) }
+
+  stock_of(line => leftover(item, line))
+}
 
 // In ticks. A conversion may leave part of a tick, which counts as a whole one. If it were dropped,
 // the 4 apples that are left of a bag of 7 wouldn't cover 4 apples, and another bag would be
