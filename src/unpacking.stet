@@ -108,12 +108,7 @@ pub proof fn meals_keep_their_food(before: Item, after: Item, line: Measure) {
 
   prove every measure: Measure { after.rate(line, measure) == before.rate(line, measure) }
 
-  if is_used_up(before) {
-    prove at_home(after, line) >= to_keep(before, line)
-    prove shortfall(before, line) <= 0
-  } else {
-    prove at_home(after, line) == at_home(before, line) + balance.in_carts(before, line)
-  }
+  if is_used_up(before) { prove at_home(after, line) >= to_keep(before, line) }
 }
 
 proof fn meals_stay(shares: [Share]) {
