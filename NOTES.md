@@ -2,7 +2,6 @@
 
 ## Open questions
 - **Is `SAVE 1 1/2 stew: …` a mistake?** It's taken as one serving of "1/2 stew". The servings are one word of digits, as an aisle is, so that a recipe can be called "1/2 pound burgers". Refusing it as `bad_number` would rule out such names.
-- **Should a one-off RECIPE's food be safe from COOKED?** It isn't, and nor is another meal's. COOKED takes what its meal needs from all that the pantry has, and the list still has whatever the others lack. So a meal that was `ready` may lack something once another has been cooked.
 
 ## Rules that must always hold
 1. The list has enough for everything we planned, after the pantry and the carts, and not one package more.
@@ -32,8 +31,8 @@
 - A check-off from before DONE can't be undone.
 - After DONE, a RECIPE has only the ingredients that are still to be bought, and it's gone if there are none.
 - DONE uses up a RECIPE item by item. With 6 eggs at home and a recipe for 2 eggs and beef that wasn't bought, DONE leaves 4 eggs, and dropping the recipe doesn't give the 2 back. Sending the recipe again counts them twice.
-- DONE never uses up a meal's shares, and only uses up an item's other shares if there's enough for its meals too.
-- A meal's shares are its recipe's amounts, scaled and rounded down to 1/6000 of their own unit, but never to 0. Those are what rule 1 means by "everything we planned".
+- Food is set aside by counting it as needed, and no part of the pantry belongs to one meal. So if there isn't enough for two meals, cooking one may leave the other no longer `ready`, and the list still has what it lacks.
+- For a meal, rule 1's "everything we planned" means its shares as they were rounded.
 - DONE and COOKED round up a leftover that the pantry can't hold exactly, such as 4/7 kg. So afterwards, rule 1's "enough" holds to within a hundred-billionth of a g, a ml or a thing for each of them.
 - When DONE uses up an item's shares, or COOKED takes a meal's, all that's left of the item is kept in the measures of its lines, by its conversion at the time. That includes the other meals' food.
 - DONE is carried out even if no trip is under way.

@@ -1,5 +1,5 @@
 # Household shopping list
-A TCP server that combines one household's recipes and requests into a live shopping list. It converts units, subtracts the pantry and rounds up to whole packages. Shoppers check off the amounts that they saw, however late, and every phone is sent what's left in aisle order, with notices of double purchases and extras.
+A TCP server that combines one household's recipes and requests into a live shopping list. It converts units, subtracts the pantry and rounds up to whole packages. Shoppers check off the amounts that they saw, however late, and every phone is sent what's left in aisle order, with notices of double purchases and extras. It also keeps a recipe book, and sets aside the food for each planned meal until that's cooked.
 
 ## Running it
     stet build
@@ -39,15 +39,61 @@ Here the cook asks for more milk, and Ann checks off the one carton that she had
     BUY 1 l milk, 1 x 1 l, no aisle
     EXTRA 1 l milk
 
+### A week of meals
+Here the cook saves a recipe for 4, and plans it for 6 on Monday and for 2 on Friday. Each meal's eggs stay in the pantry until it's cooked. They're set aside for it, so a cake in midweek needs another box.
+
+    cook> PACK 12 each egg
+    OK
+    cook> SAVE 4 omelet: 6 each egg
+    OK
+    cook> PLAN monday: 6 omelet
+    OK
+    LIST 1
+    BUY 12 each egg, 1 x 12 each, no aisle
+    cook> PLAN friday: 2 omelet
+    OK
+    cook> MEALS
+    OK 2
+    PLAN friday: 2 omelet, lacks egg
+    PLAN monday: 6 omelet, lacks egg
+    cook> GOT g1 12 each egg
+    OK
+    LIST 0
+    cook> COOKED c1 monday
+    ERR in_cart egg
+    cook> DONE d1
+    OK
+    cook> COOKED c1 monday
+    OK
+    cook> SHOW egg
+    OK 3
+    MEAL friday: 3 each egg
+    HAVE 3 each egg
+    PACK 12 each egg
+    cook> RECIPE cake: 2 each egg
+    OK
+    LIST 1
+    BUY 12 each egg, 1 x 12 each, no aisle
+    cook> MEALS
+    OK 1
+    PLAN friday: 2 omelet, ready
+    cook> COOKED c2 friday
+    OK
+
 ## The protocol
 A request is one line of UTF-8, and the first has to be `HELLO token`. Each gets one reply, in order: `OK` once it's on disk, or `ERR reason` if nothing changed (src/rejection.stet has the reasons). `BYE reason` ends the connection.
 
 | Request | What it does |
 |-|-|
-| `RECIPE chili: 1 lb beef, 2 each onion` | Adds a recipe, or replaces the one with that name |
+| `RECIPE chili: 1 lb beef, 2 each onion` | Adds a one-off recipe, or replaces the one with that name |
 | `DROP chili` | Removes it |
+| `SAVE 4 chili: 1 lb beef, 2 each onion` | Puts a recipe that serves 4 in the book, in place of any with that name |
+| `FORGET chili` | Takes it out. Neither changes the list or a planned meal |
+| `PLAN monday: 6 chili` | Plans a meal for 6 from the book as it is now, in place of any meal with that name |
+| `UNPLAN monday` | Removes the meal, and leaves the pantry alone |
+| `COOKED c1 monday` | Removes the meal, and takes its food out of the pantry. It has an id, as a check-off does |
 | `WANT 2 l milk`, `UNWANT milk` | Sets or removes your own request for an item |
-| `HAVE 300 g flour` | Says all that the pantry has of an item, which may be 0 |
+| `HAVE 300 g flour` | Says all that the pantry has of an item, which may be 0. **That includes the meals' food** |
 | `PACK 1 kg flour` | Says what size it's sold in |
 | `CONVERT 1 cup = 120 g flour` | Joins two measures of this item, in place of any earlier conversion |
 | `AISLE 4 flour` | Says where it is. `AISLE none flour` clears that, and so it is for PACK and CONVERT |
@@ -58,9 +104,11 @@ A request is one line of UTF-8, and the first has to be `HELLO token`. Each gets
 | `DONE d1`, `DONE` | Ends the trip. While anyone else is out, it gets their names, as in `ERR still_out ann, bob` |
 | `FORCE DONE d1`, `FORCE DONE` | Ends the trip whoever is out, as when a phone has died |
 | `RECIPES`, `PANTRY`, `SHOW flour` | Replies with `OK n` and n lines |
+| `BOOK`, `BOOK chili` | The same, with a line such as `SAVE 4 chili` for each saved recipe, or with one recipe's whole SAVE line |
+| `MEALS` | The same, with a line such as `PLAN monday: 6 chili, ready` or `PLAN monday: 6 chili, lacks beef, onion` for each meal |
 | `PING` | Replies with `OK`, to show that there's a signal |
 
-A number is written as `2`, `0.75`, `1/3` or `1 1/2`. The weights are `g kg oz lb`, the volumes are `ml l` and the US `tsp tbsp floz cup pint quart gallon`, and things are counted in `each`. The names of items and recipes may have spaces, but no commas or colons, and their case is ignored.
+A number is written as `2`, `0.75`, `1/3` or `1 1/2`. The weights are `g kg oz lb`, the volumes are `ml l` and the US `tsp tbsp floz cup pint quart gallon`, and things are counted in `each`. Servings are whole, from 1 to 100. The names of items, recipes and meals may have spaces, but no commas or colons, and their case is ignored. Meals, saved recipes and RECIPEs each have their own names.
 
 ### The list
 `LIST n` and n lines arrive after HELLO, and whenever the list changes. They replace the previous list, and never come in the middle of a reply. The BUY lines come first and then the notices, each in aisle order.
@@ -83,26 +131,31 @@ A DOUBLE or a SPARE counts whole packages, or whole g, ml or things. If there's 
 ### Out of signal
 A phone keeps each request until it has a reply, and after reconnecting it resends what it has kept, in order. One whose id was already carried out gets `OK repeat` and changes nothing, whatever has happened since. A DONE with no id is carried out each time, so a phone should always give one.
 
-Each person has one stock of ids for GOT, START, BACK and DONE. Using one for a different request gets `ERR id_in_use`, but a request that was refused doesn't use its id up. Ids last for good, so make them random. Each is up to 64 visible ASCII characters.
+Each person has one stock of ids for GOT, START, BACK, DONE and COOKED. Using one for a different request gets `ERR id_in_use`, but a request that was refused doesn't use its id up. Ids last for good, so make them random. Each is up to 64 visible ASCII characters.
 
 **A check-off that first arrives after its trip has ended still counts toward the next one.** That can happen after FORCE DONE, or if its shopper wasn't out. A double then shows as SPARE, or covers the next trip's needs with no notice. It's in a cart until the next DONE, so a HAVE that includes it counts it twice. A START that first arrives that late joins the next trip too.
 
 ### After a trip
-`DONE` puts what was bought in the pantry. Where an item has nothing left to buy, its recipes' and requests' shares count as used up, and only the leftovers stay in the pantry. Any other item keeps its shares, and stays on the list.
+`DONE` puts what was bought in the pantry. Where an item has nothing left to buy, even for its meals, its RECIPEs' and requests' shares count as used up, and only the leftovers and the meals' food stay in the pantry. Any other item keeps its shares, and stays on the list. DONE never uses up a meal's shares.
+
+### Meals
+A meal's shares are its recipe's ingredients, each scaled in its own unit and rounded down to a whole 1/6000, but never to 0. They count toward the list as a RECIPE's do, and SHOW gives one as `MEAL monday: 4.5 each egg`. A meal is `ready` if the pantry alone covers it, whatever else needs the same food.
+
+`COOKED` takes the shares out of the pantry, by each item's present conversion. If the pantry has too little, it goes to 0, since you made do. But if that line has a check-off from this trip, the reply names the items, as in `ERR in_cart beef, onion`, and DONE has to come first. COOKED never begins or ends a trip.
 
 ## What's proved
 These go by the numbers of the rules in NOTES.md. The proofs start at a request that has been parsed, and end at the list's text. They take the store and the token check on trust, and they're about calls that don't crash.
 
 1. **Enough, and no more.**
    - A line asks for enough to cover its item's shares, after the pantry and the check-offs, and one package fewer wouldn't do. Working that out can't overflow.
-   - DONE never changes what's left to buy. It adds an item's purchases to the pantry, or if the two together cover all its shares, leaves just the leftovers there. Those are rounded up, by less than a hundred-billionth of a g, a ml or a thing. A new DONE is refused just if someone else is out and it isn't forced, if the pantry couldn't hold the result, or if there's no room for its id.
-   - Apart from DONE, an item's pantry, package, conversion and aisle are only changed by the command that sets them, and to what it gave. That command is accepted whenever there's room for the item.
+   - DONE never changes what's left to buy. It adds an item's purchases to the pantry, or if the two together cover all its shares and some aren't a meal's, leaves just the leftovers and the meals' food there. Those are rounded up, by less than a hundred-billionth of a g, a ml or a thing. A new DONE is refused just if someone else is out and it isn't forced, if the pantry couldn't hold the result, or if there's no room for its id.
+   - Apart from DONE and COOKED, an item's pantry, package, conversion and aisle are only changed by the command that sets them, and to what it gave. That command is accepted whenever there's room for the item.
 2. **Only what I saw.**
    - A check-off covers just its own amount, whatever has happened to the item since its shopper looked.
    - If it's of what a line showed, and only the shares have changed since, an increase stays to be bought, apart from what's left in the last package.
    - During a trip, all that's left of a line that has been checked off is an EXTRA. Of any other line, it's the packages beyond those that would have done when the trip began, by the conversion then or the one now, whichever is fewer.
 3. **Exactly its share.**
-   - Adding, replacing or dropping a recipe, and making or canceling a request, set just that recipe's or that person's shares, and change nothing else about any item. No other command but DONE changes a share.
+   - Adding, replacing or dropping a recipe or a meal, and making or canceling a request, set just that recipe's, meal's or person's shares, and change nothing else about any item. No other command but DONE and COOKED changes a share.
    - DROP and UNWANT are accepted whenever there's a share to remove, and WANT whenever there's room. RECIPE is accepted if there's room for its shares, and for every ingredient to be a new item. Accepting it nearer to the limit of items is only tested.
 4. **Measures.** An amount counts on exactly one line, and toward another measure only if the item's conversion mentions both. A conversion's two sides count the same, and if the package is in either measure, their line is the package's.
 5. **Once, and never lost.**
@@ -119,19 +172,28 @@ These go by the numbers of the rules in NOTES.md. The proofs start at a request 
    - While you're out, no command of anyone else's but FORCE DONE ends the trip or makes you no longer out.
    - You're out from your START until your BACK or the trip's end, and nothing else changes who is out. A START or a BACK with a new id is accepted whenever there's room for the id.
 9. **Once for each id.**
-   - A GOT, START, BACK or DONE that's accepted is remembered under its sender and its id, and uses up no other id. Sent again, it gets `OK repeat` and changes nothing. Any other request with that id is refused.
+   - A GOT, START, BACK, DONE or COOKED that's accepted is remembered under its sender and its id, and uses up no other id. Sent again, it gets `OK repeat` and changes nothing. Any other request with that id is refused.
    - UNDO is refused for an id that isn't a check-off's.
 10. **Extras from the start.** If no trip is under way, a new START or check-off begins one, and notes what each item lacks. Nothing else begins a trip, and only DONE ends one or changes what it noted. Rule 2 says how much of a line is then an EXTRA.
+11. **Set aside.**
+    - A meal and its shares are only changed by a PLAN, an UNPLAN or a COOKED that names it.
+    - Of what was at home or in the carts, DONE takes none that the meals need.
+    - A PLAN's shares are its recipe's ingredients as the book then has them, scaled as described above. It's refused if there's no such recipe or an amount would be over the limit. Otherwise it's accepted if there's room for the meal, for its shares, and for every ingredient to be a new item. UNPLAN is accepted just if there's such a meal.
+12. **Just its own, and once.**
+    - A new COOKED removes its meal and that meal's shares. On each line of those items, the pantry loses what the meal needed, or all that it had if that's less, and what's left is rounded up as DONE's leftovers are. Nothing else about any item changes, and no line is left shorter than it was.
+    - It's refused just if there's no such meal, if the pantry has too little on a line that has a check-off, if the pantry couldn't hold the result, or if there's no room for its id. Rule 9 covers sending it again.
+13. **The book.** SAVE and FORGET change nothing but their own entry in the book, and nothing else changes the book. SAVE is accepted just if there's room, and FORGET just if there's such a recipe.
 
-Items and who is out are only edited within `commands.run`, and a change's reply is the one that it gave. So the claims there also cover a command that's added later.
+Items, the book and who is out are only edited within `commands.run`, and a change's reply is the one that it gave. So the claims there also cover a command that's added later.
 
 ## What's only tested
 - Reading a request, and the units' sizes.
-- Which reason an `ERR` gives, and the names after `still_out`.
+- Which reason an `ERR` gives, and the names after `still_out` and `in_cart`.
 - That a refused request changes nothing and leaves its id free, since it's the store that discards its edits.
 - How numbers are written, the rest of each line after its item, that a line has no line break in it, and the order of names within an aisle.
-- RECIPES, PANTRY and SHOW.
+- RECIPES, PANTRY, SHOW, BOOK and MEALS.
+- That a 201st meal is refused.
 - That every phone is sent the latest list, and that a confirmed change survives a crash.
-- That an earlier build's data opens, with its ids and with nobody out.
+- That an earlier build's data opens, with its ids and with an empty book.
 
-src/model.tests compares the replies, the list and the pantry with a plain model in exact fractions, with every unit, uneven conversions and aisles. src/dead_spots.tests draws lost replies and late reports, src/main.tests simulates strangers, races and failures, and test/run.py and slow/largest.sh run the built server up to its limits.
+src/model.tests compares the replies, the list, the pantry and MEALS with a plain model in exact fractions, with every unit, uneven conversions and aisles. src/dead_spots.tests draws lost replies and late reports, src/main.tests simulates strangers, races and failures, and test/run.py and slow/largest.sh run the built server up to its limits.
