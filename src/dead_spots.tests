@@ -45,7 +45,7 @@ test "a request with an id counts once, however often it's sent" (
   for id, (person, request) in requests {
     line = "{person.name}> {request.line(id)}"
     meals = calm.send("MEALS")
-    is_in_cart = meals.contains("lacks") and calm.send("SHOW egg").contains("GOT")
+    check_offs = calm.send("SHOW egg").count("GOT ")
     reply = calm.send(line)
     expect noisy.send(line) == reply
     if request == :start { out.add(person) }
@@ -54,8 +54,10 @@ test "a request with an id counts once, however often it's sent" (
       expect reply.starts_with("ERR still_out ")
     } else if request == :cooked and meals == "OK 0" {
       expect reply == "ERR missing"
-    } else if request == :cooked and is_in_cart {
+    } else if request == :cooked and meals.contains("lacks") and check_offs > 0 {
       expect reply == "ERR in_cart egg"
+    } else if request is :got(_) and check_offs == 200 {
+      expect reply == "ERR full"
     } else if request.has_id() {
       expect reply == "OK"
       carried_out.push(line)
