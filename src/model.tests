@@ -615,7 +615,12 @@ test "whatever makes a line appear or grow during a trip, the shoppers are told"
 
   for at, (change, later, back) in during {
     home.tell([change.request()])
-    if later is some((person, sign)) { home.tell(["{person.name}> {sign.request(at + 1)}"]) }
+    if later is some((person, sign)) {
+      is_full = sign == :got and home.send("SHOW tea").starts_with("OK 200\n")
+      expect home.send("{person.name}> {sign.request(at + 1)}")
+        == if is_full { "ERR full" } else { "OK" }
+    }
+
     if back is some(person) { home.tell(["{person.name}> BACK b{at}"]) }
     is_joined = home.send("SHOW rice").contains("CONVERT")
     extras = rice_on(home.list(), "EXTRA")
