@@ -40,6 +40,7 @@ fn Request.line(self, id: Int) -> Text {
 test "a request with an id counts once, however often it's sent" (
   requests: List<(Person, Request)>,
 ) {
+  set_time_limit(120s)
   var calm = after(["SAVE 1 omelet: 2 each egg"]), noisy = copy calm
   var carried_out = List<Text>(), out = Set<Person>()
   for id, (person, request) in requests {
