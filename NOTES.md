@@ -1,7 +1,7 @@
 # Notes
 
 ## Open questions
-- **Is `SAVE 1 1/2 stew: …` a mistake?** It's taken as one serving of "1/2 stew". The servings are one word of digits, as an aisle is, so that a recipe can be called "1/2 pound burgers". Refusing it as `bad_number` would rule out such names.
+- **Which item is a check-off of an old name for?** The ticket frees the old name, but a phone that's out of signal still shows it, and rules 1, 5 and 6 need that check-off to count. So until DONE it counts for the renamed item, even if the shopper meant something new. Once another item has taken the name, it counts for that one, even if the shopper saw the first. GOT doesn't say which list its phone had, so the server can't tell. Refusing to reuse a name before DONE would settle the second case.
 
 ## Rules that must always hold
 1. The list has enough for everything we planned, after the pantry and the carts, and not one package more.
@@ -17,6 +17,8 @@
 11. A planned meal's food stays set aside until we cook, unplan or replan it, however many trips end.
 12. Cooking a meal takes just its own ingredients from the pantry, and only once.
 13. Changing the book never changes what we've already planned.
+14. Renaming changes only what a thing is called. We need and have just as much of it as before.
+15. Renaming never joins two items, or changes any other.
 
 ## Other rules
 - Everyone who has a token may do everything, including FORCE DONE.
@@ -40,9 +42,13 @@
 - A DONE is judged first by its id, then by who is out, and then by the limits. FORCE only overrides who is out.
 - A COOKED is judged by its id, then by whether there's such a meal, then by the carts, and then by the limits. A check-off that was undone isn't in a cart.
 - A PLAN is judged by whether there's such a recipe, then by its scaled amounts, and then by the room for it. One that's refused leaves any meal of that name as it was.
-- Servings are written in digits alone, so `2.0` and `100.5` get `ERR bad_number`.
+- Servings are one word of digits, so `2.0` and `100.5` get `ERR bad_number`, and `SAVE 1 1/2 stew: …` is one serving of "1/2 stew".
+- A check-off follows its item through any number of renames, and so does its UNDO. A resend has to have the name that it was first sent with, or it gets `ERR id_in_use`.
+- An old name stops leading check-offs to its item once SHOW has had a line for it again, a RENAME has given it to an item, or a trip has ended with nobody else out. So it outlasts a FORCE DONE that leaves someone's reports to come. Saving a recipe with it makes no difference.
+- Only GOT follows an old name. A late WANT or HAVE makes a new item, and a late UNWANT gets `ERR missing`.
+- For rule 10, a renamed item is compared with what it lacked itself when the trip began, whatever had its new name then.
 - Being out belongs to a person, and not to a phone or a connection. It doesn't time out, so someone who has left TOKENS stays out until FORCE DONE.
-- Of requests that have no id, the last to arrive wins. A resent DROP, UNWANT, FORGET or UNPLAN gets `ERR missing`, and a resent PLAN plans its meal again, even if it has been cooked since.
+- Of requests that have no id, the last to arrive wins. A resent DROP, UNWANT, FORGET or UNPLAN gets `ERR missing`, and a resent PLAN plans its meal again, even if it has been cooked since. A resent RENAME is judged by the names that are then in use.
 - An item has one package size and one conversion. An amount in a measure that neither reaches gets a loose line of its own.
 - Names aren't matched by meaning, so "egg" and "eggs" are two items. They're shown with their case folded, so "Weißwurst" is "weisswurst".
 - A person is their name in TOKENS, exactly as it's written. If "ann" becomes "Ann", she can't cancel her old requests or undo her check-offs, and a resent one counts again.
