@@ -52,3 +52,18 @@ pub fn SavedRecipe.scaled_for(self, servings: Servings) -> List<Ingredient> {
     quantity: scale(each.quantity, @servings, servings),
   })
 }
+
+pub fn SavedRecipe.calls_for(self, item: Name) -> Bool {
+  @ingredients.any(each => each.item == item)
+}
+
+pub fn SavedRecipe.with_renamed(self, from: Name, to: Name) -> SavedRecipe {
+  SavedRecipe {
+    servings: @servings,
+    ingredients: @ingredients.map(each => if each.item == from {
+      Ingredient { ..each, item: to }
+    } else {
+      each
+    }),
+  }
+}

@@ -296,6 +296,7 @@ pub fn run(edit state: State, person: Name, command: Command) -> Text {
     :plan(name, meal) => state.plan(name, meal)
     :unplan(name) => state.unplan(name)
     :cook(id, meal) => if not state.cook(person, id, meal) { return "OK repeat\n" }
+    :rename(from, to) => state.rename(from, to)
   }
 
   "OK\n"

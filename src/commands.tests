@@ -527,7 +527,7 @@ test "a rejected request is told why, and changes nothing" {
 
 test "any words at all get a reply" (command: u8, picks: List<u8>, junk: Text) {
   verbs = "RECIPE DROP WANT UNWANT HAVE PACK CONVERT AISLE GOT UNDO START BACK DONE FORCE SHOW "
-    + "SAVE FORGET BOOK PLAN UNPLAN MEALS COOKED"
+    + "SAVE FORGET BOOK PLAN UNPLAN MEALS COOKED RENAME"
   commands = verbs.words().list()
   words = "0 1 1/3 0.5 9223372036854775807 g cup each none done x : , = {junk}".split(' ').list()
   rest = picks.map(pick => words[Int(pick) % words.size]).join(" ")

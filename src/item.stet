@@ -29,6 +29,17 @@ pub data Item {
   conversion_at_start: Conversion? = none,  // What `conversion` was when the current trip began.
 } where shares.size <= max_terms and purchases.size <= max_terms
 
+// Whether SHOW has a line for it. One that has none may still hold how the trip began, or a few
+// ticks that rounding left in the pantry.
+pub fn Item.is_shown(self) -> Bool {
+  not @shares.is_empty()
+    or not @purchases.is_empty()
+    or Measure.all.any(measure => @pantry.get(measure) >= measure.base_unit.ticks_per_part)
+    or @package is not none
+    or @conversion is not none
+    or @aisle is not none
+}
+
 pub spec fn Item.ticks_needed(self, measure: Measure) -> Int {
   @shares.sum(share => share.quantity.ticks_in(measure))
 }

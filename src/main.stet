@@ -20,6 +20,7 @@ claim never uses state.State.edit_item except [commands.run]
 claim never uses state.State.come_back except [commands.run]
 claim never uses state.State.save_recipe except [commands.run]
 claim never uses state.State.forget_recipe except [commands.run]
+claim never uses state.State.rename except [commands.run]
 
 // It's only read or changed for a connection, which has to sign in first.
 claim never uses saved_state.Database.state except [talk.handle_connection]

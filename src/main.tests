@@ -377,3 +377,33 @@ test "whatever fails, a meal is either still planned or cooked once" {
       == "OK cook\n{if was_cooked { "OK repeat" } else { "OK" }}\nOK 1\nHAVE 6 each egg\nLIST 0\n"
   })
 }
+
+test "every phone gets an item's new name, and it's the same item after a restart" {
+  with_server(() => {
+    for person in ["cook", "bob"] { _ = sign_in(person) }
+    _ = send("cook", "RECIPE salsa: 1 cup tomatos\n")
+    _ = send("bob", "WANT 400 g tomatos\n")
+    _ = send("cook", "HAVE 100 g tomatos\nPACK 400 g tomatos\nCONVERT 1 cup = 240 g tomatos\n")
+    _ = send("cook", "AISLE 4 tomatos\nWANT 1 kg rice\nAISLE 4 rice\n")
+    _ = sign_in("ann")
+    rice = "BUY 1000 g rice, loose, aisle 4\n"
+    list = "LIST 2\nBUY 800 g canned tomatoes, 2 x 400 g, aisle 4\n{rice}"
+    expect send("ann", "RENAME Tomatos: Canned Tomatoes\n") == "OK\n{list}"
+    expect receive("cook") == list
+
+    restart(["cook", "ann", "bob"])
+    expect send("bob", "SHOW tomatos\nSHOW canned tomatoes\n").lines() == [
+      "OK 0",
+      "OK 6",
+      "RECIPE salsa: 1 cup canned tomatoes",
+      "WANT 400 g canned tomatoes, bob",
+      "HAVE 100 g canned tomatoes",
+      "PACK 400 g canned tomatoes",
+      "CONVERT 1 cup = 240 g canned tomatoes",
+      "AISLE 4 canned tomatoes",
+    ]
+    expect send("bob", "UNWANT canned tomatoes\n")
+      == "OK\nLIST 2\nBUY 400 g canned tomatoes, 1 x 400 g, aisle 4\n{rice}"
+    expect send("bob", "DROP salsa\n") == "OK\nLIST 1\n{rice}"
+  })
+}

@@ -31,6 +31,7 @@ pub type Command =
   | plan(name: Name, meal: Meal)
   | unplan(name: Name)
   | cook(id: RequestId, meal: Name)
+  | rename(from: Name, to: Name)
 
 pub fn parse(line: [u8]) -> Request {
   text = line.utf8() else fail Rejection.bad_syntax
@@ -55,6 +56,7 @@ pub fn parse(line: [u8]) -> Request {
     "PLAN" => :command(parse_plan(rest))
     "UNPLAN" => :command(:unplan(names.parse(rest)))
     "COOKED" => :command(parse_cooked(rest))
+    "RENAME" => :command(parse_rename(rest))
     "BOOK" => :query(if rest.is_empty() { :book } else { :saved_recipe(names.parse(rest)) })
     "MEALS" => without_arguments(rest, :query(:meals))
     "RECIPES" => without_arguments(rest, :query(:recipes))
@@ -161,6 +163,13 @@ fn parse_check_off(text: Str) -> Command {
 fn parse_cooked(text: Str) -> Command {
   (id, meal) = first_word(text)
   :cook(parse_id(id), names.parse(meal))
+}
+
+// tomatos: canned tomatoes
+fn parse_rename(text: Str) -> Command {
+  (from, after) = text.cut(':')
+  to = after else fail Rejection.bad_syntax
+  :rename(names.parse(from), names.parse(to))
 }
 
 // DONE d1, which is the only thing that can be forced

@@ -12,6 +12,7 @@ pub type Rejection =
   | same_measure                   // Both sides of a conversion are weights, or volumes, or counts.
   | missing                        // There's no such thing.
   | id_in_use                      // This person has given that id to a different request.
+  | name_in_use                    // An item already has that name.
   | trip_over                      // The check-off has been unpacked, so it can't be undone.
   | full                           // There would be too many of something.
   | still_out(people: List<Name>)  // They may have check-offs that haven't arrived.

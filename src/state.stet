@@ -378,6 +378,37 @@ pub fn State.cancel_request(edit self, person: Name, name: Name) {
   @remove_shares(name, :request(person))
 }
 
+// ## Renaming
+
+pub fn State.rename(edit self, from: Name, to: Name) {
+  if not @is_in_use(from) { fail Rejection.missing }
+  if @is_in_use(to) { fail Rejection.name_in_use }
+  @move_item(from, to)
+  @rename_in_book(from, to)
+}
+
+fn State.is_in_use(self, name: Name) -> Bool {
+  @item(name).is_shown() or not @recipes_calling_for(name).is_empty()
+}
+
+// The old row goes first, so there's always room. Whatever an earlier item left unseen under the
+// new name is replaced, since it isn't this one's.
+fn State.move_item(edit self, from: Name, to: Name) {
+  moved = @item(from)
+  @items.remove(from)
+  @edit_item(to, item => { item = moved })
+}
+
+fn State.recipes_calling_for(self, item: Name) -> List<Name> {
+  @book.all().keys().filter(name => @book.read(name, recipe => recipe.calls_for(item)) == true)
+}
+
+fn State.rename_in_book(edit self, from: Name, to: Name) {
+  for name in @recipes_calling_for(from) {
+    _ = @book.update(name, recipe => { recipe = recipe.with_renamed(from, to) })
+  }
+}
+
 // ## Ids
 
 // What this person had carried out under this id, in any trip.

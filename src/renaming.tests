@@ -1,0 +1,117 @@
+import ./household { after }
+
+test "the book, the meals and the pantry have an item's new name" {
+  var home = after([
+    "SAVE 2 omelet: 4 each egs, 50 g feta, 1 each egs",
+    "PLAN monday: 4 omelet",
+    "HAVE 3 each egs",
+    "RENAME egs: large egg",
+  ])
+  expect home.send("BOOK omelet")
+    == "OK 1\nSAVE 2 omelet: 4 each large egg, 50 g feta, 1 each large egg"
+  expect home.send("MEALS") == "OK 1\nPLAN monday: 4 omelet, lacks feta, large egg"
+  expect home.list() == ["BUY 100 g feta, loose", "BUY 7 each large egg, loose"]
+  home.tell(["HAVE 12 each large egg", "COOKED c1 monday"])
+  expect home.send("PANTRY") == "OK 1\nHAVE 2 each large egg"
+}
+
+test "an item that's only in the book can be renamed, and recipes and meals keep their names" {
+  var home = after(["SAVE 2 rice: 150 g rice", "RENAME rice: basmati"])
+  expect home.list().is_empty() and home.state.items.size() == 0
+  expect home.send("BOOK rice") == "OK 1\nSAVE 2 rice: 150 g basmati"
+  home.tell(["PLAN rice: 4 rice"])
+  expect home.list() == ["BUY 300 g basmati, loose"]
+  expect home.send("MEALS") == "OK 1\nPLAN rice: 4 rice, lacks basmati"
+
+  home.tell(["RENAME basmati: rice", "RECIPE rice: 1 g rice", "RENAME rice: arborio"])
+  expect home.send("SHOW arborio") == "OK 2\nMEAL rice: 300 g arborio\nRECIPE rice: 1 g arborio"
+  expect home.send("MEALS") == "OK 1\nPLAN rice: 4 rice, lacks arborio"
+}
+
+test "a RENAME that's rejected is told why, and changes nothing" {
+  var home = after(["WANT 2 each lime", "AISLE 1 lemon", "SAVE 1 juice: 3 each orange"])
+  for (line, reason) in [
+    ("RENAME lime: lemon", "name_in_use"),
+    ("RENAME lime: orange", "name_in_use"),
+    ("RENAME lime: LIME", "name_in_use"),
+    ("RENAME kiwi: lemon", "missing"),
+    ("RENAME kiwi: kiwi", "missing"),
+    ("RENAME juice: drink", "missing"),
+    ("RENAME lime key lime", "bad_syntax"),
+    ("RENAME", "bad_syntax"),
+    ("RENAME lime:", "bad_name"),
+    ("RENAME : lime", "bad_name"),
+    ("RENAME lime: a, b", "bad_name"),
+    ("RENAME lime: a: b", "bad_name"),
+    ("RENAME kiwi: {"x".repeat(65)}", "bad_name"),
+  ] {
+    expect home.send(line) == "ERR {reason}"
+    expect home.list() == ["BUY 2 each lime, loose"]
+  }
+
+  home.tell(["RENAME lime: key lime"])
+  expect home.send("RENAME lime: key lime") == "ERR missing"
+}
+
+test "any one line of SHOW puts a name in use" {
+  var home = after([
+    "WANT 1 g tea",
+    each(
+      "WANT 1 g x",
+      "HAVE 1/6000 ml x",
+      "GOT 1 1 g x",
+      "PACK 1 g x",
+      "CONVERT 1 l = 1 g x",
+      "AISLE 0 x",
+    ),
+  ])
+  shown = home.send("SHOW x")
+  expect home.send("RENAME tea: x") == "ERR name_in_use"
+  home.tell(["RENAME x: y"])
+  expect home.send("SHOW y") == shown.replace(" x", " y")
+}
+
+test "the old name is free for another item" {
+  var home = after(["PACK 1 l milk", "WANT 1500 ml milk", "RENAME milk: oat milk"])
+  home.tell(["ann> START s1", "ann> GOT a1 2 l oat milk", "ann> BACK b1", "ann> DONE d1"])
+  expect home.send("PANTRY") == "OK 1\nHAVE 500 ml oat milk"
+  home.tell(["WANT 200 ml milk"])
+  expect home.list() == ["BUY 200 ml milk, loose"]
+}
+
+test "an item can be renamed at the limit of items" {
+  var home = after(["SAVE 1 pot: 1 g tee"])
+  for i in 1..=2_000 { home.tell(["AISLE 1 item{i}"]) }
+
+  expect home.send("WANT 1 g salt") == "ERR full"
+  home.tell(["RENAME item7: salt", "WANT 1 g salt", "RENAME tee: tea"])
+  expect home.list() == ["BUY 1 g salt, loose, aisle 1"]
+}
+
+test "what rounding left of an item doesn't keep its name in use" {
+  var home = after(["CONVERT 7 each = 1 kg apple", "HAVE 1 kg apple", "WANT 3 each apple", "DONE"])
+  home.tell(["WANT 4 each apple", "DONE", "CONVERT none apple", "HAVE 1 g pear"])
+  expect home.state.items.has("apple") and home.send("SHOW apple") == "OK 0"
+  expect home.send("RENAME apple: quince") == "ERR missing"
+
+  pear = home.state.item("pear")
+  home.tell(["RENAME pear: apple"])
+  expect home.state.item("apple") == pear
+}
+
+// ## During a trip
+
+test "renaming neither makes an extra nor hides one" {
+  var home = after(["WANT 2 each lime", "WANT 9 each lemon", "ann> START s1", "UNWANT lemon"])
+  expect home.send("RENAME lemon: citron") == "ERR missing"
+  home.tell(["RENAME lime: lemon"])
+  expect home.list() == ["BUY 2 each lemon, loose"]
+  home.tell(["WANT 3 each lemon", "WANT 1 each lime"])
+  expect home.list()[2..] == ["EXTRA 1 each lemon", "EXTRA 1 each lime"]
+}
+
+test "an item that's renamed while it's off the list is no extra when it comes back" {
+  var home = after(["SAVE 1 pot: 5 g tee", "PLAN noon: 1 pot", "ann> START s1", "UNPLAN noon"])
+  home.tell(["RENAME tee: tea", "PLAN noon: 1 pot"])
+  expect home.list() == ["BUY 5 g tea, loose"]
+}
