@@ -264,6 +264,10 @@ pub spec fn Item.without_purchase(self, shopper: Name, id: RequestId) -> Item {
   }
 }
 
+pub fn Item.has_purchase(self, shopper: Name, id: RequestId) -> Bool {
+  @purchases.any(purchase => purchase.shopper == shopper and purchase.id == id)
+}
+
 pub fn Item.add_purchase(edit self, take purchase: Purchase) {
   if @purchases.size >= max_terms { fail Rejection.full }
   @purchases.push(purchase)

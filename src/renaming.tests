@@ -115,3 +115,16 @@ test "an item that's renamed while it's off the list is no extra when it comes b
   home.tell(["RENAME tee: tea", "PLAN noon: 1 pot"])
   expect home.list() == ["BUY 5 g tea, loose"]
 }
+
+test "a check-off still counts once, and can be undone, after its item is renamed" {
+  var home = after(["WANT 2 each lme", "ann> GOT a1 2 each lme", "bob> GOT b1 2 each lme"])
+  home.tell(["RENAME lme: lim", "RENAME lim: lime", "PACK 1 each lme", "ann> GOT a2 1 each lme"])
+  expect home.send("ann> GOT a1 2 each lme") == "OK repeat"
+  expect home.send("ann> GOT a1 2 each lime") == "ERR id_in_use"
+  expect home.list() == ["DOUBLE 2 each lime, ann, bob", "SPARE 1 each lme, ann"]
+
+  home.tell(["ann> UNDO a1", "ann> UNDO a1"])
+  expect home.send("ann> GOT a1 2 each lme") == "OK repeat"
+  expect home.send("SHOW lime") == "OK 2\nWANT 2 each lime, cook\nGOT b1 2 each lime, bob"
+  expect home.list() == ["SPARE 1 each lme, ann"]
+}

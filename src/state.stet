@@ -503,7 +503,17 @@ pub fn State.undo(edit self, shopper: Name, id: RequestId) {
   receipt = @receipts.get((shopper, id)) else fail Rejection.missing
   :check_off(bought) = receipt.action else fail Rejection.missing
   if receipt.trip != @trip { fail Rejection.trip_over }
-  @edit_item(bought.item, item => item.remove_purchase(shopper, id))
+  name = @find_purchase(shopper, id, bought.item) else return
+  @edit_item(name, item => item.remove_purchase(shopper, id))
+}
+
+// The item that has this purchase, or none if it's been undone. A receipt keeps the name that was
+// sent, so that a resend still matches it, but the item may have been renamed.
+fn State.find_purchase(self, shopper: Name, id: RequestId, sent_as: Name) -> Name? {
+  if @item(sent_as).has_purchase(shopper, id) { return sent_as }
+  @items.all()
+    .keys()
+    .first_where(name => @items.read(name, item => item.has_purchase(shopper, id)) == true)
 }
 
 // ## Trips
