@@ -407,3 +407,18 @@ test "every phone gets an item's new name, and it's the same item after a restar
     expect send("bob", "DROP salsa\n") == "OK\nLIST 1\n{rice}"
   })
 }
+
+test "a late check-off finds its renamed item after a restart" {
+  with_server(() => {
+    for person in ["cook", "ann"] { _ = sign_in(person) }
+    _ = send("ann", "WANT 2 each lme\nSTART s1\n")
+    _ = send("cook", "RENAME lme: lime\n")
+
+    restart(["cook", "ann"])
+    expect send("ann", "GOT a1 2 each lme\n") == "OK\nLIST 0\n"
+    expect send("ann", "DONE d1\n") == "OK\n"
+
+    restart(["cook", "ann"])
+    expect send("ann", "GOT a2 1 each lme\n") == "OK\nLIST 1\nSPARE 1 each lme, ann\n"
+  })
+}

@@ -128,3 +128,56 @@ test "a check-off still counts once, and can be undone, after its item is rename
   expect home.send("SHOW lime") == "OK 2\nWANT 2 each lime, cook\nGOT b1 2 each lime, bob"
   expect home.list() == ["SPARE 1 each lme, ann"]
 }
+
+// ## Late check-offs
+
+test "a late check-off of an old name counts for its item, and a double is found" {
+  var home = after(["WANT 2 each lme", "ann> START s1", "bob> START s1", "RENAME lme: lim"])
+  home.tell(["RENAME lim: lime", "ann> GOT a1 2 each lme"])
+  expect home.list().is_empty()
+  expect home.send("SHOW lme") == "OK 0"
+  expect home.send("RENAME lme: kiwi") == "ERR missing"
+  expect home.send("ann> GOT a1 2 each lme") == "OK repeat"
+
+  home.tell(["bob> GOT b1 2 each {each("lme", "lim", "lime")}"])
+  expect home.list() == ["DOUBLE 2 each lime, ann, bob"]
+  home.tell(["ann> UNDO a1", "bob> UNDO b1"])
+  expect home.list() == ["BUY 2 each lime, loose"]
+}
+
+test "a check-off follows an item that's renamed back" {
+  var home = after(["WANT 2 each lime", "RENAME lime: lme", "RENAME lme: lime"])
+  home.tell(["ann> GOT a1 1 each lime", "bob> GOT b1 1 each lme"])
+  expect home.list().is_empty()
+}
+
+test "once another item has taken an old name, its check-offs are its own" {
+  var home = after(["WANT 2 each milk", "ann> START s1", "RENAME milk: oat milk"])
+  home.tell(
+    if each(true, false) {
+      ["WANT 1 each milk", "PING"]
+    } else {
+      ["WANT 1 each mlk", "RENAME mlk: milk"]
+    }
+  )
+  home.tell(["UNWANT milk", "ann> GOT a1 1 each milk"])
+  expect home.list() == ["BUY 2 each oat milk, loose", "SPARE 1 each milk, ann"]
+}
+
+test "an item that was never listed under an old name doesn't take its check-offs" {
+  var home = after(["WANT 1 l milk", "ann> START s1", "RENAME milk: oat milk"])
+  home.tell(["SAVE 1 cocoa: 1 cup milk", "RENAME milk: cream", "ann> GOT a1 1 l milk"])
+  expect home.list().is_empty()
+}
+
+test "next week, a check-off of the old name is another item" {
+  var home = after(["WANT 2 each milk", "ann> START s1", "RENAME milk: oat milk"])
+  home.tell([each("ann> DONE", "ann> FORCE DONE"), "ann> GOT a1 1 each milk"])
+  expect home.list() == ["BUY 2 each oat milk, loose", "SPARE 1 each milk, ann"]
+}
+
+test "an old name outlasts a trip that's forced to end while someone is out" {
+  var home = after(["WANT 2 each lme", "bob> START s1", "RENAME lme: lime", "FORCE DONE"])
+  home.tell(["ann> START s1", "bob> GOT b1 2 each lme"])
+  expect home.list().is_empty()
+}

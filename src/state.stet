@@ -50,6 +50,9 @@ pub type State {
   pub readonly out: Set<Name> = Set(),  // Who has set out on this trip, and isn't back.
   pub readonly book: store.Table<Name, SavedRecipe> = store.Table(max_rows: max_saved_recipes),
   pub readonly meals: store.Table<Name, Meal> = store.Table(max_rows: max_meals),
+
+  // Names that a phone may still be showing, each with what its item is called now.
+  old_names: store.Table<Name, Name> = store.Table(),
 }
 
 pub State is store.Tables
@@ -132,6 +135,7 @@ pub fn State.edit_item(edit self, name: Name, make_edit: fn(edit Item) fails Rej
   if item == Item {} { return @items.remove(name) }
   if @items.size() >= max_items and not @items.has(name) { fail Rejection.full }
   @items.put(name, item)
+  @old_names.remove(name)  // From now on, a check-off of this name is for this item.
 }
 
 // ## Ingredients
@@ -385,6 +389,7 @@ pub fn State.rename(edit self, from: Name, to: Name) {
   if @is_in_use(to) { fail Rejection.name_in_use }
   @move_item(from, to)
   @rename_in_book(from, to)
+  @remember_old_name(from, to)
 }
 
 fn State.is_in_use(self, name: Name) -> Bool {
@@ -407,6 +412,18 @@ fn State.rename_in_book(edit self, from: Name, to: Name) {
   for name in @recipes_calling_for(from) {
     _ = @book.update(name, recipe => { recipe = recipe.with_renamed(from, to) })
   }
+}
+
+// The item that a check-off of this name is for.
+pub fn State.now_called(self, name: Name) -> Name { @old_names.get(name) else name }
+
+fn State.remember_old_name(edit self, from: Name, to: Name) {
+  earlier = @old_names.all().keys().filter(name => @now_called(name) == from)
+  for name in earlier { @old_names.put(name, to) }
+
+  // If it's still another item's old name, no phone has shown this item under it.
+  if not @old_names.has(from) { @old_names.put(from, to) }
+  @old_names.remove(to)
 }
 
 // ## Ids
@@ -443,7 +460,7 @@ pub spec fn State.has_room_to_buy(self, name: Name) -> Bool {
 }
 
 // Returns false if this check-off has been counted before. The item doesn't have to be on the list,
-// since it may have left it while the shopper had no signal.
+// or have the same name, since either may have changed while the shopper had no signal.
 pub fn State.check_off(edit self, shopper: Name, id: RequestId, bought: Ingredient) -> Bool {
   spec key = (shopper, id)
 
@@ -486,7 +503,7 @@ pub fn State.check_off(edit self, shopper: Name, id: RequestId, bought: Ingredie
   @add_receipt(shopper, id, :check_off(bought))
   if not @is_shopping { @begin_trip() }
   purchase = Purchase { shopper, id, quantity: bought.quantity }
-  @edit_item(bought.item, item => item.add_purchase(purchase))
+  @edit_item(@now_called(bought.item), item => item.add_purchase(purchase))
   true
 }
 
@@ -575,6 +592,9 @@ pub fn State.finish_trip(edit self, person: Name, id: RequestId?, is_forced: Boo
   if not is_forced and not others.is_empty() { fail Rejection.still_out(others.sorted()) }
   if id is some(given) { @add_receipt(person, given, action) }
   @end_trip()
+
+  // Anyone else who was out may yet report what they saw.
+  if others.is_empty() { @old_names.clear() }
   true
 }
 
