@@ -72,6 +72,34 @@ test "a request with an id counts once, however often it's sent" (
   }
 }
 
+// ## Old names
+
+// The two homes get the same requests, but one renames its eggs before each. A check-off may have
+// any name that they've had since a trip last ended with nobody else out.
+test "however often an item is renamed, we need and have just as much of it" (
+  requests: List<(Person, Request, u8)>,
+) {
+  var calm = after(["SAVE 1 omelet: 2 each egg", "WANT 1 g tea"]), restless = copy calm
+  var name = "egg", seen: List<Text> = ["egg"]
+  for id, (person, request, pick) in requests {
+    restless.tell(["RENAME {name}: egg {id}"])
+    name = "egg {id}"
+    seen.push(name)
+
+    line = "{person.name}> {request.line(id)}"
+    sent_as = if request is :got(_) { seen[Int(pick) % seen.size] } else { name }
+    is_anyone_else_out = calm.state.out.any(other => other != person.name)
+    reply = calm.send(line)
+    expect restless.send(line.replace("egg", sent_as)) == reply.replace("egg", name)
+    if request is :done | :force_done and not is_anyone_else_out { seen = [name] }
+
+    expect restless.list() == calm.list().map(listed => listed.replace("egg", name))
+    for query in ["SHOW egg", "SHOW tea", "PANTRY", "MEALS", "RECIPES", "BOOK omelet"] {
+      expect restless.send(query.replace("egg", name)) == calm.send(query).replace("egg", name)
+    }
+  }
+}
+
 // ## Late reports
 
 type Event = next_report(from: Person) | done(by: Person, has_id: Bool)

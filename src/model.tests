@@ -81,7 +81,8 @@ type Model {
   carried_out: Map<(Person, Id), Text> = Map(),  // Each request that had an id, as it was sent.
   out: Set<Person> = Set(),
   book: Map<Dish, (Int, List<(Food, Amount)>)> = Map(),  // Each one's servings and ingredients.
-  meals: Map<Dish, (Int, Dish)> = Map(),                 // Each one's servings and recipe.
+  meals: Map<Dish, (Int, Dish)> = Map(),  // Each one's servings and recipe.
+  renamed: (Food, Food)? = none,  // An old name that check-offs still follow, and the new one.
 }
 
 fn Model.add(edit self, reason: Reason, food: Food, amount: Amount) {
@@ -187,7 +188,11 @@ fn Model.check_off(edit self, person: Person, id: Id, food: Food, amount: Amount
   @reports[(person, id)] = (food, amount)
   @reported_this_trip.add((person, id))
   @begin_trip()
-  @add(:cart(person, id), food, amount)
+  @add(
+    :cart(person, id),
+    if @renamed is some((from, to)) and from == food { to } else { food },
+    amount,
+  )
   "OK"
 }
 
@@ -225,11 +230,12 @@ fn Model.finish_trip(edit self) {
 
 fn Model.done(edit self, person: Person) -> Text {
   other = if person == :ann { Person.bob } else { Person.ann }
-  if @out.has(other) { "ERR still_out {other.name}" } else { @force_done() }
+  if @out.has(other) { "ERR still_out {other.name}" } else { @force_done(person) }
 }
 
-fn Model.force_done(edit self) -> Text {
+fn Model.force_done(edit self, person: Person) -> Text {
   var next = copy self
+  if @out.all(who => who == person) { next.renamed = none }
   next.finish_trip()
   @become(next)
 }
@@ -299,6 +305,49 @@ fn Model.meal_lines(self) -> List<Text> {
     status: Text = if lacking.is_empty() { "ready" } else { "lacks {names}" }
     "PLAN {meal.name}: {servings} {dish.name}, {status}"
   })
+}
+
+fn Model.is_shown(self, food: Food) -> Bool {
+  @entries.any(e => e.food == food and e.reason != :pantry)
+    or @pantry().any(line => line.ends_with(food.name))
+    or @packages.get(food) is some(some(_))
+    or @ratios.get(food) is some(some(_))
+    or @aisle(food) is not none
+}
+
+fn Model.is_in_use(self, food: Food) -> Bool {
+  @is_shown(food) or @book.values().any(((_, parts)) => parts.any(part => part.0 == food))
+}
+
+fn Model.rename(edit self, from: Food, to: Food) -> Text {
+  if not @is_in_use(from) { return "ERR missing" }
+  if @is_in_use(to) { return "ERR name_in_use" }
+  @entries = relabeled(@entries, from, to)
+  @at_start = @at_start.map(entries => relabeled(entries, from, to))
+  move_setting(edit @packages, from, to)
+  move_setting(edit @ratios, from, to)
+  move_setting(edit @ratios_at_start, from, to)
+  move_setting(edit @aisles, from, to)
+  for dish in Dish.all {
+    edit recipe = @book.get(dish) else continue
+    for edit part in recipe.1 {
+      if part.0 == from { part.0 = to }
+    }
+  }
+
+  @renamed = (from, to)
+  "OK"
+}
+
+fn relabeled(entries: [Entry], from: Food, to: Food) -> List<Entry> {
+  entries
+    .filter(e => e.food != to)
+    .map(e => if e.food == from { Entry { ..e, food: to } } else { e })
+}
+
+fn move_setting<T>(edit settings: Map<Food, T>, from: Food, to: Food) {
+  _ = settings.swap_remove(to)
+  settings[to] = settings.swap_remove(from) else return
 }
 
 fn Model.aisle(self, food: Food) -> Aisle? { try @aisles.get(food) }
@@ -411,9 +460,11 @@ type Step =
   | plan(meal: Dish, servings: Number, dish: Dish)
   | unplan(Dish)
   | cooked(Person, Id, Dish)
+  | rename(Food, Food)
 
 // Takes the step, and returns the request that does the same, with the reply that it should get.
 fn Model.apply(edit self, step: Step, amount_of: fn(Drawn) -> Amount) -> (Text, Text) {
+  if @renamed is some((from, _)) and @is_shown(from) { @renamed = none }
   match step {
     :recipe(dish, first, first_drawn, second, second_drawn) => {
       (a, b) = (amount_of(first_drawn), amount_of(second_drawn))
@@ -465,7 +516,7 @@ fn Model.apply(edit self, step: Step, amount_of: fn(Drawn) -> Amount) -> (Text, 
     :back(person, id) => @once(person, id, "BACK {id.name}", model => model.back(person))
     :done(person, id) => @once(person, id, "DONE {id?.name else ""}", model => model.done(person))
     :force_done(person, id) =>
-      @once(person, id, "FORCE DONE {id?.name else ""}", model => model.force_done())
+      @once(person, id, "FORCE DONE {id?.name else ""}", model => model.force_done(person))
     :save(dish, servings, first, first_drawn, second, second_drawn) => {
       (a, b) = (amount_of(first_drawn), amount_of(second_drawn))
       @book[dish] = (servings, [(first, a), (second, b)])
@@ -478,6 +529,7 @@ fn Model.apply(edit self, step: Step, amount_of: fn(Drawn) -> Amount) -> (Text, 
     :unplan(meal) => ("UNPLAN {meal.name}", @unplan(meal))
     :cooked(person, id, meal) =>
       @once(person, id, "COOKED {id.name} {meal.name}", model => model.cook(meal))
+    :rename(from, to) => ("RENAME {from.name}: {to.name}", @rename(from, to))
   }
 }
 
@@ -536,6 +588,19 @@ test "the server agrees with a plain model, over weeks of meals" (
     Amount { top: drawn.top, bottom: 1, unit: drawn.unit.kind.unit }
   } else {
     Amount { top: drawn.top, bottom: drawn.bottom, unit: drawn.unit }
+  })
+}
+
+// Steps that are drawn one by one soon put both names in use, so these keep one free at first.
+test "the server agrees with a plain model, before and after a rename" (
+  before: List<Step>,
+  after: [Step; 12],
+) {
+  of_rice = before.filter(step => not "{step}".contains("tea"))
+  compare(of_rice + [:rename(:rice, :tea)] + after, drawn => Amount {
+    top: drawn.top,
+    bottom: drawn.bottom,
+    unit: drawn.unit,
   })
 }
 
