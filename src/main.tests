@@ -422,3 +422,60 @@ test "a late check-off finds its renamed item after a restart" {
     expect send("ann", "GOT a2 1 each lme\n") == "OK\nLIST 1\nSPARE 1 each lme, ann\n"
   })
 }
+
+test "when two people give two items the same name at once, they aren't joined" {
+  with_server(() => {
+    for person in ["ann", "bob"] { _ = sign_in(person) }
+    expect send("ann", "HAVE 1 g a\nHAVE 2 g b\n") == "OK\nOK\n"
+    replies = simulate(only: [], () => tasks.map(["ann", "bob"], phone => {
+      send(phone, if phone == "ann" { "RENAME a: c\n" } else { "RENAME b: c\n" })
+    }))
+
+    expect replies.sorted() == ["ERR name_in_use\n", "OK\n"]
+    expect send("ann", "PANTRY\n")
+      == if replies[0] == "OK\n" {
+        "OK 2\nHAVE 2 g b\nHAVE 1 g c\n"
+      } else {
+        "OK 2\nHAVE 1 g a\nHAVE 2 g c\n"
+      }
+  })
+}
+
+test "a check-off that races with RENAME counts for its item either way" {
+  with_server(() => {
+    for person in ["ann", "cook"] { _ = sign_in(person) }
+    _ = send("cook", "WANT 2 each lme\n")
+    _ = simulate(only: [], () => tasks.map(["ann", "cook"], phone => {
+      send(phone, if phone == "ann" { "GOT a1 2 each lme\n" } else { "RENAME lme: lime\n" })
+    }))
+
+    expect sign_in("bob") == "LIST 0\n"
+    expect send("bob", "SHOW lime\n") == "OK 2\nWANT 2 each lime, cook\nGOT a1 2 each lime, ann\n"
+  })
+}
+
+test "whatever fails, an item has its new name everywhere or nowhere" {
+  with_server(() => {
+    plan_lunch()
+    reply = simulate(() => send("cook", "RENAME egg: duck egg\n"))
+
+    power_loss()
+    start([])
+    _ = sign_in("ann")
+    name = if reply.starts_with("OK") or send("ann", "SHOW egg\n") == "OK 0\n" {
+      "duck egg"
+    } else {
+      "egg"
+    }
+
+    expect send("ann", "PANTRY\nBOOK omelet\nGOT a1 1 each egg\n").lines() == [
+      "OK 1",
+      "HAVE 10 each {name}",
+      "OK 1",
+      "SAVE 1 omelet: 2 each {name}",
+      "OK",
+      "LIST 1",
+      "SPARE 1 each {name}, ann",
+    ]
+  })
+}

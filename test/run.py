@@ -106,6 +106,21 @@ def check_data_before_meals():
     assert ann.ask("SHOW egg") == []
 
 
+# The last build without RENAME saved this, after Ann had sent it SAVE 1 omelet: 2 each egs,
+# PLAN lunch: 2 omelet, START s1 and GOT a1 1 each egs.
+def check_data_before_renaming():
+    shutil.unpack_archive(os.path.join(os.path.dirname(__file__), "data_before_renaming.tar.xz"))
+    start()
+    Phone("cook").tell("RENAME egs: egg")
+
+    kill_and_restart()
+    ann = Phone("ann")
+    assert ann.send("GOT a1 1 each egs") == ["OK repeat"]
+    ann.tell("UNDO a1", "GOT a2 4 each egs")
+    assert ann.ask("SHOW egg") == ["MEAL lunch: 4 each egg", "GOT a2 4 each egg, ann"]
+    assert ann.ask("BOOK omelet") == ["SAVE 1 omelet: 2 each egg"]
+
+
 def check_trip():
     cook, ann = Phone("cook"), Phone("ann")
     cook.tell("PACK 1 l milk", "AISLE 2 milk", "RECIPE pancakes: 2 cup milk")
@@ -217,6 +232,32 @@ def check_most_meals():
     timed("FORGET", lambda: cook.tell(f"FORGET {long_name(1)}"))
 
 
+# This follows check_most_meals, so there are 2,000 items. One of them becomes every ingredient in
+# the book, and gets 200 check-offs. Then all the others are renamed in the same trip.
+def check_largest_rename():
+    cook = Phone("cook")
+    old, new = long_name(1999), long_name(3999)
+
+    def save(number, item):
+        return f"SAVE 1 {long_name(number)}: " + ", ".join([f"1 kg {item}"] * 100)
+
+    cook.tell(*(save(i, old) for i in range(1000)), *(f"GOT r{i} 1 kg {old}" for i in range(200)))
+    shown = cook.ask(f"SHOW {old}")
+    timed("RENAME", lambda: cook.tell(f"RENAME {old}: {new}"))
+    renames = [f"RENAME {long_name(i)}: {long_name(2000 + i)}" for i in range(1999)]
+    timed("1,999 RENAMEs", lambda: cook.tell(*renames))
+
+    timed("a restart", kill_and_restart)
+    cook = Phone("cook")
+    assert cook.send("WANT 1 g salt") == ["ERR full"]
+    assert cook.ask(f"SHOW {new}") == [line.replace(f"kg {old}", f"kg {new}") for line in shown]
+    assert all(cook.ask(f"BOOK {long_name(i)}") == [save(i, new)] for i in range(1000))
+    timed("UNDO", lambda: cook.tell("UNDO r0"))
+    timed("a late GOT", lambda: cook.tell(f"GOT late 1 kg {old}"))
+    assert cook.ask(f"SHOW {new}")[-1] == f"GOT late 1 kg {new}, cook"
+    timed("DONE", lambda: cook.tell("DONE"))
+
+
 # Every kind of id counts toward the million, and a trip can still be ended once they're used up.
 def check_million_ids():
     def use_ids(first):
@@ -240,6 +281,7 @@ def check_million_ids():
     assert ann.send(f"START {0:064}", f"DONE {3:064}") == ["OK repeat"] * 2
     ann.tell("DONE", "FORCE DONE")
     assert ann.ask("PANTRY") == ["HAVE 250000 g tea"]
+    timed("RENAME", lambda: ann.tell("RENAME tea: green tea"))
 
 
 try:
@@ -252,6 +294,9 @@ try:
     check_data_before_meals()
     stop_and_erase()
 
+    check_data_before_renaming()
+    stop_and_erase()
+
     start()
     check_trip()
     check_largest_household()
@@ -259,6 +304,7 @@ try:
 
     start()
     check_most_meals()
+    check_largest_rename()
     stop_and_erase()
 
     if "--full" in sys.argv:
