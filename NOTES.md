@@ -44,7 +44,7 @@
 - A PLAN is judged by whether there's such a recipe, then by its scaled amounts, and then by the room for it. One that's refused leaves any meal of that name as it was.
 - Servings are one word of digits, so `2.0` and `100.5` get `ERR bad_number`, and `SAVE 1 1/2 stew: …` is one serving of "1/2 stew".
 - A check-off follows its item through any number of renames, and so does its UNDO. A resend has to have the name that it was first sent with, or it gets `ERR id_in_use`.
-- An old name stops leading check-offs to its item once SHOW has had a line for it again, a RENAME has given it to an item, or a trip has ended with nobody else out. So it outlasts a FORCE DONE that leaves someone's reports to come. Saving a recipe with it makes no difference.
+- An old name stops leading check-offs to its item once SHOW has had a line for it again, a RENAME has given another item either that name or the one that it led to, or a trip has ended with nobody else out. So it outlasts a FORCE DONE that leaves someone's reports to come. Saving a recipe with it makes no difference.
 - Only GOT follows an old name. A late WANT or HAVE makes a new item, and a late UNWANT gets `ERR missing`.
 - For rule 10, a renamed item is compared with what it lacked itself when the trip began, whatever had its new name then.
 - Being out belongs to a person, and not to a phone or a connection. It doesn't time out, so someone who has left TOKENS stays out until FORCE DONE.

@@ -335,7 +335,8 @@ fn Model.rename(edit self, from: Food, to: Food) -> Text {
     }
   }
 
-  @renamed = (from, to)
+  // If `from` already led to `to`, it was another item's old name, and that item is gone.
+  @renamed = if @renamed == (from, to) { none } else { (from, to) }
   "OK"
 }
 

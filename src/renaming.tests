@@ -170,6 +170,12 @@ test "an item that was never listed under an old name doesn't take its check-off
   expect home.list().is_empty()
 }
 
+test "a late check-off of an item that's gone doesn't cover one that took its last name" {
+  var home = after(["WANT 2 each lme", "WANT 2 each lemon", "ann> START s1", "RENAME lme: citrus"])
+  home.tell(["UNWANT citrus", "RENAME lemon: citrus", "ann> GOT a1 2 each lme"])
+  expect home.list() == ["BUY 2 each citrus, loose", "SPARE 2 each lme, ann"]
+}
+
 test "next week, a check-off of the old name is another item" {
   var home = after(["WANT 2 each milk", "ann> START s1", "RENAME milk: oat milk"])
   home.tell([each("ann> DONE", "ann> FORCE DONE"), "ann> GOT a1 1 each milk"])

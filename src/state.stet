@@ -417,12 +417,18 @@ fn State.rename_in_book(edit self, from: Name, to: Name) {
 // The item that a check-off of this name is for.
 pub fn State.now_called(self, name: Name) -> Name { @old_names.get(name) else name }
 
+fn State.old_names_of(self, item: Name) -> List<Name> {
+  @old_names.all().keys().filter(name => @now_called(name) == item)
+}
+
 fn State.remember_old_name(edit self, from: Name, to: Name) {
-  earlier = @old_names.all().keys().filter(name => @now_called(name) == from)
-  for name in earlier { @old_names.put(name, to) }
+  // Any that lead to the new name are those of an item that's gone.
+  stale = @old_names_of(to)
 
   // If it's still another item's old name, no phone has shown this item under it.
   if not @old_names.has(from) { @old_names.put(from, to) }
+  for name in @old_names_of(from) { @old_names.put(name, to) }
+  for name in stale { @old_names.remove(name) }
   @old_names.remove(to)
 }
 
