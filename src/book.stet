@@ -58,6 +58,16 @@ pub fn SavedRecipe.calls_for(self, item: Name) -> Bool {
 }
 
 pub fn SavedRecipe.with_renamed(self, from: Name, to: Name) -> SavedRecipe {
+  // Each ingredient keeps its place and its amount.
+  claim result.servings == @servings and result.ingredients.size == @ingredients.size
+  claim every i in 0..@ingredients.size {
+    result.ingredients[i].quantity == @ingredients[i].quantity
+      and result.ingredients[i].item
+        == if @ingredients[i].item == from { to } else { @ingredients[i].item }
+  }
+
+  claim if not @calls_for(from) { result == self }
+
   SavedRecipe {
     servings: @servings,
     ingredients: @ingredients.map(each => if each.item == from {

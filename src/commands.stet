@@ -12,6 +12,7 @@ pub fn run(edit state: State, person: Name, command: Command) -> Text {
   spec is_new = is_unseen(old state, person, command)
   spec ends_trip = command is :finish_trip(_, _) and is_new
   spec cooks = command is :cook(_, _) and is_new
+  spec renames = command is :rename(_, _)
 
   // **Once.** A request that was carried out before is told so, and changes nothing. Any other use
   // of its id is refused. A new one that's accepted is remembered, and no other id is used up.
@@ -36,7 +37,7 @@ pub fn run(edit state: State, person: Name, command: Command) -> Text {
   }
 
   // **Nobody else's.** A share is only changed by its own recipe, meal or person, or by DONE.
-  claim if succeeds and not ends_trip {
+  claim if succeeds and not ends_trip and not renames {
     every name: Name {
       every source: Source {
         is_about(command, person, name, source)
@@ -85,14 +86,16 @@ pub fn run(edit state: State, person: Name, command: Command) -> Text {
 
   claim if command is :check_off(_, bought)
       and is_new
-      and (old state).has_room_to_buy(bought.item) {
+      and (old state).has_room_to_buy((old state).now_called(bought.item)) {
     succeeds
   }
 
   claim if command is :undo(id) {
     succeeds == (old state).can_undo(person, id)
-      and if succeeds and (old state).action_of(person, id) is some(:check_off(bought)) {
-        state.row(bought.item) == (old state).row(bought.item).without_purchase(person, id)
+      and if succeeds and (old state).counts_once() {
+        every name: Name {
+          state.row(name) == (old state).row(name).without_purchase(person, id)
+        }
       }
   }
 
@@ -116,7 +119,7 @@ pub fn run(edit state: State, person: Name, command: Command) -> Text {
   }
 
   // **Never lost.** A purchase stays until its own shopper undoes it, or DONE unpacks it.
-  claim if succeeds and not ends_trip {
+  claim if succeeds and not ends_trip and not renames {
     every name: Name {
       every got in (old state).row(name).purchases {
         state.row(name).purchases.has(got)
@@ -131,25 +134,37 @@ pub fn run(edit state: State, person: Name, command: Command) -> Text {
     }
   }
 
+  // Only these commands touch the carts, and they leave each purchase in them just once.
+  claim if succeeds {
+    if command is :check_off(_, _) | :undo(_) | :finish_trip(_, _) | :rename(_, _) {
+      if (old state).counts_once() { state.counts_once() }
+    } else {
+      state.has_same_carts(old state)
+    }
+  }
+
   // **Confirmed.** A check-off that's told "OK" is now a purchase. Nothing else ever adds one.
   claim if succeeds and command is :check_off(id, bought) and result == "OK\n" {
-    state.row(bought.item).purchases
+    state.row((old state).now_called(bought.item)).purchases
       .has(Purchase { shopper: person, id, quantity: bought.quantity })
   }
 
-  claim if succeeds {
+  claim if succeeds and not renames {
     every name: Name {
       every got in state.row(name).purchases {
         (old state).row(name).purchases.has(got)
           or (got.shopper == person
-            and command == :check_off(got.id, Ingredient { item: name, quantity: got.quantity }))
+            and command is :check_off(id, bought)
+            and id == got.id
+            and bought.quantity == got.quantity
+            and (old state).now_called(bought.item) == name)
       }
     }
   }
 
   // **As given.** An item's pantry and settings are what the household last said, DONE and
   // COOKED aside.
-  claim if succeeds and not ends_trip and not cooks {
+  claim if succeeds and not ends_trip and not cooks and not renames {
     every name: Name {
       has_given_settings(command, name, (old state).row(name), state.row(name))
     }
@@ -167,7 +182,7 @@ pub fn run(edit state: State, person: Name, command: Command) -> Text {
     every name: Name { state.row(name).began_like((old state).row(name).at_start()) }
   }
 
-  claim if succeeds and not begins_trip and not ends_trip {
+  claim if succeeds and not begins_trip and not ends_trip and not renames {
     every name: Name { state.row(name).began_like((old state).row(name)) }
   }
 
@@ -195,12 +210,14 @@ pub fn run(edit state: State, person: Name, command: Command) -> Text {
     }
   }
 
-  // **The book.** A saved recipe is what its last SAVE gave, until it's forgotten.
+  // **The book.** A saved recipe is what its last SAVE gave, with its items' present names, until
+  // it's forgotten.
   claim if succeeds {
     every name: Name {
       state.book.row(name) == match command {
         :save_recipe(saved, recipe) if saved == name => recipe
         :forget_recipe(forgotten) if forgotten == name => none
+        :rename(from, to) => (old state).book.row(name)?.with_renamed(from, to)
         else => (old state).book.row(name)
       }
     }
@@ -259,8 +276,8 @@ pub fn run(edit state: State, person: Name, command: Command) -> Text {
   claim if succeeds and command is :cook(_, meal) and is_new { state.has_cooked(old state, meal) }
 
   // **Set aside.** Whatever the command, a meal keeps its shares unless it's the one that's being
-  // cooked, unplanned or planned again.
-  claim if succeeds {
+  // cooked, unplanned or planned again. RENAME moves them with their item.
+  claim if succeeds and not renames {
     every name: Name {
       every meal: Name {
         is_about(command, person, name, :meal(meal))
@@ -272,6 +289,40 @@ pub fn run(edit state: State, person: Name, command: Command) -> Text {
   // **Already planned.** Changing the book changes nothing else.
   claim if command is :save_recipe(_, _) | :forget_recipe(_) {
     state.differs_only_in_book(old state)
+  }
+
+  // **Only its name.** All that an item had is under its new name, and no other item has changed.
+  claim if succeeds and command is :rename(from, to) { state.has_moved_item(old state, from, to) }
+
+  // **Never joined.** It's accepted just if the old name is in use and the new one isn't. So
+  // nothing that was needed or bought is written over, and no recipe's two items become one.
+  claim if command is :rename(from, to) {
+    succeeds == ((old state).has_name(from) and not (old state).has_name(to))
+  }
+
+  claim if succeeds and command is :rename(_, to) {
+    (old state).row(to).shares.is_empty()
+      and (old state).row(to).purchases.is_empty()
+      and every recipe: Name { not (old state).recipe_calls_for(recipe, to) }
+  }
+
+  // **Old names.** The names that led to an item follow it, and lead to no other. Each does so
+  // until another item takes it, or a trip ends with nobody else out.
+  spec has_all_reports = ends_trip
+    and every other: Name { other == person or not (old state).out.has(other) }
+  claim if succeeds and command is :rename(from, to) {
+    state.has_moved_old_names(old state, from, to)
+  }
+
+  claim if succeeds and has_all_reports {
+    every name: Name { state.now_called(name) == name }
+  }
+
+  claim if succeeds
+      and not renames
+      and not has_all_reports
+      and (old state).items_own_their_names() {
+    state.keeps_old_names(old state)
   }
 
   match command {

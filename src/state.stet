@@ -59,7 +59,10 @@ pub State is store.Tables
 
 pub State is saved_state.Stored {
   fn add_to_change(before: State, edit after: State, edit _tx: saved_state.Tx) {
+    spec changed = after
     after.revision = before.revision + 1
+    proof same_carts_count_once(before, changed)
+    proof same_carts_count_once(changed, after)
   }
 
   fn rules(before: State, after: State, edit tx: saved_state.Tx) {
@@ -70,6 +73,7 @@ pub State is saved_state.Stored {
     // These never run, since they'd have to read every purchase.
     if not tx.skips_proof {
       proved require if before.counts_once() { after.counts_once() }
+      proved require if before.items_own_their_names() { after.items_own_their_names() }
 
       // Phones look at the list again when the revision moves.
       proved require after.revision > before.revision
@@ -81,16 +85,23 @@ pub const database = saved_state.Database<State>.new()
 
 pub fn State.new() -> State { State {} }
 
-// **Once.** Every purchase is just what its receipt says, from this trip, and is there only once.
-spec fn State.counts_once(self) -> Bool {
+// **Once.** Every purchase is of its receipt's amount, from this trip, and is there only once among
+// all the items. It may be under another name than its receipt's, after a RENAME.
+pub spec fn State.counts_once(self) -> Bool {
+  opaque
   every name: Name {
     every got in @row(name).purchases {
-      @receipts.row((got.shopper, got.id)) == Receipt {
-        action: :check_off(Ingredient { item: name, quantity: got.quantity }),
-        trip: @trip,
-      }
+      @has_receipt_for(got)
+        and every other: Name { other == name or not @row(other).purchases.has(got) }
     } and has_no_repeats(@row(name).purchases)
   }
+}
+
+spec fn State.has_receipt_for(self, got: Purchase) -> Bool {
+  @receipts.row((got.shopper, got.id)) is some(receipt)
+    and receipt.trip == @trip
+    and receipt.action is :check_off(bought)
+    and bought.quantity == got.quantity
 }
 
 spec fn has_no_repeats(purchases: [Purchase]) -> Bool {
@@ -100,6 +111,19 @@ spec fn has_no_repeats(purchases: [Purchase]) -> Bool {
 }
 
 pub proof fn a_new_household_counts_once() { claim State.new().counts_once() }
+
+// Whether the trip, its purchases and every earlier receipt are as they were in `before`.
+pub spec fn State.has_same_carts(self, before: State) -> Bool {
+  @trip == before.trip
+    and every name: Name { @row(name).purchases == before.row(name).purchases }
+    and every key: (Name, RequestId) {
+      before.receipts.row(key) is none or @receipts.row(key) == before.receipts.row(key)
+    }
+}
+
+proof fn same_carts_count_once(before: State, after: State) {
+  claim if before.counts_once() and after.has_same_carts(before) { after.counts_once() }
+}
 
 // ## Items
 
@@ -115,7 +139,9 @@ pub spec fn State.row(self, name: Name) -> Item { @items.row(name) else Item {} 
 
 // Whether no item but this one differs from `before`.
 spec fn State.differs_only_in(self, before: State, name: Name) -> Bool {
-  every other: Name { other == name or @row(other) == before.row(other) }
+  every other: Name {
+    other == name or @items.row(other) == before.items.row(other)
+  }
 }
 
 spec fn State.item_count(self) -> Int { @items.count_in(:all) }
@@ -133,9 +159,12 @@ pub fn State.edit_item(edit self, name: Name, make_edit: fn(edit Item) fails Rej
   var item = @item(name)
   make_edit(edit item)
   if item == Item {} { return @items.remove(name) }
-  if @items.size() >= max_items and not @items.has(name) { fail Rejection.full }
+  if not @items.has(name) {
+    if @items.size() >= max_items { fail Rejection.full }
+    @old_names.remove(name)  // From now on, a check-off of this name is for this item.
+  }
+
   @items.put(name, item)
-  @old_names.remove(name)  // From now on, a check-off of this name is for this item.
 }
 
 // ## Ingredients
@@ -169,6 +198,7 @@ pub fn State.set_ingredients(edit self, source: Source, ingredients: [Ingredient
   }
 
   claim if (old self).has_room_for_all(source, ingredients) { succeeds }
+  claim @keeps_old_names(old self)
 
   names = @items_touched_by(source, ingredients)
   prove every name: Name {
@@ -180,10 +210,11 @@ pub fn State.set_ingredients(edit self, source: Source, ingredients: [Ingredient
       if names[..done].has(other) {
         @row(other).has_new_shares((old self).row(other), source, amounts_of(ingredients, other))
       } else {
-        @row(other) == (old self).row(other)
+        @items.row(other) == (old self).items.row(other)
       }
     }
 
+    invariant @keeps_old_names(old self)
     invariant @item_count() <= (old self).item_count() + count_among(ingredients, names[..done])
 
     proof counts_one_more(ingredients, names[..done], name)
@@ -227,17 +258,19 @@ fn State.remove_ingredients(edit self, source: Source) -> Bool {
   // **Exactly its share.** Every item loses this source's shares, and is otherwise as it was.
   claim every name: Name { @row(name) == (old self).row(name).without(source) }
   claim succeeds and result == any name: Name { (old self).row(name).has_share(source) }
+  claim @keeps_old_names(old self)
 
   names = @items_needed_by(source)
   for done, name in names {
     invariant every other: Name {
-      @row(other)
-        == if names[..done].has(other) {
-          (old self).row(other).without(source)
-        } else {
-          (old self).row(other)
-        }
+      if names[..done].has(other) {
+        @row(other) == (old self).row(other).without(source)
+      } else {
+        @items.row(other) == (old self).items.row(other)
+      }
     }
+
+    invariant @keeps_old_names(old self)
 
     @remove_shares(name, source)
   }
@@ -248,7 +281,7 @@ fn State.remove_ingredients(edit self, source: Source) -> Bool {
 fn State.set_shares(edit self, name: Name, source: Source, quantities: [Positive]) {
   spec before = (old self).row(name)
   claim if succeeds { @row(name).has_new_shares(before, source, quantities) }
-  claim @differs_only_in(old self, name)
+  claim @differs_only_in(old self, name) and @keeps_old_names(old self)
   claim @item_count() <= (old self).item_count() + min(quantities.size, 1)
   claim succeeds
     == (before.has_room(source, quantities.size)
@@ -259,7 +292,7 @@ fn State.set_shares(edit self, name: Name, source: Source, quantities: [Positive
 
 fn State.remove_shares(edit self, name: Name, source: Source) {
   claim succeeds and @row(name) == (old self).row(name).without(source)
-  claim @differs_only_in(old self, name)
+  claim @differs_only_in(old self, name) and @keeps_old_names(old self)
 
   @edit_item(name, item => item.set_shares(source, []))
 }
@@ -338,6 +371,7 @@ pub spec fn State.has_cooked(self, before: State, meal: Name) -> Bool {
 fn State.use_ingredients(edit self, meal: Name) {
   claim if succeeds { @has_cooked(old self, meal) }
   claim succeeds == (old self).can_cook(meal)
+  claim @keeps_old_names(old self)
 
   names = @items_needed_by(:meal(meal))
   in_cart = names.filter(name => cooking.is_in_cart(@item(name), meal))
@@ -351,6 +385,8 @@ fn State.use_ingredients(edit self, meal: Name) {
         @items.row(other) == (old self).items.row(other)
       }
     }
+
+    invariant @keeps_old_names(old self)
 
     @edit_item(name, item => cooking.cook(edit item, meal))
   }
@@ -366,7 +402,7 @@ pub fn State.request(edit self, person: Name, wanted: Ingredient) {
     @row(wanted.item).has_new_shares(before, :request(person), [wanted.quantity])
   }
 
-  claim @differs_only_in(old self, wanted.item)
+  claim @differs_only_in(old self, wanted.item) and @keeps_old_names(old self)
   claim succeeds == (before.has_room(:request(person), 1) and (old self).has_room_for(wanted.item))
 
   @set_shares(wanted.item, :request(person), [wanted.quantity])
@@ -375,7 +411,7 @@ pub fn State.request(edit self, person: Name, wanted: Ingredient) {
 pub fn State.cancel_request(edit self, person: Name, name: Name) {
   // **Nobody else's.** It removes this person's share of this item, whenever they have one.
   claim @row(name) == (old self).row(name).without(:request(person))
-  claim @differs_only_in(old self, name)
+  claim @differs_only_in(old self, name) and @keeps_old_names(old self)
   claim succeeds == (old self).row(name).has_share(:request(person))
 
   if not @item(name).has_share(:request(person)) { fail Rejection.missing }
@@ -384,7 +420,34 @@ pub fn State.cancel_request(edit self, person: Name, name: Name) {
 
 // ## Renaming
 
+pub spec fn State.has_name(self, name: Name) -> Bool {
+  @row(name).is_shown() or any recipe: Name { @recipe_calls_for(recipe, name) }
+}
+
+pub spec fn State.recipe_calls_for(self, recipe: Name, item: Name) -> Bool {
+  @book.row(recipe) is some(saved) and any each in saved.ingredients { each.item == item }
+}
+
+// Whether all that `from` had is now under `to`, and no other item has changed.
+pub spec fn State.has_moved_item(self, before: State, from: Name, to: Name) -> Bool {
+  @row(to) == before.row(from) and @items.row(from) is none and every name: Name {
+    name == from or name == to or @items.row(name) == before.items.row(name)
+  }
+}
+
 pub fn State.rename(edit self, from: Name, to: Name) {
+  claim succeeds == ((old self).has_name(from) and not (old self).has_name(to))
+  claim if succeeds { @has_moved_item(old self, from, to) }
+  claim if succeeds { @has_moved_old_names(old self, from, to) }
+  claim if succeeds {
+    every name: Name {
+      @book.row(name) == (old self).book.row(name)?.with_renamed(from, to)
+    }
+  }
+
+  claim if succeeds and (old self).counts_once() { @counts_once() }
+  claim if succeeds and (old self).items_own_their_names() { @items_own_their_names() }
+
   if not @is_in_use(from) { fail Rejection.missing }
   if @is_in_use(to) { fail Rejection.name_in_use }
   @move_item(from, to)
@@ -393,23 +456,43 @@ pub fn State.rename(edit self, from: Name, to: Name) {
 }
 
 fn State.is_in_use(self, name: Name) -> Bool {
+  claim result == @has_name(name)
+
   @item(name).is_shown() or not @recipes_calling_for(name).is_empty()
 }
 
 // The old row goes first, so there's always room. Whatever an earlier item left unseen under the
 // new name is replaced, since it isn't this one's.
 fn State.move_item(edit self, from: Name, to: Name) {
-  moved = @item(from)
+  moved = @items.get(from) else return @items.remove(to)
   @items.remove(from)
-  @edit_item(to, item => { item = moved })
+  @items.put(to, moved)
 }
 
 fn State.recipes_calling_for(self, item: Name) -> List<Name> {
+  claim every name: Name { result.has(name) == @recipe_calls_for(name, item) }
+
+  claim every j in 0..result.size { not result[..j].has(result[j]) }
+
   @book.all().keys().filter(name => @book.read(name, recipe => recipe.calls_for(item)) == true)
 }
 
 fn State.rename_in_book(edit self, from: Name, to: Name) {
-  for name in @recipes_calling_for(from) {
+  claim every name: Name {
+    @book.row(name) == (old self).book.row(name)?.with_renamed(from, to)
+  }
+
+  names = @recipes_calling_for(from)
+  for done, name in names {
+    invariant every other: Name {
+      @book.row(other)
+        == if names[..done].has(other) {
+          (old self).book.row(other)?.with_renamed(from, to)
+        } else {
+          (old self).book.row(other)
+        }
+    }
+
     _ = @book.update(name, recipe => { recipe = recipe.with_renamed(from, to) })
   }
 }
@@ -417,19 +500,79 @@ fn State.rename_in_book(edit self, from: Name, to: Name) {
 // The item that a check-off of this name is for.
 pub fn State.now_called(self, name: Name) -> Name { @old_names.get(name) else name }
 
+// Whether each name leads where it did in `before`, unless a new item has taken it.
+pub spec fn State.keeps_old_names(self, before: State) -> Bool {
+  every name: Name {
+    @old_names.row(name)
+      == if before.items.row(name) is none and @items.row(name) is not none {
+        none
+      } else {
+        before.old_names.row(name)
+      }
+  }
+}
+
+// **Never joined.** A check-off of a name that an item has is for that item.
+pub spec fn State.items_own_their_names(self) -> Bool {
+  every name: Name { @items.row(name) is none or @old_names.row(name) is none }
+}
+
+pub proof fn a_new_household_has_no_old_names() {
+  claim every name: Name { State.new().old_names.row(name) is none }
+}
+
 fn State.old_names_of(self, item: Name) -> List<Name> {
+  claim every name: Name { result.has(name) == (@old_names.row(name) == item) }
+
   @old_names.all().keys().filter(name => @now_called(name) == item)
 }
 
 fn State.remember_old_name(edit self, from: Name, to: Name) {
+  claim if from != to { @has_moved_old_names(old self, from, to) }
+  claim every name: Name {
+    @old_names.row(name) is none
+      or (name != to and (name == from or (old self).old_names.row(name) is not none))
+  }
+
   // Any that lead to the new name are those of an item that's gone.
   stale = @old_names_of(to)
 
   // If it's still another item's old name, no phone has shown this item under it.
   if not @old_names.has(from) { @old_names.put(from, to) }
-  for name in @old_names_of(from) { @old_names.put(name, to) }
-  for name in stale { @old_names.remove(name) }
+  spec with_newest = @old_names
+  earlier = @old_names_of(from)
+  for done, name in earlier {
+    invariant every other: Name {
+      @old_names.row(other) == if earlier[..done].has(other) { to } else { with_newest.row(other) }
+    }
+
+    @old_names.put(name, to)
+  }
+
+  spec with_all = @old_names
+  for done, name in stale {
+    invariant every other: Name {
+      @old_names.row(other) == if stale[..done].has(other) { none } else { with_all.row(other) }
+    }
+
+    @old_names.remove(name)
+  }
+
   @old_names.remove(to)
+}
+
+// Whether the names that led to `from` now lead to `to`, and no others do but `to` itself.
+pub spec fn State.has_moved_old_names(self, before: State, from: Name, to: Name) -> Bool {
+  every name: Name {
+    @now_called(name)
+      == if before.now_called(name) == from {
+        to
+      } else if before.now_called(name) == to or name == to {
+        name
+      } else {
+        before.now_called(name)
+      }
+  }
 }
 
 // ## Ids
@@ -469,6 +612,7 @@ pub spec fn State.has_room_to_buy(self, name: Name) -> Bool {
 // or have the same name, since either may have changed while the shopper had no signal.
 pub fn State.check_off(edit self, shopper: Name, id: RequestId, bought: Ingredient) -> Bool {
   spec key = (shopper, id)
+  spec meant = (old self).now_called(bought.item)
 
   // **Once.** A check-off that has a receipt changes nothing, and any other is given one.
   claim if succeeds {
@@ -480,7 +624,7 @@ pub fn State.check_off(edit self, shopper: Name, id: RequestId, bought: Ingredie
   // **Accepted.** A resend always is, and so is a new one if there's room, whatever the list shows.
   claim if old @receipts.row(key) is some(receipt) {
     succeeds == (receipt.action == :check_off(bought))
-  } else if (old self).has_room_to_buy(bought.item) {
+  } else if (old self).has_room_to_buy(meant) {
     succeeds
   }
 
@@ -491,7 +635,7 @@ pub fn State.check_off(edit self, shopper: Name, id: RequestId, bought: Ingredie
     every name: Name {
       @row(name).is_like((old self).row(name))
         and @row(name).purchases
-          == (old self).row(name).purchases + if name == bought.item { [purchase_made] } else { [] }
+          == (old self).row(name).purchases + if name == meant { [purchase_made] } else { [] }
         and @row(name).began_like(
           if old @is_shopping { (old self).row(name) } else { (old self).row(name).at_start() }
         )
@@ -505,11 +649,15 @@ pub fn State.check_off(edit self, shopper: Name, id: RequestId, bought: Ingredie
       and @trip == old @trip
   }
 
+  claim if (old self).items_own_their_names() { @keeps_old_names(old self) }
+  claim if succeeds and (old self).counts_once() { @counts_once() }
+
   if @is_repeat(shopper, id, :check_off(bought)) { return false }
   @add_receipt(shopper, id, :check_off(bought))
+  name = @now_called(bought.item)
   if not @is_shopping { @begin_trip() }
   purchase = Purchase { shopper, id, quantity: bought.quantity }
-  @edit_item(@now_called(bought.item), item => item.add_purchase(purchase))
+  @edit_item(name, item => item.add_purchase(purchase))
   true
 }
 
@@ -518,10 +666,17 @@ pub fn State.undo(edit self, shopper: Name, id: RequestId) {
   claim succeeds == (old self).can_undo(shopper, id)
 
   // **Only their own.** The purchase with this shopper and id goes, and nothing else changes.
-  claim if succeeds and (old self).action_of(shopper, id) is some(:check_off(bought)) {
-    @row(bought.item) == (old self).row(bought.item).without_purchase(shopper, id)
-      and @differs_only_in(old self, bought.item)
+  claim every name: Name {
+    @row(name) == (old self).row(name)
+      or @row(name) == (old self).row(name).without_purchase(shopper, id)
   }
+
+  claim if succeeds and (old self).counts_once() {
+    every name: Name { not @row(name).has_purchase(shopper, id) }
+  }
+
+  claim @keeps_old_names(old self)
+  claim if (old self).counts_once() { @counts_once() }
 
   receipt = @receipts.get((shopper, id)) else fail Rejection.missing
   :check_off(bought) = receipt.action else fail Rejection.missing
@@ -533,6 +688,12 @@ pub fn State.undo(edit self, shopper: Name, id: RequestId) {
 // The item that has this purchase, or none if it's been undone. A receipt keeps the name that was
 // sent, so that a resend still matches it, but the item may have been renamed.
 fn State.find_purchase(self, shopper: Name, id: RequestId, sent_as: Name) -> Name? {
+  claim if result is some(name) {
+    @row(name).has_purchase(shopper, id)
+  } else {
+    every name: Name { not @row(name).has_purchase(shopper, id) }
+  }
+
   if @item(sent_as).has_purchase(shopper, id) { return sent_as }
   @items.all()
     .keys()
@@ -569,6 +730,7 @@ fn State.begin_trip(edit self) {
   claim succeeds and @is_shopping
   claim every name: Name { @row(name) == (old self).row(name).at_start() }
   claim every name: Name { @item_count_with(name) <= (old self).item_count_with(name) }
+  claim @keeps_old_names(old self)
 
   @is_shopping = true
   names = @items.all().keys()
@@ -581,6 +743,7 @@ fn State.begin_trip(edit self) {
       }
     }
 
+    invariant @keeps_old_names(old self)
     invariant every other: Name { @item_count_with(other) <= (old self).item_count_with(other) }
 
     @edit_item(name, item => {
@@ -592,6 +755,16 @@ fn State.begin_trip(edit self) {
 
 // Returns false if this request has been carried out before.
 pub fn State.finish_trip(edit self, person: Name, id: RequestId?, is_forced: Bool) -> Bool {
+  claim if succeeds and result {
+    if every other: Name { other == person or not (old self).out.has(other) } {
+      every name: Name { @old_names.row(name) is none }
+    } else {
+      @keeps_old_names(old self)
+    }
+  }
+
+  claim if succeeds and (old self).counts_once() { @counts_once() }
+
   action = Action.finish_trip(is_forced)
   if id is some(given) and @is_repeat(person, given, action) { return false }
   others = @out.keys().filter(other => other != person)
@@ -612,6 +785,7 @@ fn State.end_trip(edit self) {
 
   claim succeeds == every name: Name { unpacking.fits_in_pantry((old self).row(name)) }
   claim not @is_shopping and @out.is_empty()
+  claim @keeps_old_names(old self)
 
   @is_shopping = false
   @out = Set()
@@ -626,6 +800,8 @@ fn State.end_trip(edit self) {
         @items.row(other) == (old self).items.row(other)
       }
     }
+
+    invariant @keeps_old_names(old self)
 
     @edit_item(name, item => unpacking.unpack(edit item))
   }
