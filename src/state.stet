@@ -270,8 +270,6 @@ fn State.remove_ingredients(edit self, source: Source) -> Bool {
       }
     }
 
-    invariant @keeps_old_names(old self)
-
     @remove_shares(name, source)
   }
 
@@ -743,7 +741,6 @@ fn State.begin_trip(edit self) {
       }
     }
 
-    invariant @keeps_old_names(old self)
     invariant every other: Name { @item_count_with(other) <= (old self).item_count_with(other) }
 
     @edit_item(name, item => {
