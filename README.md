@@ -97,6 +97,7 @@ A request is one line of UTF-8, and the first has to be `HELLO token`. Each gets
 | `PACK 1 kg flour` | Says what size it's sold in |
 | `CONVERT 1 cup = 120 g flour` | Joins two measures of this item, in place of any earlier conversion |
 | `AISLE 4 flour` | Says where it is. `AISLE none flour` clears that, and so it is for PACK and CONVERT |
+| `RENAME tomatos: canned tomatoes` | Gives an item a new name, on the list, in the pantry and in the book |
 | `GOT a1 2 kg flour` | Checks off an amount, under an id that the phone makes up |
 | `UNDO a1` | Takes back one of your check-offs. To return only part, undo it and check off the rest |
 | `START s1` | Says that you're out shopping, and begins a trip if none is under way. So does a check-off, but that doesn't make you out |
@@ -143,8 +144,13 @@ A meal's shares are its recipe's ingredients, each scaled in its own unit and ro
 
 `COOKED` takes the shares out of the pantry, by each item's present conversion. If the pantry has too little, it goes to 0, since you made do. But if that line has a check-off from this trip, the reply names the items, as in `ERR in_cart beef, onion`, and DONE has to come first. COOKED never begins or ends a trip.
 
+### Renaming
+A renamed item keeps its shares, pantry, check-offs and settings, and its place in each saved recipe. Recipes and meals keep their own names. A name is in use if SHOW has a line for it, or a saved recipe has it as an ingredient. `RENAME` gets `ERR missing` if the old name isn't in use, and otherwise `ERR name_in_use` if the new one is. It has no id.
+
+The old name is free for another item at once. But a phone with no signal may still show it, so **a check-off of the old name counts for the renamed item,** until another item takes that name or a trip ends with nobody else out. A phone resends a check-off just as it first sent it, with the old name.
+
 ## What's proved
-These go by the numbers of the rules in NOTES.md. The proofs start at a request that has been parsed, and end at the list's text. They take the store and the token check on trust, and they're about calls that don't crash.
+These go by the numbers of the rules in NOTES.md. An item is the same item after a RENAME, and 14 says what that does to it. The proofs start at a request that has been parsed, and end at the list's text. They take the store and the token check on trust, and they're about calls that don't crash.
 
 1. **Enough, and no more.**
    - A line asks for enough to cover its item's shares, after the pantry and the check-offs, and one package fewer wouldn't do. Working that out can't overflow.
@@ -159,8 +165,8 @@ These go by the numbers of the rules in NOTES.md. The proofs start at a request 
    - DROP and UNWANT are accepted whenever there's a share to remove, and WANT whenever there's room. RECIPE is accepted if there's room for its shares, and for every ingredient to be a new item. Accepting it nearer to the limit of items is only tested.
 4. **Measures.** An amount counts on exactly one line, and toward another measure only if the item's conversion mentions both. A conversion's two sides count the same, and if the package is in either measure, their line is the package's.
 5. **Once, and never lost.**
-   - A new check-off is accepted if the limits leave room for it, and adds just its own amount to its own item's purchases. A resent one is always accepted, and changes no item.
-   - Every purchase is what its receipt says, and is there only once. A receipt is never changed or removed, which is also checked on every change.
+   - A new check-off is accepted if the limits leave room for it, and adds just its own amount to the purchases of the item that its name leads to. A resent one is always accepted, and changes no item.
+   - Every purchase has its receipt's amount, and is there only once among all the items. A receipt is never changed or removed, which is also checked on every change.
    - A purchase stays until its own shopper undoes it, or DONE unpacks it. UNDO is accepted for any of your check-offs from this trip, and removes just that one.
 6. **Doubles.**
    - If two people have bought a thing, and either's check-off or a whole package could go back and leave enough, the list has a DOUBLE that names them both. One person's gets a notice too. That holds however it came about, as long as both check-offs are in the same trip.
@@ -176,13 +182,20 @@ These go by the numbers of the rules in NOTES.md. The proofs start at a request 
    - UNDO is refused for an id that isn't a check-off's.
 10. **Extras from the start.** If no trip is under way, a new START or check-off begins one, and notes what each item lacks. Nothing else begins a trip, and only DONE ends one or changes what it noted. Rule 2 says how much of a line is then an EXTRA.
 11. **Set aside.**
-    - A meal and its shares are only changed by a PLAN, an UNPLAN or a COOKED that names it.
+    - A meal and its shares are only changed by a PLAN, an UNPLAN or a COOKED that names it. RENAME moves a share with its item.
     - Of what was at home or in the carts, DONE takes none that the meals need.
     - A PLAN's shares are its recipe's ingredients as the book then has them, scaled as described above. It's refused if there's no such recipe or an amount would be over the limit. Otherwise it's accepted if there's room for the meal, for its shares, and for every ingredient to be a new item. UNPLAN is accepted just if there's such a meal.
 12. **Just its own, and once.**
     - A new COOKED removes its meal and that meal's shares. On each line of those items, the pantry loses what the meal needed, or all that it had if that's less, and what's left is rounded up as DONE's leftovers are. Nothing else about any item changes, and no line is left shorter than it was.
     - It's refused just if there's no such meal, if the pantry has too little on a line that has a check-off, if the pantry couldn't hold the result, or if there's no room for its id. Rule 9 covers sending it again.
-13. **The book.** SAVE and FORGET change nothing but their own entry in the book, and nothing else changes the book. SAVE is accepted just if there's room, and FORGET just if there's such a recipe.
+13. **The book.** SAVE and FORGET change nothing but their own entry in the book, and nothing else but RENAME changes the book. SAVE is accepted just if there's room, and FORGET just if there's such a recipe.
+14. **Only its name.**
+    - After a RENAME, the new name has exactly what the old one had: its shares and check-offs in their order, its pantry, its settings and what it lacked when the trip began. The old name has nothing.
+    - Each saved recipe has the new name wherever it had the old, and is otherwise as it was. The meals, the ids and who is out don't change, and no trip begins or ends.
+    - The names that led a check-off to the item still do. An old name keeps leading there until a new item takes it, a RENAME gives another item that name or the one that it led to, or a trip ends with nobody else out.
+15. **Never joined.**
+    - RENAME is accepted just if the old name is in use and the new one isn't, even at the limit of items. So the new name had no share or check-off, and was in no saved recipe. That an item counts as in use just when SHOW has a line for it is only tested.
+    - Nothing changes under any third name, and no other item's old names lead to the renamed one. A check-off of a name that an item has is always for that item.
 
 Items, the book and who is out are only edited within `commands.run`, and a change's reply is the one that it gave. So the claims there also cover a command that's added later.
 
@@ -194,6 +207,6 @@ Items, the book and who is out are only edited within `commands.run`, and a chan
 - RECIPES, PANTRY, SHOW, BOOK and MEALS.
 - That a 201st meal is refused.
 - That every phone is sent the latest list, and that a confirmed change survives a crash.
-- That an earlier build's data opens, with its ids and with an empty book.
+- That an earlier build's data opens, with its ids and with any book that it had.
 
-src/model.tests compares the replies, the list, the pantry and MEALS with a plain model in exact fractions, with every unit, uneven conversions and aisles. src/dead_spots.tests draws lost replies and late reports, src/main.tests simulates strangers, races and failures, and test/run.py and slow/largest.sh run the built server up to its limits.
+src/model.tests compares the replies, the list, the pantry and MEALS with a plain model in exact fractions, with every unit, uneven conversions and aisles. src/dead_spots.tests draws lost replies, late reports and renames, src/main.tests simulates strangers, races and failures, and test/run.py and slow/largest.sh run the built server up to its limits.
