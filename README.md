@@ -147,32 +147,36 @@ A meal's shares are its recipe's ingredients, each scaled in its own unit and ro
 ### Renaming
 A renamed item keeps its shares, pantry, check-offs and settings, and its place in each saved recipe. Recipes and meals keep their own names. A name is in use if SHOW has a line for it, or a saved recipe has it as an ingredient. `RENAME` gets `ERR missing` if the old name isn't in use, and otherwise `ERR name_in_use` if the new one is. It has no id.
 
-The old name is free for another item at once. But a phone with no signal may still show it, so **a check-off of the old name counts for the renamed item,** until another item takes that name or a trip ends with nobody else out. A phone resends a check-off just as it first sent it, with the old name.
+The old name is free for another item at once. But a phone with no signal may still show it, so **a check-off of the old name counts for the renamed item,** until another item takes that name or a trip ends with nobody else out. Any request that gives the old name a line in SHOW takes it, even a late WANT or AISLE from that same phone. A SAVE doesn't. A phone resends a check-off just as it first sent it, with the old name.
 
 ## What's proved
-These go by the numbers of the rules in NOTES.md. An item is the same item after a RENAME, and 14 says what that does to it. The proofs start at a request that has been parsed, and end at the list's text. They take the store and the token check on trust, and they're about calls that don't crash.
+These go by the numbers of the rules in NOTES.md. An item is the same item after a RENAME, and 14 says what that does to it. The proofs start at a request that has been parsed, and end at the list's text. They take the store and the token check on trust, and they're about calls that don't crash. "Room" means room within the limits in NOTES.md.
+
+**What's proved of a check-off holds for the item that its name leads to when it arrives, and for the trip in which it arrives.** That may not be what its shopper meant, if the name has changed hands or the trip has ended since they looked. Then what they bought can stay on the list, another line can go, and a double can be missed. See "Out of signal" and "Renaming" above.
 
 1. **Enough, and no more.**
    - A line asks for enough to cover its item's shares, after the pantry and the check-offs, and one package fewer wouldn't do. Working that out can't overflow.
-   - DONE never changes what's left to buy. It adds an item's purchases to the pantry, or if the two together cover all its shares and some aren't a meal's, leaves just the leftovers and the meals' food there. Those are rounded up, by less than a hundred-billionth of a g, a ml or a thing. A new DONE is refused just if someone else is out and it isn't forced, if the pantry couldn't hold the result, or if there's no room for its id.
+   - DONE never changes what's left to buy. It puts purchases in the pantry and uses up shares as "After a trip" says. Leftovers are rounded up, by less than a hundred-billionth of a g, a ml or a thing.
+   - A new DONE is refused just if someone else is out and it isn't forced, if the pantry couldn't hold the result, or if there's no room for its id.
    - Apart from DONE and COOKED, an item's pantry, package, conversion and aisle are only changed by the command that sets them, and to what it gave. That command is accepted whenever there's room for the item.
 2. **Only what I saw.**
-   - A check-off covers just its own amount, whatever has happened to the item since its shopper looked.
-   - If it's of what a line showed, and only the shares have changed since, an increase stays to be bought, apart from what's left in the last package.
-   - During a trip, all that's left of a line that has been checked off is an EXTRA. Of any other line, it's the packages beyond those that would have done when the trip began, by the conversion then or the one now, whichever is fewer.
+   - A check-off covers just its own amount, however the item's shares, pantry or settings have changed since its shopper looked.
+   - If you check off what a line showed, and only the shares have changed since, any increase stays on the list, less what your last package has to spare.
+   - During a trip, all that's left of a line that has been checked off is an EXTRA.
+   - On any other line, the EXTRA is the packages beyond those needed when the trip began. If the conversion has changed, that need is counted by both the old one and the new, and the smaller is used. An item that began the trip with no conversion goes by its present one alone, so correcting that makes no EXTRA.
 3. **Exactly its share.**
    - Adding, replacing or dropping a recipe or a meal, and making or canceling a request, set just that recipe's, meal's or person's shares, and change nothing else about any item. No other command but DONE and COOKED changes a share.
    - DROP and UNWANT are accepted whenever there's a share to remove, and WANT whenever there's room. RECIPE is accepted if there's room for its shares, and for every ingredient to be a new item. Accepting it nearer to the limit of items is only tested.
 4. **Measures.** An amount counts on exactly one line, and toward another measure only if the item's conversion mentions both. A conversion's two sides count the same, and if the package is in either measure, their line is the package's.
 5. **Once, and never lost.**
    - A new check-off is accepted if the limits leave room for it, and adds just its own amount to the purchases of the item that its name leads to. A resent one is always accepted, and changes no item.
-   - Every purchase has its receipt's amount, and is there only once among all the items. A receipt is never changed or removed, which is also checked on every change.
-   - A purchase stays until its own shopper undoes it, or DONE unpacks it. UNDO is accepted for any of your check-offs from this trip, and removes just that one.
+   - Every purchase has the amount that was checked off, and is there only once among all the items. The record of what an id was used for is never changed or removed, which is also checked on every change.
+   - A purchase stays until its own shopper undoes it, or DONE ends the trip. UNDO is accepted for any of your check-offs from this trip, and removes just that one.
 6. **Doubles.**
-   - If two people have bought a thing, and either's check-off or a whole package could go back and leave enough, the list has a DOUBLE that names them both. One person's gets a notice too. That holds however it came about, as long as both check-offs are in the same trip.
-   - The amount that can go back is as many packages as possible, or else the largest check-off that can, and never leaves the household short. A late check-off of whole packages covers those that are still to buy, and each one beyond them is too much.
+   - If two people have check-offs on the same line, and either one or a whole package could go back and leave enough, the list has a DOUBLE that names them both. If one person bought it all, there's a notice too.
+   - The amount that can go back is as many packages as possible, or else the largest check-off that can, and never leaves the household short. A late check-off of whole packages covers those that are still to buy, and any beyond those can go back.
 7. **The list, for the household alone.**
-   - The text is a heading with the right count, and then one line for each BUY, EXTRA, DOUBLE or SPARE that's due, and no others. The BUY lines come first, and both groups are in aisle order. Each line begins with its kind, its amount and its item.
+   - The text is a heading with the right count, and then one line for each BUY, EXTRA, DOUBLE or SPARE that's due, and no others. The BUY lines come first, and both groups are in aisle order. Each line begins with its kind, an amount and its item. The number of packages behind that amount is proved, but multiplying it out, as from 2 x 400 g to 800 g, is only tested.
    - A connection can't read or change the data until its token has been accepted, and its changes are made as that token's owner.
 8. **Not without me.**
    - While you're out, no command of anyone else's but FORCE DONE ends the trip or makes you no longer out.
@@ -186,21 +190,22 @@ These go by the numbers of the rules in NOTES.md. An item is the same item after
     - Of what was at home or in the carts, DONE takes none that the meals need.
     - A PLAN's shares are its recipe's ingredients as the book then has them, scaled as described above. It's refused if there's no such recipe or an amount would be over the limit. Otherwise it's accepted if there's room for the meal, for its shares, and for every ingredient to be a new item. UNPLAN is accepted just if there's such a meal.
 12. **Just its own, and once.**
-    - A new COOKED removes its meal and that meal's shares. On each line of those items, the pantry loses what the meal needed, or all that it had if that's less, and what's left is rounded up as DONE's leftovers are. Nothing else about any item changes, and no line is left shorter than it was.
+    - A new COOKED removes its meal and that meal's shares. On each line of those items, the pantry loses what the meal needed, or all that it had if that's less, and what's left is rounded up as DONE's leftovers are. Nothing else about any item changes, and there's never more to buy than before.
     - It's refused just if there's no such meal, if the pantry has too little on a line that has a check-off, if the pantry couldn't hold the result, or if there's no room for its id. Rule 9 covers sending it again.
 13. **The book.** SAVE and FORGET change nothing but their own entry in the book, and nothing else but RENAME changes the book. SAVE is accepted just if there's room, and FORGET just if there's such a recipe.
 14. **Only its name.**
     - After a RENAME, the new name has exactly what the old one had: its shares and check-offs in their order, its pantry, its settings and what it lacked when the trip began. The old name has nothing.
     - Each saved recipe has the new name wherever it had the old, and is otherwise as it was. The meals, the ids and who is out don't change, and no trip begins or ends.
-    - The names that led a check-off to the item still do. An old name keeps leading there until a new item takes it, a RENAME gives another item that name or the one that it led to, or a trip ends with nobody else out.
+    - A check-off of an item's old name counts for that item, through any number of renames. That stops when a new item takes the old name, when a RENAME gives another item the old name or the one that it led to, or when a trip ends with nobody else out.
 15. **Never joined.**
-    - RENAME is accepted just if the old name is in use and the new one isn't, even at the limit of items. So the new name had no share or check-off, and was in no saved recipe. That an item counts as in use just when SHOW has a line for it is only tested.
-    - Nothing changes under any third name, and no other item's old names lead to the renamed one. A check-off of a name that an item has is always for that item.
+    - RENAME is accepted just if the old name is in use and the new one isn't, even at the limit of items. So the new name had no share or check-off, and was in no saved recipe. That it had no pantry or settings either is only tested, as is that "in use" matches what SHOW gives.
+    - No other item changes, and no other item's old names lead to the renamed one.
+    - A check-off of an item's present name is for that item, unless the item is only in the book. If that name is also another item's old name, the check-off goes to the other item.
 
 Items, the book and who is out are only edited within `commands.run`, and a change's reply is the one that it gave. So the claims there also cover a command that's added later.
 
 ## What's only tested
-- Reading a request, and the units' sizes.
+- Reading a request, and each unit's size and measure.
 - Which reason an `ERR` gives, and the names after `still_out` and `in_cart`.
 - That a refused request changes nothing and leaves its id free, since it's the store that discards its edits.
 - How numbers are written, the rest of each line after its item, that a line has no line break in it, and the order of names within an aisle.
