@@ -423,6 +423,18 @@ test "a late check-off finds its renamed item after a restart" {
   })
 }
 
+test "a shopper who is out checks off the name that she gives, even after a restart" {
+  with_server(() => {
+    for person in ["cook", "ann"] { _ = sign_in(person) }
+    _ = send("cook", "WANT 1 l milk\nRENAME milk: oat milk\n")
+    _ = send("ann", "START s\n")
+
+    restart(["cook", "ann"])
+    expect send("ann", "GOT a1 1 l milk\n")
+      == "OK\nLIST 2\nBUY 1000 ml oat milk, loose, no aisle\nSPARE 1000 ml milk, ann\n"
+  })
+}
+
 test "when two people give two items the same name at once, they aren't joined" {
   with_server(() => {
     for person in ["ann", "bob"] { _ = sign_in(person) }

@@ -129,6 +129,38 @@ test "a check-off still counts once, and can be undone, after its item is rename
   expect home.list() == ["SPARE 1 each lme, ann"]
 }
 
+// ## While someone is out
+
+test "nothing is renamed until everyone is back, even by the one who is out" {
+  var home = after(["PACK 1 l milk", "WANT 2 l milk", "bob> START s", "ann> START s"])
+  expect home.send("RENAME milk: oat milk") == "ERR still_out ann, bob"
+  expect home.send("RENAME kiwi: lime") == "ERR missing"
+  expect home.send("RENAME milk: milk") == "ERR name_in_use"
+  home.tell(["bob> BACK k"])
+  expect home.send("ann> RENAME milk: oat milk") == "ERR still_out ann"
+
+  home.tell(["ann> AISLE 4 milk", "ann> GOT a1 2 l milk", "ann> BACK k"])
+  expect home.list().is_empty()
+  home.tell(["RENAME milk: oat milk", "DONE d"])
+  expect home.send("SHOW oat milk") == "OK 2\nPACK 1 l oat milk\nAISLE 4 oat milk"
+}
+
+test "a late check-off covers what its shopper saw, whatever was sent about its name meanwhile" {
+  var home = after(["WANT 1 kg tomatos", "ann> START s"])
+  _ = home.send("RENAME tomatos: tomatoes")
+  home.tell([each("ann> AISLE 4 tomatos", "WANT 1 kg tomatos"), "ann> GOT a1 1 kg tomatos"])
+  expect home.list().is_empty()
+}
+
+test "a check-off that followed an old name is still a repeat once its shopper is out" {
+  var home = after(["WANT 1 kg tomatos", "RENAME tomatos: tomatoes", "ann> START s"])
+  home.tell(["bob> GOT b1 1 kg tomatos"])
+  expect home.list().is_empty()
+  home.tell(["bob> START s"])
+  expect home.send("bob> GOT b1 1 kg tomatos") == "OK repeat"
+  expect home.list().is_empty()
+}
+
 // ## Late check-offs
 
 test "a late check-off of an old name counts for its item, and a double is found" {
