@@ -12,7 +12,9 @@ pub fn run(edit state: State, person: Name, command: Command) -> Text {
   spec is_new = is_unseen(old state, person, command)
   spec ends_trip = command is :finish_trip(_, _) and is_new
   spec cooks = command is :cook(_, _) and is_new
-  spec renames = command is :rename(_, _)
+
+  // **Names hold still.** The claims that let a RENAME move things only do so while nobody is out.
+  spec renames = command is :rename(_, _) and (old state).out.is_empty()
 
   // **Once.** A request that was carried out before is told so, and changes nothing. Any other use
   // of its id is refused. A new one that's accepted is remembered, and no other id is used up.
@@ -159,6 +161,18 @@ pub fn run(edit state: State, person: Name, command: Command) -> Text {
             and bought.quantity == got.quantity
             and (old state).now_called(bought.item) == name)
       }
+    }
+  }
+
+  // **What I named.** While I'm out, my check-off goes to the item that I named, and to no other.
+  claim if succeeds
+      and is_new
+      and command is :check_off(id, bought)
+      and (old state).out.has(person) {
+    spec got = Purchase { shopper: person, id, quantity: bought.quantity }
+    every name: Name {
+      state.row(name).purchases
+        == (old state).row(name).purchases + if name == bought.item { [got] } else { [] }
     }
   }
 
