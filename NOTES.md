@@ -1,8 +1,5 @@
 # Notes
 
-## Open questions
-- **Which item is a check-off of an old name for?** The ticket frees the old name, but a phone that's out of signal still shows it, and rules 1, 5 and 6 need that check-off to count. So until DONE it counts for the renamed item, even if the shopper meant something new. Once another item has taken the name, it counts for that one, even if the shopper saw the first. GOT doesn't say which list its phone had, so the server can't tell. Refusing to reuse a name before DONE would settle the second case.
-
 ## Rules that must always hold
 1. The list has enough for everything we planned, after the pantry and the carts, and not one package more.
 2. Checking something off covers only the amount that I saw. If more is needed later, that stays on the list.
@@ -19,6 +16,7 @@
 13. Changing the book never changes what we've already planned.
 14. Renaming changes only what a thing is called. We need and have just as much of it as before.
 15. Renaming never joins two items, or changes any other.
+16. While I'm out, what I check off counts for the item that I named.
 
 ## Other rules
 - Everyone who has a token may do everything, including FORCE DONE.
@@ -43,8 +41,8 @@
 - A COOKED is judged by its id, then by whether there's such a meal, then by the carts, and then by the limits. A check-off that was undone isn't in a cart.
 - A PLAN is judged by whether there's such a recipe, then by its scaled amounts, and then by the room for it. One that's refused leaves any meal of that name as it was.
 - Servings are one word of digits, so `2.0` and `100.5` get `ERR bad_number`, and `SAVE 1 1/2 stew: …` is one serving of "1/2 stew".
-- A check-off follows its item through any number of renames, and so does its UNDO. A resend has to have the name that it was first sent with, or it gets `ERR id_in_use`.
-- An old name stops leading check-offs to its item once SHOW has had a line for it again, a RENAME has given another item either that name or the one that it led to, or a trip has ended with nobody else out. So it outlasts a FORCE DONE that leaves someone's reports to come. Saving a recipe with it makes no difference.
+- A check-off from someone who isn't out follows its item through any number of renames, and anyone's UNDO does. A resend has to have the name that it was first sent with, or it gets `ERR id_in_use`.
+- An old name stops leading check-offs to its item once SHOW has had a line for it again, a RENAME has given another item either that name or the one that it led to, or a trip has ended with nobody else out. So it outlasts a FORCE DONE that leaves someone's reports to come. Saving a recipe with it makes no difference, but a check-off of it from someone who is out gives it a line.
 - Only GOT follows an old name. A late WANT or HAVE makes a new item, and a late UNWANT gets `ERR missing`.
 - For rule 10, a renamed item is compared with what it lacked itself when the trip began, whatever had its new name then.
 - Being out belongs to a person, and not to a phone or a connection. It doesn't time out, so someone who has left TOKENS stays out until FORCE DONE.

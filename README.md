@@ -97,7 +97,7 @@ A request is one line of UTF-8, and the first has to be `HELLO token`. Each gets
 | `PACK 1 kg flour` | Says what size it's sold in |
 | `CONVERT 1 cup = 120 g flour` | Joins two measures of this item, in place of any earlier conversion |
 | `AISLE 4 flour` | Says where it is. `AISLE none flour` clears that, and so it is for PACK and CONVERT |
-| `RENAME tomatos: canned tomatoes` | Gives an item a new name, on the list, in the pantry and in the book |
+| `RENAME tomatos: canned tomatoes` | Gives an item a new name, on the list, in the pantry and in the book. It's refused while anyone is out |
 | `GOT a1 2 kg flour` | Checks off an amount, under an id that the phone makes up |
 | `UNDO a1` | Takes back one of your check-offs. To return only part, undo it and check off the rest |
 | `START s1` | Says that you're out shopping, and begins a trip if none is under way. So does a check-off, but that doesn't make you out |
@@ -147,12 +147,14 @@ A meal's shares are its recipe's ingredients, each scaled in its own unit and ro
 ### Renaming
 A renamed item keeps its shares, pantry, check-offs and settings, and its place in each saved recipe. Recipes and meals keep their own names. A name is in use if SHOW has a line for it, or a saved recipe has it as an ingredient. `RENAME` gets `ERR missing` if the old name isn't in use, and otherwise `ERR name_in_use` if the new one is. It has no id.
 
-The old name is free for another item at once. But a phone with no signal may still show it, so **a check-off of the old name counts for the renamed item,** until another item takes that name or a trip ends with nobody else out. Any request that gives the old name a line in SHOW takes it, even a late WANT or AISLE from that same phone. A SAVE doesn't. A phone resends a check-off just as it first sent it, with the old name.
+**Names hold still for a shopper who's out.** While anyone is, a RENAME that would otherwise be accepted gets all their names, the sender's too, as in `ERR still_out ann, bob`. A check-off from someone who's out is for the name that it gives, and never follows an old name. So a phone should have the current list before it leaves.
+
+The old name is free for another item at once. But the phone of someone who isn't out may still show it, so their check-off of the old name counts for the renamed item, until another item takes that name or a trip ends with nobody else out. Any request that gives the old name a line in SHOW takes it, even a late WANT or AISLE from that same phone. A SAVE doesn't. So **an old name from someone who isn't out is a guess,** and they may have meant the other item. A phone resends a check-off just as it first sent it, with the old name.
 
 ## What's proved
 These go by the numbers of the rules in NOTES.md. An item is the same item after a RENAME, and 14 says what that does to it. The proofs start at a request that has been parsed, and end at the list's text. They take the store and the token check on trust, and they're about calls that don't crash. "Room" means room within the limits in NOTES.md.
 
-**What's proved of a check-off holds for the item that its name leads to when it arrives, and for the trip in which it arrives.** That may not be what its shopper meant, if the name has changed hands or the trip has ended since they looked. Then what they bought can stay on the list, another line can go, and a double can be missed. See "Out of signal" and "Renaming" above.
+**What's proved of a check-off holds for the trip in which it arrives. If its shopper isn't out, it holds for the item that its name then leads to.** That may not be what they meant, if the trip has ended or the name has changed hands since they looked. Then what they bought can stay on the list, another line can go, and a double can be missed. See "Out of signal" and "Renaming" above.
 
 1. **Enough, and no more.**
    - A line asks for enough to cover its item's shares, after the pantry and the check-offs, and one package fewer wouldn't do. Working that out can't overflow.
@@ -169,7 +171,7 @@ These go by the numbers of the rules in NOTES.md. An item is the same item after
    - DROP and UNWANT are accepted whenever there's a share to remove, and WANT whenever there's room. RECIPE is accepted if there's room for its shares, and for every ingredient to be a new item. Accepting it nearer to the limit of items is only tested.
 4. **Measures.** An amount counts on exactly one line, and toward another measure only if the item's conversion mentions both. A conversion's two sides count the same, and if the package is in either measure, their line is the package's.
 5. **Once, and never lost.**
-   - A new check-off is accepted if the limits leave room for it, and adds just its own amount to the purchases of the item that its name leads to. A resent one is always accepted, and changes no item.
+   - A new check-off is accepted if the limits leave room for it, and adds just its own amount to the purchases of its item, which 14 and 16 identify. A resent one is always accepted, and changes no item.
    - Every purchase has the amount that was checked off, and is there only once among all the items. The record of what an id was used for is never changed or removed, which is also checked on every change.
    - A purchase stays until its own shopper undoes it, or DONE ends the trip. UNDO is accepted for any of your check-offs from this trip, and removes just that one.
 6. **Doubles.**
@@ -196,11 +198,14 @@ These go by the numbers of the rules in NOTES.md. An item is the same item after
 14. **Only its name.**
     - After a RENAME, the new name has exactly what the old one had: its shares and check-offs in their order, its pantry, its settings and what it lacked when the trip began. The old name has nothing.
     - Each saved recipe has the new name wherever it had the old, and is otherwise as it was. The meals, the ids and who is out don't change, and no trip begins or ends.
-    - A check-off of an item's old name counts for that item, through any number of renames. That stops when a new item takes the old name, when a RENAME gives another item the old name or the one that it led to, or when a trip ends with nobody else out.
+    - From someone who isn't out, a check-off of an item's old name counts for that item, through any number of renames. That stops when a new item takes the old name, when a RENAME gives another item the old name or the one that it led to, or when a trip ends with nobody else out.
 15. **Never joined.**
-    - RENAME is accepted just if the old name is in use and the new one isn't, even at the limit of items. So the new name had no share or check-off, and was in no saved recipe. That it had no pantry or settings either is only tested, as is that "in use" matches what SHOW gives.
+    - RENAME is accepted just if the old name is in use, the new one isn't and nobody is out, even at the limit of items. So the new name had no share or check-off, and was in no saved recipe. That it had no pantry or settings either is only tested, as is that "in use" matches what SHOW gives.
     - No other item changes, and no other item's old names lead to the renamed one.
-    - A check-off of an item's present name is for that item, unless the item is only in the book. If that name is also another item's old name, the check-off goes to the other item.
+    - A check-off of an item's present name is for that item, unless the item is only in the book. If that name is also another item's old name, a check-off from someone who isn't out goes to the other item.
+16. **What I named.**
+    - While you're out, a new check-off of yours that's accepted is added to the item with the name that it gives, and to no other.
+    - While anyone is out, RENAME is refused, and no other command moves a share, a purchase, the pantry or a setting to another name.
 
 Items, the book and who is out are only edited within `commands.run`, and a change's reply is the one that it gave. So the claims there also cover a command that's added later.
 

@@ -12,9 +12,7 @@ pub fn run(edit state: State, person: Name, command: Command) -> Text {
   spec is_new = is_unseen(old state, person, command)
   spec ends_trip = command is :finish_trip(_, _) and is_new
   spec cooks = command is :cook(_, _) and is_new
-
-  // **Names hold still.** The claims that let a RENAME move things only do so while nobody is out.
-  spec renames = command is :rename(_, _) and (old state).out.is_empty()
+  spec renames = command is :rename(_, _)
 
   // **Once.** A request that was carried out before is told so, and changes nothing. Any other use
   // of its id is refused. A new one that's accepted is remembered, and no other id is used up.
@@ -88,7 +86,7 @@ pub fn run(edit state: State, person: Name, command: Command) -> Text {
 
   claim if command is :check_off(_, bought)
       and is_new
-      and (old state).has_room_to_buy((old state).now_called(bought.item)) {
+      and (old state).has_room_to_buy((old state).item_meant(person, bought.item)) {
     succeeds
   }
 
@@ -147,7 +145,7 @@ pub fn run(edit state: State, person: Name, command: Command) -> Text {
 
   // **Confirmed.** A check-off that's told "OK" is now a purchase. Nothing else ever adds one.
   claim if succeeds and command is :check_off(id, bought) and result == "OK\n" {
-    state.row((old state).now_called(bought.item)).purchases
+    state.row((old state).item_meant(person, bought.item)).purchases
       .has(Purchase { shopper: person, id, quantity: bought.quantity })
   }
 
@@ -159,7 +157,7 @@ pub fn run(edit state: State, person: Name, command: Command) -> Text {
             and command is :check_off(id, bought)
             and id == got.id
             and bought.quantity == got.quantity
-            and (old state).now_called(bought.item) == name)
+            and (old state).item_meant(person, bought.item) == name)
       }
     }
   }
@@ -308,16 +306,25 @@ pub fn run(edit state: State, person: Name, command: Command) -> Text {
   // **Only its name.** All that an item had is under its new name, and no other item has changed.
   claim if succeeds and command is :rename(from, to) { state.has_moved_item(old state, from, to) }
 
-  // **Never joined.** It's accepted just if the old name is in use and the new one isn't. So
-  // nothing that was needed or bought is written over, and no recipe's two items become one.
+  // **Never joined.** It's accepted just if the old name is in use, the new one isn't and nobody is
+  // out. So nothing that was needed or bought is written over, and no recipe's two items become
+  // one.
   claim if command is :rename(from, to) {
-    succeeds == ((old state).has_name(from) and not (old state).has_name(to))
+    succeeds
+      == ((old state).has_name(from)
+        and not (old state).has_name(to)
+        and (old state).out.is_empty())
   }
 
   claim if succeeds and command is :rename(_, to) {
     (old state).row(to).shares.is_empty()
       and (old state).row(to).purchases.is_empty()
       and every recipe: Name { not (old state).recipe_calls_for(recipe, to) }
+  }
+
+  // **Names hold still.** By the claims above, only a RENAME moves anything to another name.
+  claim if succeeds and renames {
+    every me: Name { not (old state).out.has(me) }
   }
 
   // **Old names.** The names that led to an item follow it, and lead to no other. Each does so

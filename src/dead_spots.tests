@@ -74,24 +74,39 @@ test "a request with an id counts once, however often it's sent" (
 
 // ## Old names
 
-// The two homes get the same requests, but one renames its eggs before each. A check-off may have
-// any name that they've had since a trip last ended with nobody else out.
+// The two homes get the same requests, but one tries to rename its eggs before each. Someone who
+// is out checks them off by the name that they had when they set out. Anyone else may use any name
+// that they've had since a trip last ended with nobody else out.
 test "however often an item is renamed, we need and have just as much of it" (
   requests: List<(Person, Request, u8)>,
 ) {
   var calm = after(["SAVE 1 omelet: 2 each egg", "WANT 1 g tea"]), restless = copy calm
-  var name = "egg", seen: List<Text> = ["egg"]
+  var name = "egg", seen: List<Text> = ["egg"], out = Map<Person, Text>()
   for id, (person, request, pick) in requests {
-    restless.tell(["RENAME {name}: egg {id}"])
-    name = "egg {id}"
-    seen.push(name)
+    renamed = restless.send("RENAME {name}: egg {id}")
+    if out.is_empty() {
+      expect renamed == "OK"
+      name = "egg {id}"
+      seen.push(name)
+    } else {
+      expect renamed == "ERR still_out {out.keys().map(who => who.name).sorted().join(", ")}"
+    }
 
     line = "{person.name}> {request.line(id)}"
-    sent_as = if request is :got(_) { seen[Int(pick) % seen.size] } else { name }
-    is_anyone_else_out = calm.state.out.any(other => other != person.name)
+    sent_as = if request is :got(_) {
+      copy (out.get(person) else seen[Int(pick) % seen.size])
+    } else {
+      name
+    }
+
     reply = calm.send(line)
     expect restless.send(line.replace("egg", sent_as)) == reply.replace("egg", name)
-    if request is :done | :force_done and not is_anyone_else_out { seen = [name] }
+    if request == :start { out[person] = name }
+    if request == :back { _ = out.swap_remove(person) }
+    if request is :done | :force_done and reply == "OK" {
+      if out.all((who, _) => who == person) { seen = [name] }
+      out = Map()
+    }
 
     expect restless.list() == calm.list().map(listed => listed.replace("egg", name))
     for query in ["SHOW egg", "SHOW tea", "PANTRY", "MEALS", "RECIPES", "BOOK omelet"] {

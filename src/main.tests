@@ -411,7 +411,7 @@ test "every phone gets an item's new name, and it's the same item after a restar
 test "a late check-off finds its renamed item after a restart" {
   with_server(() => {
     for person in ["cook", "ann"] { _ = sign_in(person) }
-    _ = send("ann", "WANT 2 each lme\nSTART s1\n")
+    _ = send("ann", "WANT 2 each lme\nSTART s1\nBACK b1\n")
     _ = send("cook", "RENAME lme: lime\n")
 
     restart(["cook", "ann"])
@@ -463,6 +463,22 @@ test "a check-off that races with RENAME counts for its item either way" {
 
     expect sign_in("bob") == "LIST 0\n"
     expect send("bob", "SHOW lime\n") == "OK 2\nWANT 2 each lime, cook\nGOT a1 2 each lime, ann\n"
+  })
+}
+
+test "a START that races with RENAME either holds the name still or is sent the new one" {
+  with_server(() => {
+    _ = sign_in("cook")
+    _ = send("cook", "WANT 2 each lme\n")
+    _ = sign_in("ann")
+    replies = simulate(only: [], () => tasks.map(["ann", "cook"], phone => {
+      send(phone, if phone == "ann" { "START s1\n" } else { "RENAME lme: lime\n" })
+    }))
+
+    is_renamed = (replies[0] + receive("ann")).contains("BUY 2 each lime")
+    expect replies[1].lines()[0] == if is_renamed { "OK" } else { "ERR still_out ann" }
+    expect send("ann", "GOT a1 2 each {if is_renamed { "lime" } else { "lme" }}\n")
+      == "OK\nLIST 0\n"
   })
 }
 

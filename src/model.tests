@@ -79,6 +79,7 @@ type Model {
   reports: Map<(Person, Id), (Food, Amount)> = Map(),
   reported_this_trip: Set<(Person, Id)> = Set(),
   carried_out: Map<(Person, Id), Text> = Map(),  // Each request that had an id, as it was sent.
+  new_ids: Int = 0,  // How many ids have been made up, which are never sent again.
   out: Set<Person> = Set(),
   book: Map<Dish, (Int, List<(Food, Amount)>)> = Map(),  // Each one's servings and ingredients.
   meals: Map<Dish, (Int, Dish)> = Map(),  // Each one's servings and recipe.
@@ -188,11 +189,13 @@ fn Model.check_off(edit self, person: Person, id: Id, food: Food, amount: Amount
   @reports[(person, id)] = (food, amount)
   @reported_this_trip.add((person, id))
   @begin_trip()
-  @add(
-    :cart(person, id),
-    if @renamed is some((from, to)) and from == food { to } else { food },
-    amount,
-  )
+  meant = if @renamed is some((from, to)) and from == food and not @out.has(person) {
+    to
+  } else {
+    food
+  }
+
+  @add(:cart(person, id), meant, amount)
   "OK"
 }
 
@@ -322,6 +325,11 @@ fn Model.is_in_use(self, food: Food) -> Bool {
 fn Model.rename(edit self, from: Food, to: Food) -> Text {
   if not @is_in_use(from) { return "ERR missing" }
   if @is_in_use(to) { return "ERR name_in_use" }
+  out = Person.all.filter(person => @out.has(person))
+  if not out.is_empty() {
+    return "ERR still_out {out.map(person => person.name).join(", ")}"
+  }
+
   @entries = relabeled(@entries, from, to)
   @at_start = @at_start.map(entries => relabeled(entries, from, to))
   move_setting(edit @packages, from, to)
@@ -454,6 +462,7 @@ type Step =
   | undo(Person, Id)
   | start(Person, Id)
   | back(Person, Id)
+  | back_with_new_id(Person)
   | done(Person, Id?)
   | force_done(Person, Id?)
   | save(Dish, Number, Food, Drawn, Food, Drawn)
@@ -515,6 +524,10 @@ fn Model.apply(edit self, step: Step, amount_of: fn(Drawn) -> Amount) -> (Text, 
     :undo(person, id) => ("{person.name}> UNDO {id.name}", @undo(person, id))
     :start(person, id) => @once(person, id, "START {id.name}", model => model.start(person))
     :back(person, id) => @once(person, id, "BACK {id.name}", model => model.back(person))
+    :back_with_new_id(person) => {
+      @new_ids += 1
+      ("{person.name}> BACK {@new_ids}", @back(person))
+    }
     :done(person, id) => @once(person, id, "DONE {id?.name else ""}", model => model.done(person))
     :force_done(person, id) =>
       @once(person, id, "FORCE DONE {id?.name else ""}", model => model.force_done(person))
@@ -593,12 +606,14 @@ test "the server agrees with a plain model, over weeks of meals" (
 }
 
 // Steps that are drawn one by one soon put both names in use, so these keep one free at first.
+// Both shoppers come back before the rename.
 test "the server agrees with a plain model, before and after a rename" (
   before: List<Step>,
   after: [Step; 12],
 ) {
   of_rice = before.filter(step => not "{step}".contains("tea"))
-  compare(of_rice + [:rename(:rice, :tea)] + after, drawn => Amount {
+  renaming: List<Step> = [:back_with_new_id(:ann), :back_with_new_id(:bob), :rename(:rice, :tea)]
+  compare(of_rice + renaming + after, drawn => Amount {
     top: drawn.top,
     bottom: drawn.bottom,
     unit: drawn.unit,

@@ -104,7 +104,7 @@ test "what rounding left of an item doesn't keep its name in use" {
 test "renaming neither makes an extra nor hides one" {
   var home = after(["WANT 2 each lime", "WANT 9 each lemon", "ann> START s1", "UNWANT lemon"])
   expect home.send("RENAME lemon: citron") == "ERR missing"
-  home.tell(["RENAME lime: lemon"])
+  home.tell(["ann> BACK b1", "RENAME lime: lemon"])
   expect home.list() == ["BUY 2 each lemon, loose"]
   home.tell(["WANT 3 each lemon", "WANT 1 each lime"])
   expect home.list()[2..] == ["EXTRA 1 each lemon", "EXTRA 1 each lime"]
@@ -112,7 +112,7 @@ test "renaming neither makes an extra nor hides one" {
 
 test "an item that's renamed while it's off the list is no extra when it comes back" {
   var home = after(["SAVE 1 pot: 5 g tee", "PLAN noon: 1 pot", "ann> START s1", "UNPLAN noon"])
-  home.tell(["RENAME tee: tea", "PLAN noon: 1 pot"])
+  home.tell(["ann> BACK b1", "RENAME tee: tea", "PLAN noon: 1 pot"])
   expect home.list() == ["BUY 5 g tea, loose"]
 }
 
@@ -161,10 +161,10 @@ test "a check-off that followed an old name is still a repeat once its shopper i
   expect home.list().is_empty()
 }
 
-// ## Late check-offs
+// ## Late check-offs from someone who isn't out
 
 test "a late check-off of an old name counts for its item, and a double is found" {
-  var home = after(["WANT 2 each lme", "ann> START s1", "bob> START s1", "RENAME lme: lim"])
+  var home = after(["WANT 2 each lme", "ann> START s1", "ann> BACK k", "RENAME lme: lim"])
   home.tell(["RENAME lim: lime", "ann> GOT a1 2 each lme"])
   expect home.list().is_empty()
   expect home.send("SHOW lme") == "OK 0"
@@ -184,7 +184,7 @@ test "a check-off follows an item that's renamed back" {
 }
 
 test "once another item has taken an old name, its check-offs are its own" {
-  var home = after(["WANT 2 each milk", "ann> START s1", "RENAME milk: oat milk"])
+  var home = after(["WANT 2 each milk", "START s1", "BACK b1", "RENAME milk: oat milk"])
   home.tell(
     if each(true, false) {
       ["WANT 1 each milk", "PING"]
@@ -197,25 +197,26 @@ test "once another item has taken an old name, its check-offs are its own" {
 }
 
 test "an item that was never listed under an old name doesn't take its check-offs" {
-  var home = after(["WANT 1 l milk", "ann> START s1", "RENAME milk: oat milk"])
+  var home = after(["WANT 1 l milk", "START s1", "BACK b1", "RENAME milk: oat milk"])
   home.tell(["SAVE 1 cocoa: 1 cup milk", "RENAME milk: cream", "ann> GOT a1 1 l milk"])
   expect home.list().is_empty()
 }
 
 test "a late check-off of an item that's gone doesn't cover one that took its last name" {
-  var home = after(["WANT 2 each lme", "WANT 2 each lemon", "ann> START s1", "RENAME lme: citrus"])
+  var home =
+    after(["WANT 2 each lme", "WANT 2 each lemon", "START s1", "BACK b1", "RENAME lme: citrus"])
   home.tell(["UNWANT citrus", "RENAME lemon: citrus", "ann> GOT a1 2 each lme"])
   expect home.list() == ["BUY 2 each citrus, loose", "SPARE 2 each lme, ann"]
 }
 
 test "next week, a check-off of the old name is another item" {
-  var home = after(["WANT 2 each milk", "ann> START s1", "RENAME milk: oat milk"])
+  var home = after(["WANT 2 each milk", "RENAME milk: oat milk", "ann> START s1"])
   home.tell([each("ann> DONE", "ann> FORCE DONE"), "ann> GOT a1 1 each milk"])
   expect home.list() == ["BUY 2 each oat milk, loose", "SPARE 1 each milk, ann"]
 }
 
 test "an old name outlasts a trip that's forced to end while someone is out" {
-  var home = after(["WANT 2 each lme", "bob> START s1", "RENAME lme: lime", "FORCE DONE"])
+  var home = after(["WANT 2 each lme", "RENAME lme: lime", "bob> START s1", "FORCE DONE"])
   home.tell(["ann> START s1", "bob> GOT b1 2 each lme"])
   expect home.list().is_empty()
 }

@@ -434,7 +434,8 @@ pub spec fn State.has_moved_item(self, before: State, from: Name, to: Name) -> B
 }
 
 pub fn State.rename(edit self, from: Name, to: Name) {
-  claim succeeds == ((old self).has_name(from) and not (old self).has_name(to))
+  claim succeeds
+    == ((old self).has_name(from) and not (old self).has_name(to) and (old self).out.is_empty())
   claim if succeeds { @has_moved_item(old self, from, to) }
   claim if succeeds { @has_moved_old_names(old self, from, to) }
   claim if succeeds {
@@ -448,6 +449,7 @@ pub fn State.rename(edit self, from: Name, to: Name) {
 
   if not @is_in_use(from) { fail Rejection.missing }
   if @is_in_use(to) { fail Rejection.name_in_use }
+  if not @out.is_empty() { fail Rejection.still_out(@out.keys().sorted()) }
   @move_item(from, to)
   @rename_in_book(from, to)
   @remember_old_name(from, to)
@@ -495,8 +497,14 @@ fn State.rename_in_book(edit self, from: Name, to: Name) {
   }
 }
 
-// The item that a check-off of this name is for.
+// The item that this name leads to.
 pub fn State.now_called(self, name: Name) -> Name { @old_names.get(name) else name }
+
+// The item that this shopper's check-off is for. Nothing is renamed while they're out, so then the
+// name means what it says. Anyone else may have last seen the list before a RENAME.
+pub fn State.item_meant(self, shopper: Name, name: Name) -> Name {
+  if @out.has(shopper) { name } else { @now_called(name) }
+}
 
 // Whether each name leads where it did in `before`, unless a new item has taken it.
 pub spec fn State.keeps_old_names(self, before: State) -> Bool {
@@ -610,7 +618,7 @@ pub spec fn State.has_room_to_buy(self, name: Name) -> Bool {
 // or have the same name, since either may have changed while the shopper had no signal.
 pub fn State.check_off(edit self, shopper: Name, id: RequestId, bought: Ingredient) -> Bool {
   spec key = (shopper, id)
-  spec meant = (old self).now_called(bought.item)
+  spec meant = (old self).item_meant(shopper, bought.item)
 
   // **Once.** A check-off that has a receipt changes nothing, and any other is given one.
   claim if succeeds {
@@ -652,7 +660,7 @@ pub fn State.check_off(edit self, shopper: Name, id: RequestId, bought: Ingredie
 
   if @is_repeat(shopper, id, :check_off(bought)) { return false }
   @add_receipt(shopper, id, :check_off(bought))
-  name = @now_called(bought.item)
+  name = @item_meant(shopper, bought.item)
   if not @is_shopping { @begin_trip() }
   purchase = Purchase { shopper, id, quantity: bought.quantity }
   @edit_item(name, item => item.add_purchase(purchase))

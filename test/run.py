@@ -111,7 +111,8 @@ def check_data_before_meals():
 def check_data_before_renaming():
     shutil.unpack_archive(os.path.join(os.path.dirname(__file__), "data_before_renaming.tar.xz"))
     start()
-    Phone("cook").tell("RENAME egs: egg")
+    assert Phone("cook").send("RENAME egs: egg") == ["ERR still_out ann"]
+    Phone("ann").tell("BACK b1", "RENAME egs: egg")
 
     kill_and_restart()
     ann = Phone("ann")
