@@ -218,6 +218,25 @@ test "a DONE is still a repeat after a restart, and while someone is out" {
   })
 }
 
+test "a second phone's DONE doesn't use up a new recipe, then or when it's sent again" {
+  with_server(() => {
+    for person in ["cook", "ann", "bob"] { _ = sign_in(person) }
+    expect send("cook", "HAVE 6 each egg\n") == "OK\n"
+    expect send("ann", "START s\nBACK b\n") == "OK\nOK\n"
+    expect send("cook", "DONE d1\nRECIPE omelet: 2 each egg\n") == "OK\nOK\n"
+    expect send("ann", "DONE d2\n") == "OK\n"
+    expect send("bob", "FORCE DONE\n") == "OK\n"
+    untouched = "OK 1\nRECIPE omelet\nOK 1\nHAVE 6 each egg\n"
+    expect send("cook", "RECIPES\nPANTRY\n") == untouched
+
+    restart(["cook", "ann", "bob"])
+    expect send("ann", "START t\nDONE d2\n") == "OK\nOK repeat\n"
+    expect send("cook", "RECIPES\nPANTRY\n") == untouched
+    expect send("ann", "DONE d3\n") == "OK\n"
+    expect send("cook", "RECIPES\nPANTRY\n") == "OK 0\nOK 1\nHAVE 4 each egg\n"
+  })
+}
+
 test "a dead phone is still out after a restart, until someone forces the trip to end" {
   with_server(() => {
     for person in ["cook", "bob"] { _ = sign_in(person) }

@@ -215,6 +215,11 @@ test "next week, a check-off of the old name is another item" {
   expect home.list() == ["BUY 2 each oat milk, loose", "SPARE 1 each milk, ann"]
 }
 
+test "an old name outlasts a DONE that ends no trip" {
+  home = after(["WANT 2 each lme", "RENAME lme: lime", "DONE", "bob> GOT b1 2 each lme"])
+  expect home.list().is_empty()
+}
+
 test "an old name outlasts a trip that's forced to end while someone is out" {
   var home = after(["WANT 2 each lme", "RENAME lme: lime", "bob> START s1", "FORCE DONE"])
   home.tell(["ann> START s1", "bob> GOT b1 2 each lme"])
