@@ -134,6 +134,11 @@ pub fn run(edit state: State, person: Name, command: Command) -> Text {
     }
   }
 
+  // **Nothing to end.** With no trip under way, DONE takes nothing away.
+  claim if succeeds and command is :finish_trip(_, _) and not old state.is_shopping {
+    state.differs_only_in_ids(old state)
+  }
+
   // Only these commands touch the carts, and they leave each purchase in them just once.
   claim if succeeds {
     if command is :check_off(_, _) | :undo(_) | :finish_trip(_, _) | :rename(_, _) {

@@ -12,6 +12,7 @@ import ./commands
 import ./names { Name }
 import ./state { database }
 import ./talk
+import ./unpacking
 
 // Items, the book and who is out are only edited by a command, so what's proved of `commands.run`
 // covers every edit.
@@ -21,6 +22,9 @@ claim never uses state.State.come_back except [commands.run]
 claim never uses state.State.save_recipe except [commands.run]
 claim never uses state.State.forget_recipe except [commands.run]
 claim never uses state.State.rename except [commands.run]
+
+// Shares are only used up by ending a trip, which needs one to be under way.
+claim never uses unpacking.unpack except [state.State.end_trip]
 
 // It's only read or changed for a connection, which has to sign in first.
 claim never uses saved_state.Database.state except [talk.handle_connection]

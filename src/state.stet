@@ -713,6 +713,10 @@ pub spec fn State.is_on_same_trip(self, before: State) -> Bool {
   @trip == before.trip and (@is_shopping or not before.is_shopping)
 }
 
+pub spec fn State.differs_only_in_ids(self, before: State) -> Bool {
+  identical(self, State { ..before, receipts: @receipts })
+}
+
 // Returns false if this request has been carried out before.
 pub fn State.set_out(edit self, person: Name, id: RequestId) -> Bool {
   if @is_repeat(person, id, :set_out) { return false }
@@ -783,6 +787,8 @@ pub fn State.finish_trip(edit self, person: Name, id: RequestId?, is_forced: Boo
 }
 
 fn State.end_trip(edit self) {
+  proved require @is_shopping
+
   // **DONE.** Every item is unpacked once, and it's only refused if one wouldn't fit in the pantry.
   claim if succeeds {
     every name: Name { unpacking.is_unpacked((old self).row(name), @row(name)) }
