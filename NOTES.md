@@ -17,6 +17,7 @@
 14. Renaming changes only what a thing is called. We need and have just as much of it as before.
 15. Renaming never joins two items, or changes any other.
 16. While I'm out, what I check off counts for the item that I named.
+17. With no trip under way, DONE takes nothing away.
 
 ## Other rules
 - Everyone who has a token may do everything, including FORCE DONE.
@@ -35,14 +36,13 @@
 - For a meal, rule 1's "everything we planned" means its shares as they were rounded.
 - DONE and COOKED round up a leftover that the pantry can't hold exactly, such as 4/7 kg. So afterwards, rule 1's "enough" holds to within a hundred-billionth of a g, a ml or a thing for each of them.
 - When DONE uses up an item's shares, or COOKED takes a meal's, all that's left of the item is kept in the measures of its lines, by its conversion at the time. That includes the other meals' food.
-- DONE is carried out even if no trip is under way.
 - `DONE d1` and `FORCE DONE d1` are different requests, so once either has been carried out, the other gets `ERR id_in_use`.
 - A DONE is judged first by its id, then by who is out, and then by the limits. FORCE only overrides who is out.
 - A COOKED is judged by its id, then by whether there's such a meal, then by the carts, and then by the limits. A check-off that was undone isn't in a cart.
 - A PLAN is judged by whether there's such a recipe, then by its scaled amounts, and then by the room for it. One that's refused leaves any meal of that name as it was.
 - Servings are one word of digits, so `2.0` and `100.5` get `ERR bad_number`, and `SAVE 1 1/2 stew: …` is one serving of "1/2 stew".
 - A check-off from someone who isn't out follows its item through any number of renames, and anyone's UNDO does. A resend has to have the name that it was first sent with, or it gets `ERR id_in_use`.
-- An old name stops leading check-offs to its item once SHOW has had a line for it again, a RENAME has given another item either that name or the one that it led to, or a trip has ended with nobody else out. So it outlasts a FORCE DONE that leaves someone's reports to come. Saving a recipe with it makes no difference, but a check-off of it from someone who is out gives it a line.
+- An old name stops leading check-offs to its item once SHOW has had a line for it again, a RENAME has given another item either that name or the one that it led to, or a trip has ended with nobody else out. So it outlasts a DONE with no trip under way, and a FORCE DONE that leaves someone's reports to come. Saving a recipe with it makes no difference, but a check-off of it from someone who is out gives it a line.
 - Only GOT follows an old name. A late WANT or HAVE makes a new item, and a late UNWANT gets `ERR missing`.
 - For rule 10, a renamed item is compared with what it lacked itself when the trip began, whatever had its new name then.
 - Being out belongs to a person, and not to a phone or a connection. It doesn't time out, so someone who has left TOKENS stays out until FORCE DONE.

@@ -136,8 +136,10 @@ Each person has one stock of ids for GOT, START, BACK, DONE and COOKED. Using on
 
 **A check-off that first arrives after its trip has ended still counts toward the next one.** That can happen after FORCE DONE, or if its shopper wasn't out. A double then shows as SPARE, or covers the next trip's needs with no notice. It's in a cart until the next DONE, so a HAVE that includes it counts it twice. A START that first arrives that late joins the next trip too.
 
+With no trip under way, a DONE or a FORCE DONE gets `OK` and changes nothing, except that its id is used. So a second phone's DONE leaves new recipes alone. But **a late DONE can still end the next trip,** if it first arrives once that has begun, and is forced or finds nobody else out.
+
 ### After a trip
-`DONE` puts what was bought in the pantry. Where an item has nothing left to buy, even for its meals, its RECIPEs' and requests' shares count as used up, and only the leftovers and the meals' food stay in the pantry. Any other item keeps its shares, and stays on the list. DONE never uses up a meal's shares.
+`DONE` puts what was bought in the pantry. Where an item has nothing left to buy, even for its meals, its RECIPEs' and requests' shares count as used up, and only the leftovers and the meals' food stay in the pantry. Any other item keeps its shares, and stays on the list. DONE never uses up a meal's shares. In a week when nobody needs to shop, send START and then DONE.
 
 ### Meals
 A meal's shares are its recipe's ingredients, each scaled in its own unit and rounded down to a whole 1/6000, but never to 0. They count toward the list as a RECIPE's do, and SHOW gives one as `MEAL monday: 4.5 each egg`. A meal is `ready` if the pantry alone covers it, whatever else needs the same food.
@@ -158,8 +160,8 @@ These go by the numbers of the rules in NOTES.md. An item is the same item after
 
 1. **Enough, and no more.**
    - A line asks for enough to cover its item's shares, after the pantry and the check-offs, and one package fewer wouldn't do. Working that out can't overflow.
-   - DONE never changes what's left to buy. It puts purchases in the pantry and uses up shares as "After a trip" says. Leftovers are rounded up, by less than a hundred-billionth of a g, a ml or a thing.
-   - A new DONE is refused just if someone else is out and it isn't forced, if the pantry couldn't hold the result, or if there's no room for its id.
+   - DONE never changes what's left to buy. When it ends a trip, it puts purchases in the pantry and uses up shares as "After a trip" says. Leftovers are rounded up, by less than a hundred-billionth of a g, a ml or a thing.
+   - A new DONE is refused just if someone else is out and it isn't forced, if it ends a trip and the pantry couldn't hold the result, or if there's no room for its id.
    - Apart from DONE and COOKED, an item's pantry, package, conversion and aisle are only changed by the command that sets them, and to what it gave. That command is accepted whenever there's room for the item.
 2. **Only what I saw.**
    - A check-off covers just its own amount, however the item's shares, pantry or settings have changed since its shopper looked.
@@ -206,6 +208,7 @@ These go by the numbers of the rules in NOTES.md. An item is the same item after
 16. **What I named.**
     - While you're out, a new check-off of yours that's accepted is added to the item with the name that it gives, and to no other.
     - While anyone is out, RENAME is refused, and no other command moves a share, a purchase, the pantry or a setting to another name.
+17. **Nothing to end.** With no trip under way, a DONE or a FORCE DONE changes nothing but the record of its id.
 
 Items, the book and who is out are only edited within `commands.run`, and a change's reply is the one that it gave. So the claims there also cover a command that's added later.
 

@@ -20,7 +20,7 @@ test "a saved recipe can be replaced or forgotten, and never touches an item or 
   expect home.send("BOOK") == "OK 0"
   expect home.list() == ["BUY 1 g salt, loose"]
 
-  home.tell(["SAVE 2 soup: 1 l stock", "DROP soup", "DONE"])
+  home.tell(["SAVE 2 soup: 1 l stock", "DROP soup", "START s1", "DONE"])
   expect home.send("BOOK") == "OK 1\nSAVE 2 soup"
   expect home.state.items.size() == 0
 }

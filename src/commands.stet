@@ -10,7 +10,7 @@ import ./unpacking
 // command that's added later to leaving alone whatever isn't its own.
 pub fn run(edit state: State, person: Name, command: Command) -> Text {
   spec is_new = is_unseen(old state, person, command)
-  spec ends_trip = command is :finish_trip(_, _) and is_new
+  spec ends_trip = command is :finish_trip(_, _) and is_new and old state.is_shopping
   spec cooks = command is :cook(_, _) and is_new
   spec renames = command is :rename(_, _)
 
@@ -106,8 +106,7 @@ pub fn run(edit state: State, person: Name, command: Command) -> Text {
   claim if command is :finish_trip(id, is_forced) and is_new {
     succeeds
       == ((id is none or (old state).has_room_for_id())
-        and (is_forced or every other: Name { other == person or not (old state).out.has(other) })
-        and every name: Name { unpacking.fits_in_pantry((old state).row(name)) })
+        and (old state).can_finish_trip(person, is_forced))
   }
 
   claim if command is :set_pantry(name, _)

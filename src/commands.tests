@@ -425,6 +425,7 @@ test "a leftover that doesn't convert evenly still covers the rest of its packag
   counts: List<Int> = if each(true, false) { [3, 4] } else { List.filled(7, 1) }
   for trip, count in counts {
     home.tell(["WANT {count} each apple"])
+    home.tell(["START s{trip}"])
     if trip == 0 { home.tell(["GOT 1 1 kg apple"]) }
     expect home.list().is_empty()
     home.tell(["DONE"])
@@ -442,8 +443,8 @@ test "what wasn't bought stays on the list, and the notices go" {
     "ann> GOT 2 1 each egg",
     "bob> GOT 1 1 each egg",
   ])
-  for _ in 0..2 {
-    home.tell(["DONE"])
+  for trip in 0..2 {
+    home.tell(["START s{trip}", "DONE"])
     expect home.list() == ["BUY 3 each lime, loose"]
   }
 
@@ -462,7 +463,9 @@ test "a check-off still counts just once after its trip has ended" {
 }
 
 test "a DONE that's sent again doesn't use up a recipe that came in between" {
-  var home = after(["HAVE 6 each egg", "ann> DONE d1", "RECIPE omelet: 2 each egg"])
+  var home =
+    after(["HAVE 6 each egg", "ann> START s1", "ann> DONE d1", "RECIPE omelet: 2 each egg"])
+  home.tell(["ann> START s2"])
   expect home.send("ann> DONE d1") == "OK repeat"
   expect home.send("RECIPES") == "OK 1\nRECIPE omelet"
   expect home.send("PANTRY") == "OK 1\nHAVE 6 each egg"

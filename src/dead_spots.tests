@@ -99,11 +99,12 @@ test "however often an item is renamed, we need and have just as much of it" (
       name
     }
 
+    was_shopping = calm.state.is_shopping
     reply = calm.send(line)
     expect restless.send(line.replace("egg", sent_as)) == reply.replace("egg", name)
     if request == :start { out[person] = name }
     if request == :back { _ = out.swap_remove(person) }
-    if request is :done | :force_done and reply == "OK" {
+    if request is :done | :force_done and reply == "OK" and was_shopping {
       if out.all((who, _) => who == person) { seen = [name] }
       out = Map()
     }

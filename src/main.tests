@@ -192,7 +192,7 @@ test "when two shoppers check off the same thing at once, every phone is told" {
 test "a check-off that races with DONE is counted once, in one trip or the other" {
   with_server(() => {
     _ = sign_in("cook")
-    _ = send("cook", "WANT 9 each egg\n")
+    _ = send("cook", "WANT 9 each egg\nSTART s1\n")
     _ = sign_in("ann")
     _ = simulate(only: [], () => tasks.map(["ann", "cook"], phone => {
       send(phone, if phone == "ann" { "GOT 1 2 each egg\n" } else { "DONE\n" })
@@ -207,7 +207,7 @@ test "a DONE is still a repeat after a restart, and while someone is out" {
   with_server(() => {
     for person in ["cook", "ann", "bob"] { _ = sign_in(person) }
     expect send("cook", "HAVE 6 each egg\n") == "OK\n"
-    expect send("ann", "DONE d1\n") == "OK\n"
+    expect send("ann", "START s1\nDONE d1\n") == "OK\nOK\n"
     expect send("cook", "RECIPE omelet: 2 each egg\n") == "OK\n"
     expect send("bob", "START s1\n") == "OK\n"
     expect send("ann", "DONE d1\n") == "OK repeat\n"
@@ -234,6 +234,20 @@ test "a second phone's DONE doesn't use up a new recipe, then or when it's sent 
     expect send("cook", "RECIPES\nPANTRY\n") == untouched
     expect send("ann", "DONE d3\n") == "OK\n"
     expect send("cook", "RECIPES\nPANTRY\n") == "OK 0\nOK 1\nHAVE 4 each egg\n"
+  })
+}
+
+test "when two phones send DONE at once, a recipe that follows either is left alone" {
+  with_server(() => {
+    for person in ["ann", "bob"] { _ = sign_in(person) }
+    _ = send("ann", "HAVE 6 each egg\nWANT 1 each egg\nSTART s\nBACK b\n")
+    replies = simulate(only: [], () => tasks.map(["ann", "bob"], phone => {
+      send(phone, "DONE d\nRECIPE {phone}: 2 each egg\n")
+    }))
+
+    expect replies == ["OK\nOK\n", "OK\nOK\n"]
+    expect send("ann", "RECIPES\nPANTRY\n")
+      == "OK 2\nRECIPE ann\nRECIPE bob\nOK 1\nHAVE 5 each egg\n"
   })
 }
 
@@ -293,7 +307,7 @@ test "whatever fails, a shopper whose START was confirmed is still out" {
 test "whatever fails, a DONE with an id counts once" {
   with_server(() => {
     _ = sign_in("ann")
-    _ = send("ann", "HAVE 6 each egg\nWANT 1 each egg\n")
+    _ = send("ann", "HAVE 6 each egg\nWANT 1 each egg\nSTART s1\n")
     first = simulate(() => send("ann", "DONE d1\n"))
 
     power_loss()
@@ -301,7 +315,7 @@ test "whatever fails, a DONE with an id counts once" {
     _ = sign_in("cook")
     was_done = send("cook", "PANTRY\n") == "OK 1\nHAVE 5 each egg\n"
     expect was_done or not first.starts_with("OK")
-    expect send("cook", "RECIPE omelet: 2 each egg\n") == "OK\n"
+    expect send("cook", "RECIPE omelet: 2 each egg\nSTART s2\nBACK b2\n") == "OK\nOK\nOK\n"
     expect send("new", "HELLO {token_of("ann")}\nDONE d1\nPANTRY\n")
       == if was_done {
         "OK ann\nOK repeat\nOK 1\nHAVE 5 each egg\nLIST 0\n"
@@ -339,8 +353,8 @@ test "the book, a meal and its food are still there after a restart" {
     _ = send("cook", "DONE\n")
 
     restart(["cook", "ann"])
-    expect send("cook", "DONE\nPANTRY\nMEALS\n")
-      == "OK\nOK 1\nHAVE 12 each egg\nOK 1\nPLAN monday: 2 omelet, ready\n"
+    expect send("cook", "START s1\nDONE\nPANTRY\nMEALS\n")
+      == "OK\nOK\nOK 1\nHAVE 12 each egg\nOK 1\nPLAN monday: 2 omelet, ready\n"
     expect send("cook", "BOOK omelet\n") == "OK 1\nSAVE 2 omelet: 7 each egg\n"
     expect send("cook", "RECIPE cake: 10 each egg\n")
       == "OK\nLIST 1\nBUY 12 each egg, 1 x 12 each, no aisle\n"

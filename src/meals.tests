@@ -127,7 +127,7 @@ test "what a meal lacks is sorted, and named once however many measures it's nee
 
 test "a meal's food stays set aside, however many trips end" {
   var home = after(["PACK 12 each egg", "SAVE 2 omelet: 7 each egg", "PLAN monday: 2 omelet"])
-  home.tell(["ann> GOT a1 12 each egg", "DONE", "DONE"])
+  home.tell(["ann> GOT a1 12 each egg", "DONE", "START s1", "DONE"])
   expect home.list().is_empty()
   expect home.send("PANTRY") == "OK 1\nHAVE 12 each egg"
   expect home.send("MEALS") == "OK 1\nPLAN monday: 2 omelet, ready"
@@ -163,13 +163,14 @@ test "a meal's food that doesn't convert evenly is still enough for it after DON
 
 test "DONE doesn't convert what's at home if only meals need it" {
   var home = after(["CONVERT 1 ml = 2 g honey", "HAVE 9 ml honey", "SAVE 1 tea: 4 g honey"])
-  home.tell(["PLAN monday: 1 tea", "DONE"])
+  home.tell(["PLAN monday: 1 tea", "START s1", "DONE"])
   expect home.send("PANTRY") == "OK 1\nHAVE 9 ml honey"
 }
 
 test "the meals' food counts toward what the pantry can hold" {
   var home = after(["CONVERT 1 ml = 1000 kg lead", "HAVE 1 l lead", "SAVE 1 a: 999 ml lead"])
   home.tell(["PLAN monday: 1 a", "WANT 1 g lead"])
+  home.tell(["DONE", "START s1"])
   expect home.send("DONE") == "ERR too_large"
 }
 

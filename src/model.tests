@@ -237,6 +237,7 @@ fn Model.done(edit self, person: Person) -> Text {
 }
 
 fn Model.force_done(edit self, person: Person) -> Text {
+  if @at_start is none { return "OK" }
   var next = copy self
   if @out.all(who => who == person) { next.renamed = none }
   next.finish_trip()
@@ -632,7 +633,7 @@ test "however many trips it takes, a package is used up before another is bought
   var home = Household {}, eaten = 0, bought = 0
   home.tell(["PACK {size.words()} x", "CONVERT {per_package} {portion.name} = {size.words()} x"])
   for trip, meal in meals {
-    home.tell(["WANT {meal} {portion.name} x"])
+    home.tell(["WANT {meal} {portion.name} x", "START s{trip}"])
     eaten += meal
     count = eaten.ceil_div(per_package) - bought
     if count > 0 {

@@ -89,8 +89,9 @@ test "an item can be renamed at the limit of items" {
 }
 
 test "what rounding left of an item doesn't keep its name in use" {
-  var home = after(["CONVERT 7 each = 1 kg apple", "HAVE 1 kg apple", "WANT 3 each apple", "DONE"])
-  home.tell(["WANT 4 each apple", "DONE", "CONVERT none apple", "HAVE 1 g pear"])
+  var home = after(["CONVERT 7 each = 1 kg apple", "HAVE 1 kg apple", "WANT 3 each apple"])
+  home.tell(["START s1", "DONE", "WANT 4 each apple", "START s2", "DONE"])
+  home.tell(["CONVERT none apple", "HAVE 1 g pear"])
   expect home.state.items.has("apple") and home.send("SHOW apple") == "OK 0"
   expect home.send("RENAME apple: quince") == "ERR missing"
 

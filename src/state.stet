@@ -762,14 +762,28 @@ fn State.begin_trip(edit self) {
   }
 }
 
-// Returns false if this request has been carried out before.
+// Whether DONE has nobody to wait for, and the pantry can hold whatever it would unpack.
+pub spec fn State.can_finish_trip(self, person: Name, is_forced: Bool) -> Bool {
+  opaque
+  (is_forced or every other: Name { other == person or not @out.has(other) })
+    and (not @is_shopping or every name: Name { unpacking.fits_in_pantry(@row(name)) })
+}
+
+// Returns false if this request has been carried out before. With no trip under way, as when
+// another phone has ended it already, that only uses up its id.
 pub fn State.finish_trip(edit self, person: Name, id: RequestId?, is_forced: Bool) -> Bool {
-  claim if succeeds and result {
+  claim if succeeds and result and old @is_shopping {
     if every other: Name { other == person or not (old self).out.has(other) } {
       every name: Name { @old_names.row(name) is none }
     } else {
       @keeps_old_names(old self)
     }
+  }
+
+  claim if succeeds and not (result and old @is_shopping) { @differs_only_in_ids(old self) }
+  claim if id is none { succeeds == (old self).can_finish_trip(person, is_forced) }
+  claim if id is some(given) and (old self).action_of(person, given) is none {
+    succeeds == ((old self).has_room_for_id() and (old self).can_finish_trip(person, is_forced))
   }
 
   claim if succeeds and (old self).counts_once() { @counts_once() }
@@ -779,6 +793,7 @@ pub fn State.finish_trip(edit self, person: Name, id: RequestId?, is_forced: Boo
   others = @out.keys().filter(other => other != person)
   if not is_forced and not others.is_empty() { fail Rejection.still_out(others.sorted()) }
   if id is some(given) { @add_receipt(person, given, action) }
+  if not @is_shopping { return true }
   @end_trip()
 
   // Anyone else who was out may yet report what they saw.
