@@ -189,6 +189,22 @@ test "when two shoppers check off the same thing at once, every phone is told" {
   })
 }
 
+test "a phone whose backlog ends the trip is sent its double, with every other phone off" {
+  with_server(() => {
+    for person in ["cook", "ann", "bob"] { _ = sign_in(person) }
+    _ = send("cook", "PACK 1 l milk\nWANT 1 l milk\n")
+    for person in ["ann", "bob"] { _ = send(person, "START s\n") }
+    close("bob")
+    _ = send("ann", "GOT a1 1 l milk\nBACK k\n")
+    for person in ["ann", "cook"] { close(person) }
+
+    expect sign_in("bob") == "LIST 0\n"
+    expect send("bob", "GOT b1 1 l milk\nBACK k\nDONE d\n")
+      == "OK\nOK\nLIST 1\nDOUBLE 1 l milk, ann, bob\nOK\nLIST 0\n"
+    expect send("bob", "PANTRY\n") == "OK 1\nHAVE 1000 ml milk\n"
+  })
+}
+
 test "a check-off that races with DONE is counted once, in one trip or the other" {
   with_server(() => {
     _ = sign_in("cook")
