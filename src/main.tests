@@ -1,6 +1,8 @@
 // These tests run the real main on a simulated network, disk and clock.
 import tasks
 import server/scenarios { checkpoint, close, power_loss, send_sigterm, start, wait, write_bytes }
+import ./household { after }
+import ./listing
 
 with scenarios
 
@@ -202,6 +204,71 @@ test "a phone whose backlog ends the trip is sent its double, with every other p
     expect send("bob", "GOT b1 1 l milk\nBACK k\nDONE d\n")
       == "OK\nOK\nLIST 1\nDOUBLE 1 l milk, ann, bob\nOK\nLIST 0\n"
     expect send("bob", "PANTRY\n") == "OK 1\nHAVE 1000 ml milk\n"
+  })
+}
+
+type Shopper = ann | bob
+type Report = want | got | start | back | done | force_done | resend
+
+fn Report.line(self, id: Int, last_line: Str) -> Text {
+  match self {
+    :want => "WANT {id} each lime"
+    :got => "GOT {id} 2 each lime"
+    :start => "START {id}"
+    :back => "BACK {id}"
+    :done => "DONE {id}"
+    :force_done => "FORCE DONE"
+    :resend => last_line
+  }
+}
+
+// A household with no server says what each reply and each list is. This is about which lists a
+// phone is sent, and where.
+test "whatever its backlog, a phone that ends a trip has first been sent that trip's last list" (
+  backlogs: [(Shopper, [Report; 5]); 4],
+) {
+  with_server(() => {
+    var home = after([]), id = 0, last_line = "PING"
+    for (shopper, reports) in backlogs {
+      var shown = sign_in(shopper.name), backlog = "", expected = ""
+      for report in reports {
+        id += 1
+        last_line = report.line(id, last_line)
+        (list, was_shopping) = (listing.text_of(home.state), home.state.is_shopping)
+        reply = home.send("{shopper.name}> {last_line}")
+        if was_shopping and not home.state.is_shopping and list != shown {
+          expected.add(list)
+          shown = list
+        }
+
+        backlog.add("{last_line}\n")
+        expected.add("{reply}\n")
+      }
+
+      current = listing.text_of(home.state)
+      if current != shown { expected.add(current) }
+      expect send(shopper.name, backlog) == expected
+      close(shopper.name)
+    }
+  })
+}
+
+test "a double that races with DONE is sent to the phone that ends the trip, or is in the next" {
+  with_server(() => {
+    _ = sign_in("ann")
+    _ = send("ann", "WANT 2 each lime\nGOT a1 2 each lime\n")
+    for person in ["bob", "cook"] { _ = sign_in(person) }
+    seen = simulate(only: [], () => tasks.map(["bob", "cook"], phone => {
+      send(phone, if phone == "bob" { "GOT b1 2 each lime\n" } else { "DONE d\n" })
+    }))
+
+    was_in_trip = send("new", "HELLO {token_of("ann")}\n") == "OK ann\nLIST 0\n"
+    expect seen[1] + receive("cook")
+      == if was_in_trip {
+        "LIST 1\nDOUBLE 2 each lime, ann, bob\nOK\nLIST 0\n"
+      } else {
+        "OK\nLIST 1\nSPARE 2 each lime, bob\n"
+      }
   })
 }
 
