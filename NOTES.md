@@ -1,5 +1,8 @@
 # Notes
 
+## Open questions
+- **Should a resent DONE be sent its trip's doubles again?** Rule 18's list is sent once, just ahead of the `OK`, and isn't saved. If a lost signal, a crash or `BYE down` takes both, the trip may still have ended, and the resent DONE gets only `OK repeat`. Sending the list again would mean saving it with each trip.
+
 ## Rules that must always hold
 1. The list has enough for everything we planned, after the pantry and the carts, and not one package more.
 2. Checking something off covers only the amount that I saw. If more is needed later, that stays on the list.
@@ -18,6 +21,7 @@
 15. Renaming never joins two items, or changes any other.
 16. While I'm out, what I check off counts for the item that I named.
 17. With no trip under way, DONE takes nothing away.
+18. Whoever ends a trip has been sent its doubles.
 
 ## Other rules
 - Everyone who has a token may do everything, including FORCE DONE.

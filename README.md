@@ -114,6 +114,8 @@ A number is written as `2`, `0.75`, `1/3` or `1 1/2`. The weights are `g kg oz l
 ### The list
 `LIST n` and n lines arrive after HELLO, and whenever the list changes. They replace the previous list, and never come in the middle of a reply. The BUY lines come first and then the notices, each in aisle order.
 
+A trip's notices go when it ends. So the phone that ends it is sent the list as it stood just before that DONE, ahead of the `OK`, unless that's the last list it was sent. The current list follows as usual, so a phone should keep those notices in view. **A phone that's off until after DONE doesn't see that trip's notices.** Another phone can also miss one that came just before the DONE, and `OK repeat` doesn't bring them again.
+
 | Line | What it means |
 |-|-|
 | `BUY 2 kg flour, 2 x 1 kg, aisle 4` | This is left to buy. With no package, it's `loose`, and rounded up to 1 g, 1 ml or 1 each |
@@ -209,6 +211,7 @@ These go by the numbers of the rules in NOTES.md. An item is the same item after
     - While you're out, a new check-off of yours that's accepted is added to the item with the name that it gives, and to no other.
     - While anyone is out, RENAME is refused, and no other command moves a share, a purchase, the pantry or a setting to another name.
 17. **Nothing to end.** With no trip under way, a DONE or a FORCE DONE changes nothing but the record of its id.
+18. **Its doubles.** The change that ends a trip also makes the list as it stood just before, for its sender, and no other change does. By 6 and 7, that list has the trip's doubles. Sending it is only tested.
 
 Items, the book and who is out are only edited within `commands.run`, and a change's reply is the one that it gave. So the claims there also cover a command that's added later.
 
@@ -220,6 +223,7 @@ Items, the book and who is out are only edited within `commands.run`, and a chan
 - RECIPES, PANTRY, SHOW, BOOK and MEALS.
 - That a 201st meal is refused.
 - That every phone is sent the latest list, and that a confirmed change survives a crash.
+- That the phone that ends a trip is sent that trip's last list ahead of its `OK`.
 - That an earlier build's data opens, with its ids and with any book that it had.
 
 src/model.tests compares the replies, the list, the pantry and MEALS with a plain model in exact fractions, with every unit, uneven conversions and aisles. src/dead_spots.tests draws lost replies, late reports and renames, src/main.tests simulates strangers, races and failures, and test/run.py and slow/largest.sh run the built server up to its limits.

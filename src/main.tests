@@ -403,7 +403,7 @@ test "whatever fails, a DONE with an id counts once" {
       == if was_done {
         "OK ann\nOK repeat\nOK 1\nHAVE 5 each egg\nLIST 0\n"
       } else {
-        "OK ann\nOK\nOK 1\nHAVE 3 each egg\nLIST 0\n"
+        "OK ann\nLIST 0\nOK\nOK 1\nHAVE 3 each egg\n"
       }
   })
 }

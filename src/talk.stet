@@ -13,7 +13,7 @@ import ./names { Name }
 import ./protocol { Command }
 import ./queries
 import ./rejection { Rejection }
-import ./state { database }
+import ./state { database, State }
 
 const max_hello_size = 512
 const max_line_size = 16 << 10
@@ -57,9 +57,9 @@ fn serve(edit connection: listener.Connection, person: Name) {
     if not connection.buffered().has('\n') { screen.refresh(edit connection) }
 
     line = read_line_or_news(edit connection, screen) else continue
-    reply = respond(person, line) catch e {
+    outcome = respond(person, line) catch e {
       match e {
-        Rejection(reason) => reason.reply()
+        Rejection(reason) => Outcome { reply: reason.reply() }
         error.Error(failure) => {
           // The change may have been saved. Hanging up keeps later ones from overtaking its retry.
           Log.line("can't save a change: {failure}")
@@ -68,9 +68,14 @@ fn serve(edit connection: listener.Connection, person: Name) {
       }
     }
 
-    connection.send(reply)
+    if outcome.closing_list is some(list) { screen.show_closing(edit connection, list) }
+    connection.send(outcome.reply)
   }
 }
+
+// What a request's phone is due. If it ended a trip, that includes the list as it stood just
+// before, since the trip's notices are gone afterwards.
+data Outcome { reply: Text, closing_list: Text? = none }
 
 // What a phone was last sent. One that's slow to read skips to the latest list, so it needs no
 // outbox, and holds up nobody else.
@@ -87,6 +92,14 @@ fn Screen.refresh(edit self, edit connection: listener.Connection) {
   self = Screen { revision, list }
 }
 
+// It doesn't wait for the rest of a backlog, since it can't be worked out again if it's lost.
+fn Screen.show_closing(edit self, edit connection: listener.Connection, take list: Text) {
+  if list == @list { return }
+  connection.send(list)
+  connection.flush()
+  self = Screen { revision: none, list }
+}
+
 // Returns none if the list may have changed before a whole line arrives.
 fn read_line_or_news(edit connection: listener.Connection, screen: Screen) -> List<u8>? {
   connection.mark_idle()  // A shutdown doesn't wait for a connection that is between requests.
@@ -100,21 +113,38 @@ fn read_line_or_news(edit connection: listener.Connection, screen: Screen) -> Li
   connection.read_line_or(max_line_size, news.key, () => news.is_due())
 }
 
-fn respond(person: Name, line: [u8]) -> Text {
+fn respond(person: Name, line: [u8]) -> Outcome {
   match protocol.parse(line) {
-    :query(query) => queries.answer(database.state(), query)
+    :query(query) => Outcome { reply: queries.answer(database.state(), query) }
     :command(command) => save(person, command)
   }
 }
 
-// Returns the command's reply, once its change is on disk.
-fn save(person: Name, command: Command) -> Text {
+// Returns once the command's change is on disk.
+fn save(person: Name, command: Command) -> Outcome {
   claim before commands.run(_, who, what) { who == person and what == command }
   claim if succeeds {
-    any commands.run(_, _, _) returned reply { identical(reply, result) }
+    any commands.run(_, _, _) returned reply { identical(reply, result.reply) }
   }
 
-  database.change(rules.no_caller(), (state, _) => commands.run(edit state, person, command))
+  database.change(rules.no_caller(), (state, _) => carry_out(edit state, person, command))
+}
+
+// The closing list is made within the change, so no other phone's check-off can come in between.
+fn carry_out(edit state: State, person: Name, command: Command) -> Outcome {
+  // **Its doubles.** Whatever ends a trip comes with that trip's last list, and nothing else does.
+  claim if succeeds {
+    if old state.is_shopping and not state.is_shopping {
+      result.closing_list == listing.text_of(old state)
+    } else {
+      result.closing_list is none
+    }
+  }
+
+  before = copy state
+  reply = commands.run(edit state, person, command)
+  has_ended_trip = before.is_shopping and not state.is_shopping
+  Outcome { reply, closing_list: if has_ended_trip { listing.text_of(before) } else { none } }
 }
 
 pub fn send_goodbye(socket: net.Conn, reason: listener.EndReason) {

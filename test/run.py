@@ -190,7 +190,11 @@ def check_largest_household():
     timed("DONE", lambda: cook.tell("DONE"))
     assert cook.ask("PANTRY") == [f"HAVE 67000000 g {long_name(0)}"]
     timed("START", lambda: Phone("bob").tell("START largest"))
-    timed("FORCE DONE", lambda: cook.tell("FORCE DONE largest"))
+    doubled = f"1000 kg {long_name(0)}"
+    Phone("bob").tell(f"GOT last {doubled}")
+    timed("FORCE DONE", lambda: cook.tell(f"GOT last {doubled}", "FORCE DONE largest"))
+    assert cook.list == expected + [f"DOUBLE 2000000 g {long_name(0)}, bob, cook"]
+    cook.wait_for(expected)
     timed("DROP", lambda: cook.tell(f"DROP {long_name(3800)}"))
 
 
