@@ -201,6 +201,29 @@ test "a meal can't be cooked from a cart, but we can make do without what nobody
   for query in ["PANTRY", "MEALS"] { expect home.send(query) == "OK 0" }
 }
 
+test "a meal that isn't ready can't be cooked while someone else may be buying its food" {
+  var home = after(["HAVE 2 each egg", "SAVE 1 omelet: 2 each egg", "SAVE 1 chili: 500 g beef"])
+  home.tell(["PLAN sun: 1 omelet", "PLAN mon: 1 chili", "ann> START s", "COOKED c1 sun"])
+  expect home.send("COOKED c2 mon") == "ERR still_out ann"
+  home.tell(["ann> GOT a 500 g beef"])
+  expect home.send("COOKED c2 mon") == "ERR in_cart beef"
+
+  home.tell(["ann> DONE d", "COOKED c2 mon", "PLAN tue: 1 chili"])
+  expect home.list() == ["BUY 500 g beef, loose"]
+}
+
+test "COOKED waits for just the others who are out, and is judged by that before the limits" {
+  var home = after(["CONVERT 1 ml = 1000 kg lead", "HAVE 1 l lead", "SAVE 1 a: 1 g lead, 1 g tin"])
+  home.tell(["PLAN m: 1 a", "cook> START s", "bob> START s", "ann> START s"])
+  expect home.send("COOKED c1 n") == "ERR missing"
+  expect home.send("COOKED c1 m") == "ERR still_out ann, bob"
+  home.tell(["ann> BACK k", "bob> BACK k"])
+  expect home.send("COOKED c1 m") == "ERR too_large"
+
+  home.tell(["CONVERT none lead", "COOKED c1 m", "PLAN m: 1 a", "ann> START t"])
+  expect home.send("COOKED c1 m") == "OK repeat"
+}
+
 test "in_cart names just the items that are short on a line with a check-off" {
   var home = after(["SAVE 1 a: 5 g tea, 5 g corn, 5 g corn, 5 g rice, 5 g salt", "PLAN m: 1 a"])
   home.tell([
