@@ -291,6 +291,14 @@ pub fn run(edit state: State, person: Name, command: Command) -> Text {
 
   claim if succeeds and command is :cook(_, meal) and is_new { state.has_cooked(old state, meal) }
 
+  // **Not from my cart.** While I'm out, nobody else cooks with food that the pantry doesn't have,
+  // since I may have bought it and not yet said so.
+  claim if succeeds and command is :cook(_, meal) and is_new {
+    every me: Name {
+      if me != person and (old state).out.has(me) { (old state).is_ready(meal) }
+    }
+  }
+
   // **Set aside.** Whatever the command, a meal keeps its shares unless it's the one that's being
   // cooked, unplanned or planned again. RENAME moves them with their item.
   claim if succeeds and not renames {

@@ -118,6 +118,32 @@ test "however often an item is renamed, we need and have just as much of it" (
 
 // ## Late reports
 
+// Ann has bought some eggs, and her phone sends what it has kept. Before any of its reports, the
+// cook may say that lunch is cooked, and that's sent again after DONE.
+test "however late a check-off comes, the food that we ate isn't left in the pantry" (
+  at_home: Number,
+  bought: [Number; 2],
+  eaten: Number,
+  is_cooked_before: [Bool; 4],
+) {
+  var home = after(["HAVE {at_home - 1} each egg", "SAVE 1 omelet: 1 each egg"])
+  home.tell(["PLAN lunch: {eaten} omelet", "ann> START s"])
+  reports: List<Text> = [
+    "GOT a {bought[0]} each egg",
+    "GOT b {bought[1]} each egg",
+    "BACK k",
+    "DONE d",
+  ]
+  for at, report in reports {
+    if is_cooked_before[at] { _ = home.send("COOKED c lunch") }
+    home.tell(["ann> {report}"])
+  }
+
+  expect home.send("COOKED c lunch").starts_with("OK")
+  left = at_home - 1 + bought.sum() - eaten
+  expect home.send("PANTRY") == if left > 0 { "OK 1\nHAVE {left} each egg" } else { "OK 0" }
+}
+
 type Event = next_report(from: Person) | done(by: Person, has_id: Bool)
 
 // Ann and Bob have each taken all that was listed. Their phones send what they've kept in order,

@@ -6,7 +6,7 @@ import ./book { Meal, SavedRecipe }
 import ./cooking
 import ./item { Item, Purchase, Source }
 import ./names { Name, RequestId }
-import ./quantity { Positive }
+import ./quantity { Measure, Positive }
 import ./rejection { Rejection }
 import ./unpacking
 
@@ -344,6 +344,15 @@ pub fn State.cook(edit self, person: Name, id: RequestId, meal: Name) -> Bool {
   @add_receipt(person, id, :cook(meal))
   @meals.remove(meal)
   true
+}
+
+// Whether the pantry alone has all that the meal needs.
+pub spec fn State.is_ready(self, meal: Name) -> Bool {
+  every name: Name {
+    if @row(name).has_share(:meal(meal)) {
+      every line: Measure { cooking.left_after(@row(name), meal, line) >= 0 }
+    }
+  }
 }
 
 // Whether none of the meal's ingredients waits for DONE, and the pantry can hold what's left.
