@@ -42,7 +42,7 @@
 - When DONE uses up an item's shares, or COOKED takes a meal's, all that's left of the item is kept in the measures of its lines, by its conversion at the time. That includes the other meals' food.
 - `DONE d1` and `FORCE DONE d1` are different requests, so once either has been carried out, the other gets `ERR id_in_use`.
 - A DONE is judged first by its id, then by who is out, and then by the limits. FORCE only overrides who is out.
-- A COOKED is judged by its id, then by whether there's such a meal, then by the carts, and then by the limits. A check-off that was undone isn't in a cart.
+- A COOKED is judged by its id, then by whether there's such a meal, then by the carts, then by who is out, and then by the limits. A check-off that was undone isn't in a cart.
 - A PLAN is judged by whether there's such a recipe, then by its scaled amounts, and then by the room for it. One that's refused leaves any meal of that name as it was.
 - Servings are one word of digits, so `2.0` and `100.5` get `ERR bad_number`, and `SAVE 1 1/2 stew: …` is one serving of "1/2 stew".
 - A check-off from someone who isn't out follows its item through any number of renames, and anyone's UNDO does. A resend has to have the name that it was first sent with, or it gets `ERR id_in_use`.

@@ -146,7 +146,7 @@ With no trip under way, a DONE or a FORCE DONE gets `OK` and changes nothing, ex
 ### Meals
 A meal's shares are its recipe's ingredients, each scaled in its own unit and rounded down to a whole 1/6000, but never to 0. They count toward the list as a RECIPE's do, and SHOW gives one as `MEAL monday: 4.5 each egg`. A meal is `ready` if the pantry alone covers it, whatever else needs the same food.
 
-`COOKED` takes the shares out of the pantry, by each item's present conversion. If the pantry has too little, it goes to 0, since you made do. But if that line has a check-off from this trip, the reply names the items, as in `ERR in_cart beef, onion`, and DONE has to come first. COOKED never begins or ends a trip.
+`COOKED` takes the shares out of the pantry, by each item's present conversion. If the pantry has too little, it goes to 0, since you made do. But if that line has a check-off from this trip, the reply names the items, as in `ERR in_cart beef, onion`, and DONE has to come first. Otherwise, while anyone else is out, a meal that isn't `ready` gets their names, as in `ERR still_out ann`, since they may have bought what it lacks. COOKED never begins or ends a trip.
 
 ### Renaming
 A renamed item keeps its shares, pantry, check-offs and settings, and its place in each saved recipe. Recipes and meals keep their own names. A name is in use if SHOW has a line for it, or a saved recipe has it as an ingredient. `RENAME` gets `ERR missing` if the old name isn't in use, and otherwise `ERR name_in_use` if the new one is. It has no id.
@@ -197,7 +197,8 @@ These go by the numbers of the rules in NOTES.md. An item is the same item after
     - A PLAN's shares are its recipe's ingredients as the book then has them, scaled as described above. It's refused if there's no such recipe or an amount would be over the limit. Otherwise it's accepted if there's room for the meal, for its shares, and for every ingredient to be a new item. UNPLAN is accepted just if there's such a meal.
 12. **Just its own, and once.**
     - A new COOKED removes its meal and that meal's shares. On each line of those items, the pantry loses what the meal needed, or all that it had if that's less, and what's left is rounded up as DONE's leftovers are. Nothing else about any item changes, and there's never more to buy than before.
-    - It's refused just if there's no such meal, if the pantry has too little on a line that has a check-off, if the pantry couldn't hold the result, or if there's no room for its id. Rule 9 covers sending it again.
+    - It's refused just if there's no such meal, if the pantry has too little on a line that has a check-off, if it has too little on any line while someone else is out, if it couldn't hold the result, or if there's no room for its id. Rule 9 covers sending it again.
+    - So while you're out, nobody else can cook a meal that the pantry doesn't cover.
 13. **The book.** SAVE and FORGET change nothing but their own entry in the book, and nothing else but RENAME changes the book. SAVE is accepted just if there's room, and FORGET just if there's such a recipe.
 14. **Only its name.**
     - After a RENAME, the new name has exactly what the old one had: its shares and check-offs in their order, its pantry, its settings and what it lacked when the trip began. The old name has nothing.

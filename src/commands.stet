@@ -285,7 +285,7 @@ pub fn run(edit state: State, person: Name, command: Command) -> Text {
   claim if command is :cook(_, meal) and is_new {
     succeeds
       == ((old state).meals.row(meal) is not none
-        and (old state).can_cook(meal)
+        and (old state).can_cook(person, meal)
         and (old state).has_room_for_id())
   }
 

@@ -25,13 +25,20 @@ fn for_meal(item: Item, meal: Name) -> Item {
 }
 
 // The lines on which the pantry has too little for this meal.
-pub fn short_lines(item: Item, meal: Name) -> List<Measure> {
+fn short_lines(item: Item, meal: Name) -> List<Measure> {
   claim every line: Measure { result.has(line) == (left_after(item, meal, line) < 0) }
 
   alone = for_meal(item, meal)
   lacking = alone.lacking()
   prove every line: Measure { alone.tally_worth(line, lacking) == shortfall(alone, line) }
   Measure.all.filter(line => alone.tally_worth(line, lacking) > 0)
+}
+
+// Whether this item keeps the meal from being ready.
+pub fn is_short(item: Item, meal: Name) -> Bool {
+  claim result == any line: Measure { left_after(item, meal, line) < 0 }
+
+  not short_lines(item, meal).is_empty()
 }
 
 // Whether the pantry has too little for this meal on a line that has a check-off.

@@ -57,6 +57,8 @@ test "a request with an id counts once, however often it's sent" (
       expect reply == "ERR missing"
     } else if request == :cooked and meals.contains("lacks") and check_offs > 0 {
       expect reply == "ERR in_cart egg"
+    } else if request == :cooked and meals.contains("lacks") and out.any(other => other != person) {
+      expect reply.starts_with("ERR still_out ")
     } else if request is :got(_) and check_offs == 200 {
       expect reply == "ERR full"
     } else if request.has_id() {

@@ -474,6 +474,22 @@ test "when two people say at once that a meal is cooked, it's taken from the pan
   })
 }
 
+test "a COOKED that races with a late check-off of its food waits for DONE either way" {
+  with_server(() => {
+    _ = sign_in("cook")
+    _ = send("cook", "SAVE 1 chili: 500 g beef\nPLAN mon: 1 chili\n")
+    _ = sign_in("ann")
+    _ = send("ann", "START s\n")
+    seen = simulate(only: [], () => tasks.map(["ann", "cook"], phone => {
+      send(phone, if phone == "ann" { "GOT a 500 g beef\nBACK k\n" } else { "COOKED c mon\n" })
+    }))
+
+    expect seen[1].contains("ERR still_out ann\n") or seen[1].contains("ERR in_cart beef\n")
+    _ = receive("cook")
+    expect send("cook", "DONE d\nCOOKED c mon\nPANTRY\n") == "OK\nOK\nOK 0\n"
+  })
+}
+
 test "whatever fails, a meal is either still planned or cooked once" {
   with_server(() => {
     plan_lunch()

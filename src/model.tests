@@ -10,6 +10,10 @@ type Dish = pie | soup  // RECIPEs, saved recipes and meals all go by these name
 type Id = a | b | c | d | e | f
 type Aisle = Int where it is 0 | 9 | 10 | 9_999
 
+fn Person.other(self) -> Person {
+  if self == :ann { :bob } else { :ann }
+}
+
 // ## Amounts
 
 table Kind | unit: Unit {
@@ -232,7 +236,7 @@ fn Model.finish_trip(edit self) {
 }
 
 fn Model.done(edit self, person: Person) -> Text {
-  other = if person == :ann { Person.bob } else { Person.ann }
+  other = person.other()
   if @out.has(other) { "ERR still_out {other.name}" } else { @force_done(person) }
 }
 
@@ -273,7 +277,7 @@ fn Model.lacks(self, meal: Dish, food: Food, kind: Kind) -> Bool {
   @surplus(@meal_and_pantry(meal), food, kind).negated().is_over(0)
 }
 
-fn Model.cook(edit self, meal: Dish) -> Text {
+fn Model.cook(edit self, person: Person, meal: Dish) -> Text {
   if not @meals.has(meal) { return "ERR missing" }
   carts = @entries.filter(e => e.reason is :cart(_, _))
   waiting = Food.all.filter(food => Kind.all.any(kind => {
@@ -282,6 +286,11 @@ fn Model.cook(edit self, meal: Dish) -> Text {
 
   if not waiting.is_empty() {
     return "ERR in_cart {waiting.map(food => food.name).join(", ")}"
+  }
+
+  if @out.has(person.other())
+      and Food.all.any(food => Kind.all.any(kind => @lacks(meal, food, kind))) {
+    return "ERR still_out {person.other().name}"
   }
 
   var next = copy self
@@ -543,7 +552,7 @@ fn Model.apply(edit self, step: Step, amount_of: fn(Drawn) -> Amount) -> (Text, 
       ("PLAN {meal.name}: {servings} {dish.name}", @plan(meal, servings, dish))
     :unplan(meal) => ("UNPLAN {meal.name}", @unplan(meal))
     :cooked(person, id, meal) =>
-      @once(person, id, "COOKED {id.name} {meal.name}", model => model.cook(meal))
+      @once(person, id, "COOKED {id.name} {meal.name}", model => model.cook(person, meal))
     :rename(from, to) => ("RENAME {from.name}: {to.name}", @rename(from, to))
   }
 }

@@ -64,7 +64,7 @@ fn items_lacking_by_meal(state: State) -> Map<Name, List<Name>> {
   for row in state.items.all() {
     item = row.value()
     for share in item.shares {
-      if share.source is :meal(meal) and not cooking.short_lines(item, meal).is_empty() {
+      if share.source is :meal(meal) and cooking.is_short(item, meal) {
         lacking.get_or_insert(meal, []).push_unique(row.key())
       }
     }

@@ -338,9 +338,11 @@ pub fn State.unplan(edit self, name: Name) {
 
 // Returns false if this request has been carried out before.
 pub fn State.cook(edit self, person: Name, id: RequestId, meal: Name) -> Bool {
+  claim if succeeds { @keeps_old_names(old self) }
+
   if @is_repeat(person, id, :cook(meal)) { return false }
   if not @meals.has(meal) { fail Rejection.missing }
-  @use_ingredients(meal)
+  @use_ingredients(person, meal)
   @add_receipt(person, id, :cook(meal))
   @meals.remove(meal)
   true
@@ -355,13 +357,15 @@ pub spec fn State.is_ready(self, meal: Name) -> Bool {
   }
 }
 
-// Whether none of the meal's ingredients waits for DONE, and the pantry can hold what's left.
-pub spec fn State.can_cook(self, meal: Name) -> Bool {
-  every name: Name {
-    if @row(name).has_share(:meal(meal)) {
-      not cooking.waits_for_cart(@row(name), meal) and cooking.fits_in_pantry(@row(name), meal)
+// Whether none of the meal's ingredients waits for DONE or for someone else who is out, and the
+// pantry can hold what's left.
+pub spec fn State.can_cook(self, person: Name, meal: Name) -> Bool {
+  (@is_ready(meal) or every other: Name { other == person or not @out.has(other) })
+    and every name: Name {
+      if @row(name).has_share(:meal(meal)) {
+        not cooking.waits_for_cart(@row(name), meal) and cooking.fits_in_pantry(@row(name), meal)
+      }
     }
-  }
 }
 
 // **Just its own.** The meal's shares have been taken from their items, and no other has changed.
@@ -375,14 +379,21 @@ pub spec fn State.has_cooked(self, before: State, meal: Name) -> Bool {
   }
 }
 
-fn State.use_ingredients(edit self, meal: Name) {
+fn State.use_ingredients(edit self, person: Name, meal: Name) {
   claim if succeeds { @has_cooked(old self, meal) }
-  claim succeeds == (old self).can_cook(meal)
+  claim succeeds == (old self).can_cook(person, meal)
   claim @keeps_old_names(old self)
 
   names = @items_needed_by(:meal(meal))
   in_cart = names.filter(name => cooking.is_in_cart(@item(name), meal))
   if not in_cart.is_empty() { fail Rejection.in_cart(in_cart) }
+
+  // What the pantry lacks may be in a cart that hasn't been reported yet.
+  others = @others_out(person)
+  if not others.is_empty() and names.any(name => cooking.is_short(@item(name), meal)) {
+    fail Rejection.still_out(others)
+  }
+
   for done, name in names {
     invariant every other: Name {
       if names[..done].has(other) {
@@ -744,6 +755,13 @@ pub fn State.come_back(edit self, person: Name, id: RequestId) -> Bool {
   true
 }
 
+// They're in the order of their names.
+fn State.others_out(self, person: Name) -> List<Name> {
+  claim result.is_empty() == every other: Name { other == person or not @out.has(other) }
+
+  @out.keys().filter(other => other != person).sorted()
+}
+
 // A trip begins with its first START or check-off.
 fn State.begin_trip(edit self) {
   claim succeeds and @is_shopping
@@ -799,8 +817,8 @@ pub fn State.finish_trip(edit self, person: Name, id: RequestId?, is_forced: Boo
 
   action = Action.finish_trip(is_forced)
   if id is some(given) and @is_repeat(person, given, action) { return false }
-  others = @out.keys().filter(other => other != person)
-  if not is_forced and not others.is_empty() { fail Rejection.still_out(others.sorted()) }
+  others = @others_out(person)
+  if not is_forced and not others.is_empty() { fail Rejection.still_out(others) }
   if id is some(given) { @add_receipt(person, given, action) }
   if not @is_shopping { return true }
   @end_trip()
