@@ -1,6 +1,6 @@
 // Draws what a bad signal can do to a trip. These tests go by what the household needs, and not by
 // how the server or the model works it out.
-import ./household { after }
+import ./household { after, Household }
 
 type Person = ann | bob | cook
 type Number = Int where 1 <= it <= 6
@@ -183,4 +183,32 @@ test "however late the reports come, a trip can't end until its double has been 
   }
 
   panic("the trip didn't end, though everyone had reported")
+}
+
+// ## Putting a double back
+
+// What README.md's steps have Bob send after his BACK, to keep just part of his check-off. The
+// first list arrives while he has a signal, and the second may come at any time.
+fn steps_to_keep(liters: Int) -> (List<Text>, List<Text>) {
+  ([], ["bob> UNDO b1", "bob> GOT b2 {liters} l milk"])
+}
+
+// Ann has bought `extra` of the liters that we need, and Bob all of them. Both are back.
+fn home_with_double(needed: Int, extra: Int) -> Household {
+  var home = after(["PACK 1 l milk", "WANT {needed} l milk", "ann> START s", "bob> START s"])
+  home.tell([
+    "ann> GOT a1 {extra} l milk",
+    "bob> GOT b1 {needed} l milk",
+    "ann> BACK k",
+    "bob> BACK k",
+  ])
+  expect home.list() == ["DOUBLE {extra} l milk, ann, bob"]
+  home
+}
+
+test "a double that's put back after BACK is on next week's list" {
+  var home = home_with_double(2, 1)
+  (first, late) = steps_to_keep(1)
+  for line in first + ["DONE d"] + late + ["DONE d", "WANT 2 l milk"] { _ = home.send(line) }
+  expect home.list() == ["BUY 2 l milk, 2 x 1 l"]
 }
