@@ -212,3 +212,20 @@ test "a double that's put back after BACK is on next week's list" {
   for line in first + ["DONE d"] + late + ["DONE d", "WANT 2 l milk"] { _ = home.send(line) }
   expect home.list() == ["BUY 2 l milk, 2 x 1 l"]
 }
+
+test "wherever DONE falls among those steps, the pantry doesn't get what was put back" (
+  kept: Number,
+  extra: Number,
+  is_done_before: [Bool; 3],
+) {
+  var home = home_with_double(kept + extra, extra)
+  (first, late) = steps_to_keep(kept)
+  for line in first { home.tell([line]) }
+  for at, line in late {
+    if is_done_before[at] { _ = home.send("DONE d") }
+    _ = home.send(line)
+  }
+
+  expect home.send("DONE d").starts_with("OK")
+  expect home.send("SHOW milk") == "OK 1\nPACK 1 l milk"
+}
