@@ -128,8 +128,14 @@ A DOUBLE or a SPARE counts whole packages, or whole g, ml or things. If there's 
 ### From setting out to coming home
 1. Before it can lose its signal, a phone sends `START` and a new id, and waits for the reply. The server only knows that you're out once that has arrived.
 2. To check a line off, it sends `GOT`, a new id, and the line's first field just as it showed it. `UNDO` takes that back.
-3. After its last check-off, it sends `BACK` and a new id. The notices stay, so everyone can read them and put back any double. GOT and UNDO still work.
-4. At home, one phone sends `DONE` and a new id. If that gets `ERR still_out`, wait for those people's BACK and send it again, or send `FORCE DONE` if a phone is dead. Either way, nobody is out once the trip has ended.
+3. After its last check-off, it sends `BACK` and a new id. The notices stay, so everyone can read them.
+4. **To put something back after BACK, go out again.** The phone first sends `START` and a new id, and waits for the reply. Then come the `UNDO`, a `GOT` for any part that you keep, and `BACK` with a new id. DONE doesn't wait for someone who isn't out.
+5. At home, one phone sends `DONE` and a new id. If that gets `ERR still_out`, wait for those people's BACK and send it again, or send `FORCE DONE` if a phone is dead. Either way, nobody is out once the trip has ended.
+
+If an UNDO gets `ERR trip_over`, the trip has ended, and the pantry may have what you put back. To put that right:
+1. Don't check off the part that you kept, since it would count again in the next trip. If that GOT has already been sent, UNDO it. If that gets `ERR trip_over` too, carry on.
+2. Send `HAVE` with all that's really at home, less what's for the RECIPEs and requests that DONE used up. Count it, and don't subtract from PANTRY, since an UNDO that worked also gets `ERR trip_over` if it's resent after DONE.
+3. Send `BACK`. A START or a GOT that came after DONE has begun a new trip, so end that with `DONE` before more is planned.
 
 ### Out of signal
 A phone keeps each request until it has a reply, and after reconnecting it resends what it has kept, in order. One whose id was already carried out gets `OK repeat` and changes nothing, whatever has happened since. A DONE with no id is carried out each time, so a phone should always give one.

@@ -190,7 +190,7 @@ test "however late the reports come, a trip can't end until its double has been 
 // What README.md's steps have Bob send after his BACK, to keep just part of his check-off. The
 // first list arrives while he has a signal, and the second may come at any time.
 fn steps_to_keep(liters: Int) -> (List<Text>, List<Text>) {
-  ([], ["bob> UNDO b1", "bob> GOT b2 {liters} l milk"])
+  (["bob> START s2"], ["bob> UNDO b1", "bob> GOT b2 {liters} l milk", "bob> BACK k2"])
 }
 
 // Ann has bought `extra` of the liters that we need, and Bob all of them. Both are back.
@@ -209,7 +209,9 @@ fn home_with_double(needed: Int, extra: Int) -> Household {
 test "a double that's put back after BACK is on next week's list" {
   var home = home_with_double(2, 1)
   (first, late) = steps_to_keep(1)
-  for line in first + ["DONE d"] + late + ["DONE d", "WANT 2 l milk"] { _ = home.send(line) }
+  for line in first { home.tell([line]) }
+  expect home.send("DONE d") == "ERR still_out bob"
+  for line in late + ["DONE d", "WANT 2 l milk"] { home.tell([line]) }
   expect home.list() == ["BUY 2 l milk, 2 x 1 l"]
 }
 
@@ -226,6 +228,18 @@ test "wherever DONE falls among those steps, the pantry doesn't get what was put
     _ = home.send(line)
   }
 
-  expect home.send("DONE d").starts_with("OK")
+  home.tell(["DONE d"])
   expect home.send("SHOW milk") == "OK 1\nPACK 1 l milk"
+}
+
+test "README.md's steps for a late UNDO put the pantry right" {
+  var home = home_with_double(2, 1)
+  home.tell(
+    if each(true, false) { ["DONE d", "bob> START s2"] } else { ["bob> START s2", "FORCE DONE d"] }
+  )
+  expect home.send("bob> UNDO b1") == "ERR trip_over"
+  if each(true, false) { home.tell(["bob> GOT b2 1 l milk", "bob> UNDO b2"]) }
+
+  home.tell(["bob> HAVE 0 l milk", "bob> BACK k2", "DONE d2", "WANT 2 l milk"])
+  expect home.list() == ["BUY 2 l milk, 2 x 1 l"]
 }
