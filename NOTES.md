@@ -32,7 +32,7 @@
 - Checking off less than the line showed leaves the rest as an EXTRA, since the server can't tell that from an increase.
 - START leaves the beginning of a trip that's under way. So if nobody sent DONE last week, or a late check-off came after it, rule 10 counts from then, and this week's meals are all EXTRA. A DONE before planning avoids that.
 - Rule 10 counts in the packages that a thing is now sold in, so a need that takes no more of them isn't an EXTRA.
-- Changing or clearing a conversion during a trip makes an EXTRA of whatever more is then needed. Giving an item its first conversion or a new package size doesn't, unless the line has been checked off.
+- Changing or clearing a conversion that an item had when the trip began makes an EXTRA of whatever more is then needed. Giving an item its first conversion during the trip, correcting that one, or giving it a new package size doesn't, unless the line has been checked off.
 - A check-off from before DONE can't be undone.
 - After DONE, a RECIPE has only the ingredients that are still to be bought, and it's gone if there are none.
 - DONE uses up a RECIPE item by item. With 6 eggs at home and a recipe for 2 eggs and beef that wasn't bought, DONE leaves 4 eggs, and dropping the recipe doesn't give the 2 back. Sending the recipe again counts them twice.

@@ -345,6 +345,16 @@ test "what a corrected conversion adds during a trip is an extra" {
   expect home.list() == ["BUY 474 ml flour, loose", "SPARE 1 each egg, ann"]
 }
 
+test "correcting a conversion that was first given during the trip makes no extra" {
+  var home = after(["PACK 1 kg flour", "WANT 10 cup flour", "ann> START s"])
+  home.tell(["CONVERT 1 cup = 12 g flour"])
+  expect home.list() == ["BUY 1 kg flour, 1 x 1 kg"]
+  home.tell(["CONVERT 1 cup = 120 g flour"])
+  expect home.list() == ["BUY 2 kg flour, 2 x 1 kg"]
+  home.tell(["ann> GOT a1 1 kg flour"])
+  expect home.list() == ["BUY 1 kg flour, 1 x 1 kg", "EXTRA 1 kg flour"]
+}
+
 // ## Who is out
 
 test "a BACK that's sent again doesn't bring back someone who has set out since" {
