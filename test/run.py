@@ -227,6 +227,12 @@ def check_most_meals():
         assert cook.ask("MEALS") == lacking
 
     timed("MEALS", check_meals)
+    bob = Phone("bob")
+    bob.tell("START s")
+    refused = cook.send(f"COOKED c0 {long_name(0)}", f"RENAME {long_name(0)}: salt")
+    assert refused == ["ERR still_out bob"] * 2
+    bob.tell("BACK k")
+    bob.socket.shutdown(socket.SHUT_RDWR)
     cook.tell(*(f"GOT {i}-{int(item)} 1000 kg {item}" for item in items(0) for i in range(12)))
     assert cook.send(f"COOKED c0 {long_name(0)}") == [f"ERR in_cart {', '.join(items(0))}"]
     timed("DONE", lambda: cook.tell("DONE"))
@@ -271,8 +277,8 @@ def check_million_ids():
             phone.tell(*(
                 request
                 for i in range(4 * batch, 4 * batch + 100, 4)
-                for request in [f"START {i:064}", f"GOT {i + 1:064} 1 g tea", f"BACK {i + 2:064}",
-                                f"DONE {i + 3:064}"]
+                for request in [f"DONE {i + 3:064}", f"START {i:064}", f"GOT {i + 1:064} 1 g tea",
+                                f"BACK {i + 2:064}"]
             ))
 
     with ThreadPoolExecutor(100) as pool:
