@@ -523,6 +523,10 @@ pub fn State.now_called(self, name: Name) -> Name { @old_names.get(name) else na
 // The item that this shopper's check-off is for. Nothing is renamed while they're out, so then the
 // name means what it says. Anyone else may have last seen the list before a RENAME.
 pub fn State.item_meant(self, shopper: Name, name: Name) -> Name {
+  // The claims about check-offs use this function, so these say what it has to be.
+  claim if @out.has(shopper) { result == name }
+  claim if not @out.has(shopper) { result == @now_called(name) }
+
   if @out.has(shopper) { name } else { @now_called(name) }
 }
 
