@@ -162,75 +162,29 @@ A renamed item keeps its shares, pantry, check-offs and settings, and its place 
 The old name is free for another item at once. But the phone of someone who isn't out may still show it, so their check-off of the old name counts for the renamed item, until another item takes that name or a trip ends with nobody else out. Any request that gives the old name a line in SHOW takes it, even a late WANT or AISLE from that same phone. A SAVE doesn't. So **an old name from someone who isn't out is a guess,** and they may have meant the other item. A phone resends a check-off just as it first sent it, with the old name.
 
 ## What's proved
-These go by the numbers of the rules in NOTES.md. An item is the same item after a RENAME, and 14 says what that does to it. The proofs start at a request that has been parsed, and end at the list's text. They take the store and the token check on trust, and they're about calls that don't crash. "Room" means room within the limits in NOTES.md.
+The compiler proves these for every request and any saved data, from the parsed request to the text of the list. It takes the store and the token check on trust, and the proofs are about calls that don't crash. NOTES.md has the rules behind them, and `stet prove --list-claims` prints the exact claims.
 
-**What's proved of a check-off holds for the trip in which it arrives. If its shopper isn't out, it holds for the item that its name then leads to.** That may not be what they meant, if the trip has ended or the name has changed hands since they looked. Then what they bought can stay on the list, another line can go, and a double can be missed. See "Out of signal" and "Renaming" above.
+- **The list has enough, and no more.** Each line covers what's needed after the pantry and the carts, and one package fewer wouldn't do. Weights, volumes and counts are only added together by the item's own conversion.
+- **The list is whole and in order.** It has each line and notice that's due, once, and no others, in aisle order.
+- **A check-off covers only its own amount,** so a later increase stays on the list, less what the last package has to spare. It stays in the cart until its shopper undoes it or the trip ends.
+- **A request with an id counts once.** Sent again, it changes nothing.
+- **Doubles and extras are listed.** If two people bought the same thing, and a check-off or a whole package could go back, a DOUBLE names them both. Returning its amount leaves enough. During a trip, what's left of a checked-off line is an EXTRA, and so are any packages beyond those that would have done at the start.
+- **Adding or removing a recipe, a meal or a WANT changes just its own shares.** Changing the book changes nothing that's planned.
+- **DONE never changes what's left to buy,** or takes food that the meals need. With no trip under way, it only uses up its id. While you're out, nobody else can end the trip without FORCE.
+- **COOKED takes just its meal's food from the pantry,** and never leaves more to buy. While you're out, nobody else can cook a meal that the pantry doesn't cover.
+- **RENAME moves all that an item has,** changes no other, and never takes a name that has shares, check-offs or a place in the book. It's refused while anyone is out, and their check-offs count for the names that they give.
+- **Nothing is read or changed without a token,** and each change is made as that token's owner.
 
-1. **Enough, and no more.**
-   - A line asks for enough to cover its item's shares, after the pantry and the check-offs, and one package fewer wouldn't do. Working that out can't overflow.
-   - DONE never changes what's left to buy. When it ends a trip, it puts purchases in the pantry and uses up shares as "After a trip" says. Leftovers are rounded up, by less than a hundred-billionth of a g, a ml or a thing.
-   - A new DONE is refused just if someone else is out and it isn't forced, if it ends a trip and the pantry couldn't hold the result, or if there's no room for its id.
-   - Apart from DONE and COOKED, an item's pantry, package, conversion and aisle are only changed by the command that sets them, and to what it gave. That command is accepted whenever there's room for the item.
-2. **Only what I saw.**
-   - A check-off covers just its own amount, however the item's shares, pantry or settings have changed since its shopper looked.
-   - If you check off what a line showed, and only the shares have changed since, any increase stays on the list, less what your last package has to spare.
-   - During a trip, all that's left of a line that has been checked off is an EXTRA.
-   - On any other line, the EXTRA is the packages beyond those needed when the trip began. If the conversion has changed, that need is counted by both the old one and the new, and the smaller is used. An item that began the trip with no conversion goes by its present one alone, so correcting that makes no EXTRA.
-3. **Exactly its share.**
-   - Adding, replacing or dropping a recipe or a meal, and making or canceling a request, set just that recipe's, meal's or person's shares, and change nothing else about any item. No other command but DONE and COOKED changes a share.
-   - DROP and UNWANT are accepted whenever there's a share to remove, and WANT whenever there's room. RECIPE is accepted if there's room for its shares, and for every ingredient to be a new item. Accepting it nearer to the limit of items is only tested.
-4. **Measures.** An amount counts on exactly one line, and toward another measure only if the item's conversion mentions both. A conversion's two sides count the same, and if the package is in either measure, their line is the package's.
-5. **Once, and never lost.**
-   - A new check-off is accepted if the limits leave room for it, and adds just its own amount to the purchases of its item, which 14 and 16 identify. A resent one is always accepted, and changes no item.
-   - Every purchase has the amount that was checked off, and is there only once among all the items. The record of what an id was used for is never changed or removed, which is also checked on every change.
-   - A purchase stays until its own shopper undoes it, or DONE ends the trip. UNDO is accepted for any of your check-offs from this trip, and removes just that one.
-6. **Doubles.**
-   - If two people have check-offs on the same line, and either one or a whole package could go back and leave enough, the list has a DOUBLE that names them both. If one person bought it all, there's a notice too.
-   - The amount that can go back is as many packages as possible, or else the largest check-off that can, and never leaves the household short. A late check-off of whole packages covers those that are still to buy, and any beyond those can go back.
-7. **The list, for the household alone.**
-   - The text is a heading with the right count, and then one line for each BUY, EXTRA, DOUBLE or SPARE that's due, and no others. The BUY lines come first, and both groups are in aisle order. Each line begins with its kind, an amount and its item. The number of packages behind that amount is proved, but multiplying it out, as from 2 x 400 g to 800 g, is only tested.
-   - A connection can't read or change the data until its token has been accepted, and its changes are made as that token's owner.
-8. **Not without me.**
-   - While you're out, no command of anyone else's but FORCE DONE ends the trip or makes you no longer out.
-   - You're out from your START until your BACK or the trip's end, and nothing else changes who is out. A START or a BACK with a new id is accepted whenever there's room for the id.
-9. **Once for each id.**
-   - A GOT, START, BACK, DONE or COOKED that's accepted is remembered under its sender and its id, and uses up no other id. Sent again, it gets `OK repeat` and changes nothing. Any other request with that id is refused.
-   - UNDO is refused for an id that isn't a check-off's.
-10. **Extras from the start.** If no trip is under way, a new START or check-off begins one, and notes what each item lacks. Nothing else begins a trip, and only DONE ends one or changes what it noted. Rule 2 says how much of a line is then an EXTRA.
-11. **Set aside.**
-    - A meal and its shares are only changed by a PLAN, an UNPLAN or a COOKED that names it. RENAME moves a share with its item.
-    - Of what was at home or in the carts, DONE takes none that the meals need.
-    - A PLAN's shares are its recipe's ingredients as the book then has them, scaled as described above. It's refused if there's no such recipe or an amount would be over the limit. Otherwise it's accepted if there's room for the meal, for its shares, and for every ingredient to be a new item. UNPLAN is accepted just if there's such a meal.
-12. **Just its own, and once.**
-    - A new COOKED removes its meal and that meal's shares. On each line of those items, the pantry loses what the meal needed, or all that it had if that's less, and what's left is rounded up as DONE's leftovers are. Nothing else about any item changes, and there's never more to buy than before.
-    - It's refused just if there's no such meal, if the pantry has too little on a line that has a check-off, if it has too little on any line while someone else is out, if it couldn't hold the result, or if there's no room for its id. Rule 9 covers sending it again.
-    - So while you're out, nobody else can cook a meal that the pantry doesn't cover.
-13. **The book.** SAVE and FORGET change nothing but their own entry in the book, and nothing else but RENAME changes the book. SAVE is accepted just if there's room, and FORGET just if there's such a recipe.
-14. **Only its name.**
-    - After a RENAME, the new name has exactly what the old one had: its shares and check-offs in their order, its pantry, its settings and what it lacked when the trip began. The old name has nothing.
-    - Each saved recipe has the new name wherever it had the old, and is otherwise as it was. The meals, the ids and who is out don't change, and no trip begins or ends.
-    - From someone who isn't out, a check-off of an item's old name counts for that item, through any number of renames. That stops when a new item takes the old name, when a RENAME gives another item the old name or the one that it led to, or when a trip ends with nobody else out.
-15. **Never joined.**
-    - RENAME is accepted just if the old name is in use, the new one isn't and nobody is out, even at the limit of items. So the new name had no share or check-off, and was in no saved recipe. That it had no pantry or settings either is only tested, as is that "in use" matches what SHOW gives.
-    - No other item changes, and no other item's old names lead to the renamed one.
-    - A check-off of an item's present name is for that item, unless the item is only in the book. If that name is also another item's old name, a check-off from someone who isn't out goes to the other item.
-16. **What I named.**
-    - While you're out, a new check-off of yours that's accepted is added to the item with the name that it gives, and to no other.
-    - While anyone is out, RENAME is refused, and no other command moves a share, a purchase, the pantry or a setting to another name.
-17. **Nothing to end.** With no trip under way, a DONE or a FORCE DONE changes nothing but the record of its id.
-18. **Its doubles.** The change that ends a trip also makes the list as it stood just before, for its sender, and no other change does. By 6 and 7, that list has the trip's doubles. Sending it is only tested.
-
-Items, the book and who is out are only edited within `commands.run`, and a change's reply is the one that it gave. So the claims there also cover a command that's added later.
+What's proved of a check-off holds for the trip in which it arrives, and for the item that its name then leads to. If it's very late, those may not be the ones that its shopper meant, as "Out of signal" and "Renaming" warn.
 
 ## What's only tested
 - Reading a request, and each unit's size and measure.
-- Which reason an `ERR` gives, and the names after `still_out` and `in_cart`.
-- That a refused request changes nothing and leaves its id free, since it's the store that discards its edits.
-- How numbers are written, the rest of each line after its item, that a line has no line break in it, and the order of names within an aisle.
-- RECIPES, PANTRY, SHOW, BOOK and MEALS.
-- That a 201st meal is refused.
-- That every phone is sent the latest list, and that a confirmed change survives a crash.
-- That the phone that ends a trip is sent that trip's last list ahead of its `OK`.
-- That an earlier build's data opens, with its ids and with any book that it had.
+- Which reason an `ERR` gives, and that a refused request changes nothing and leaves its id free.
+- That a request is accepted or refused right at a limit. That's proved for most limits, but not for all.
+- Multiplying packages out, as from 2 x 400 g to 800 g, how numbers and the rest of each line are written, and the order of names within an aisle.
+- The replies to RECIPES, PANTRY, SHOW, BOOK and MEALS.
+- That RENAME doesn't take a name that has only a pantry or settings, and that "in use" matches what SHOW gives.
+- That every phone is sent the latest list, and that the phone that ends a trip is sent that trip's last one.
+- That a confirmed change survives a crash, and that an earlier build's data opens.
 
 src/model.tests compares the replies, the list, the pantry and MEALS with a plain model in exact fractions, with every unit, uneven conversions and aisles. src/dead_spots.tests draws lost replies, late reports and renames, src/main.tests simulates strangers, races and failures, and test/run.py and slow/largest.sh run the built server up to its limits.
