@@ -481,17 +481,12 @@ test "a DONE that's sent again doesn't use up a recipe that came in between" {
   expect home.send("PANTRY") == "OK 1\nHAVE 6 each egg"
 }
 
-test "a DONE that's refused doesn't use up its id" {
+test "a trip can't end with more than the pantry can count, and the refusal uses up no id" {
   var home = after(["CONVERT 1 ml = 1000 kg lead", "WANT 1 g lead", "GOT 1 1 l lead"])
-  expect home.send("DONE d1") == "ERR too_large"
-  expect home.send("FORCE DONE d1") == "ERR too_large"
-  home.tell(["UNDO 1", "DONE d1"])
-}
-
-test "a trip can't end with more than the pantry can count" {
-  var home = after(["CONVERT 1 ml = 1000 kg lead", "WANT 1 g lead", "GOT 1 1 l lead"])
-  expect home.send("DONE") == "ERR too_large"
-  home.tell(["UNDO 1", "DONE"])
+  done = each("DONE", "DONE d1")
+  expect home.send(done) == "ERR too_large"
+  expect home.send("FORCE {done}") == "ERR too_large"
+  home.tell(["UNDO 1", done])
 }
 
 // ## Rejections and limits

@@ -24,8 +24,14 @@ fn sign_in(person: Str) -> Text {
   reply.strip_prefix("OK {person}\n") else panic("{person} couldn't sign in: {reply}")
 }
 
-// Cuts the power, and then has these people sign in again.
-fn restart(people: [Str]) {
+// Signs in and sends these requests in one write, on a connection that's apart from any that the
+// person has open. Returns all that arrives, including the reply to HELLO.
+fn send_on_new_connection(person: Str, requests: Str) -> Text {
+  send("new", "HELLO {token_of(person)}\n{requests}")
+}
+
+// Cuts the power, and then has these people, who were connected, sign in again.
+fn restart(people: [Str] = []) {
   for person in people { close(person) }
   power_loss()
   start([])
@@ -65,8 +71,7 @@ test "a confirmed recipe survives a power failure" {
   with_server(() => {
     _ = sign_in("cook")
     expect send("cook", "RECIPE soup: 1 l stock\n").starts_with("OK\n")
-    power_loss()
-    start([])
+    restart()
     expect sign_in("ann") == "LIST 1\nBUY 1000 ml stock, loose, no aisle\n"
   })
 }
@@ -167,10 +172,9 @@ test "whatever fails, a confirmed check-off is kept, and a resent one counts onc
     _ = receive("ann")
     first = simulate(() => send("ann", "GOT 1 2 each egg\n"))
 
-    second = send("new", "HELLO {token_of("ann")}\nGOT 1 2 each egg\n").lines()[1].trim()
+    second = send_on_new_connection("ann", "GOT 1 2 each egg\n").lines()[1].trim()
     expect second == "OK repeat" or (second == "OK" and not first.starts_with("OK"))
-    power_loss()
-    start([])
+    restart()
     expect sign_in("bob").lines()[1] == "BUY 7 each egg, loose, no aisle"
   })
 }
@@ -262,7 +266,7 @@ test "a double that races with DONE is sent to the phone that ends the trip, or 
       send(phone, if phone == "bob" { "GOT b1 2 each lime\n" } else { "DONE d\n" })
     }))
 
-    was_in_trip = send("new", "HELLO {token_of("ann")}\n") == "OK ann\nLIST 0\n"
+    was_in_trip = send_on_new_connection("ann", "") == "OK ann\nLIST 0\n"
     expect seen[1] + receive("cook")
       == if was_in_trip {
         "LIST 1\nDOUBLE 2 each lime, ann, bob\nOK\nLIST 0\n"
@@ -374,11 +378,10 @@ test "whatever fails, a shopper whose START was confirmed is still out" {
     _ = sign_in("bob")
     reply = simulate(() => send("bob", "START s1\n"))
 
-    power_loss()
-    start([])
+    restart()
     _ = sign_in("cook")
     done = send("cook", "DONE\n")
-    again = send("new", "HELLO {token_of("bob")}\nSTART s1\n").lines()[1].trim()
+    again = send_on_new_connection("bob", "START s1\n").lines()[1].trim()
     if reply.starts_with("OK") or again != "OK" {
       expect done == "ERR still_out bob\n" and again == "OK repeat"
     } else {
@@ -393,13 +396,12 @@ test "whatever fails, a DONE with an id counts once" {
     _ = send("ann", "HAVE 6 each egg\nWANT 1 each egg\nSTART s1\n")
     first = simulate(() => send("ann", "DONE d1\n"))
 
-    power_loss()
-    start([])
+    restart()
     _ = sign_in("cook")
     was_done = send("cook", "PANTRY\n") == "OK 1\nHAVE 5 each egg\n"
     expect was_done or not first.starts_with("OK")
     expect send("cook", "RECIPE omelet: 2 each egg\nSTART s2\nBACK b2\n") == "OK\nOK\nOK\n"
-    expect send("new", "HELLO {token_of("ann")}\nDONE d1\nPANTRY\n")
+    expect send_on_new_connection("ann", "DONE d1\nPANTRY\n")
       == if was_done {
         "OK ann\nOK repeat\nOK 1\nHAVE 5 each egg\nLIST 0\n"
       } else {
@@ -414,8 +416,7 @@ test "whatever fails during DONE, every purchase is unpacked once or none is" {
     _ = send("ann", "WANT 9 each egg\nWANT 1 g tea\nGOT 1 2 each egg\nGOT 2 3 g tea\n")
     reply = simulate(() => send("ann", "DONE\n"))
 
-    power_loss()
-    start([])
+    restart()
     list = sign_in("bob")
     pantry = send("bob", "PANTRY\n")
     if reply.starts_with("OK") or pantry != "OK 0\n" {
@@ -495,8 +496,7 @@ test "whatever fails, a meal is either still planned or cooked once" {
     plan_lunch()
     first = simulate(() => send("cook", "COOKED c1 lunch\n"))
 
-    power_loss()
-    start([])
+    restart()
     _ = sign_in("ann")
     seen = send("ann", "MEALS\nPANTRY\n")
     was_cooked = seen == "OK 0\nOK 1\nHAVE 6 each egg\n"
@@ -505,7 +505,7 @@ test "whatever fails, a meal is either still planned or cooked once" {
       expect seen == "OK 1\nPLAN lunch: 2 omelet, ready\nOK 1\nHAVE 10 each egg\n"
     }
 
-    expect send("new", "HELLO {token_of("cook")}\nCOOKED c1 lunch\nPANTRY\n")
+    expect send_on_new_connection("cook", "COOKED c1 lunch\nPANTRY\n")
       == "OK cook\n{if was_cooked { "OK repeat" } else { "OK" }}\nOK 1\nHAVE 6 each egg\nLIST 0\n"
   })
 }
@@ -619,8 +619,7 @@ test "whatever fails, an item has its new name everywhere or nowhere" {
     plan_lunch()
     reply = simulate(() => send("cook", "RENAME egg: duck egg\n"))
 
-    power_loss()
-    start([])
+    restart()
     _ = sign_in("ann")
     name = if reply.starts_with("OK") or send("ann", "SHOW egg\n") == "OK 0\n" {
       "duck egg"
