@@ -246,6 +246,16 @@ test "a double is found when the package has grown since the shoppers looked" {
   expect home.list() == ["DOUBLE 6 each egg, ann, bob"]
 }
 
+test "a larger package can hide a double, whose leftovers still reach the pantry" {
+  var home = after(["PACK 6 each egg", "WANT 18 each egg"])
+  home.tell(["ann> GOT a 12 each egg", "bob> GOT b 12 each egg"])
+  expect home.list() == ["DOUBLE 6 each egg, ann, bob"]
+  home.tell(["PACK 12 each egg"])
+  expect home.list().is_empty()
+  home.tell(["DONE d"])
+  expect home.send("PANTRY") == "OK 1\nHAVE 6 each egg"
+}
+
 test "a purchase that's smaller than the package is still pointed out if it isn't needed" {
   var home = after(["PACK 1 l milk", "WANT 900 ml milk", "ann> GOT 1 1 quart milk"])
   home.tell(["bob> GOT 1 1 quart milk"])
@@ -460,6 +470,17 @@ test "what wasn't bought stays on the list, and the notices go" {
 
   home.tell(["DROP pie", "WANT 9 each lime", "WANT 9 each egg"])
   expect home.list() == ["BUY 8 each egg, loose", "BUY 7 each lime, loose"]
+}
+
+test "DONE uses up a recipe item by item, and dropping the rest gives nothing back" {
+  var home = after(["HAVE 6 each egg", "RECIPE hash: 2 each egg, 1 lb beef", "START s", "DONE d"])
+  expect home.list() == ["BUY 454 g beef, loose"]
+  expect home.send("RECIPES") == "OK 1\nRECIPE hash"
+  expect home.send("PANTRY") == "OK 1\nHAVE 4 each egg"
+
+  home.tell(["DROP hash"])
+  expect home.list().is_empty()
+  expect home.send("PANTRY") == "OK 1\nHAVE 4 each egg"
 }
 
 test "a check-off still counts just once after its trip has ended" {

@@ -8,9 +8,13 @@ with scenarios
 
 fn token_of(person: Str) -> Text { "{person}-0123456789abcdef" }
 
+fn tokens_for(people: [Str]) -> Text {
+  "TOKENS=" + people.map(person => "{person}:{token_of(person)}").join(",")
+}
+
 fn with_server(scenario: fn()) {
-  tokens = ["ann", "bob", "cook"].map(person => "{person}:{token_of(person)}").join(",")
-  scenarios.run(main, settings: ["--listen", "127.0.0.1:8090", "TOKENS={tokens}"], scenario)
+  tokens = tokens_for(["ann", "bob", "cook"])
+  scenarios.run(main, settings: ["--listen", "127.0.0.1:8090", tokens], scenario)
 }
 
 // Sends text on the named connection, which stays open, and returns what arrives within a second.
@@ -31,10 +35,10 @@ fn send_on_new_connection(person: Str, requests: Str) -> Text {
 }
 
 // Cuts the power, and then has these people, who were connected, sign in again.
-fn restart(people: [Str] = []) {
+fn restart(people: [Str] = [], changed_settings: [Text] = []) {
   for person in people { close(person) }
   power_loss()
-  start([])
+  start(changed_settings)
   for person in people { _ = sign_in(person) }
 }
 
@@ -73,6 +77,17 @@ test "a confirmed recipe survives a power failure" {
     expect send("cook", "RECIPE soup: 1 l stock\n").starts_with("OK\n")
     restart()
     expect sign_in("ann") == "LIST 1\nBUY 1000 ml stock, loose, no aisle\n"
+  })
+}
+
+test "lines may end with CR LF, and a name's case is folded" {
+  with_server(() => {
+    expect send("cook", "HELLO {token_of("cook")}\r\n") == "OK cook\nLIST 0\n"
+    two = "LIST 1\nBUY 2 each weisswurst, loose, no aisle\n"
+    expect send("cook", "WANT 2 each Weißwurst\r\n") == "OK\n{two}"
+    expect send("ann", "HELLO {token_of("ann")}\r\n") == "OK ann\n{two}"
+    expect send("ann", "WANT 1 each WEISSWURST\r\n")
+      == "OK\nLIST 1\nBUY 3 each weisswurst, loose, no aisle\n"
   })
 }
 
@@ -208,6 +223,23 @@ test "a phone whose backlog ends the trip is sent its double, with every other p
     expect send("bob", "GOT b1 1 l milk\nBACK k\nDONE d\n")
       == "OK\nOK\nLIST 1\nDOUBLE 1 l milk, ann, bob\nOK\nLIST 0\n"
     expect send("bob", "PANTRY\n") == "OK 1\nHAVE 1000 ml milk\n"
+  })
+}
+
+test "a resent DONE isn't sent its trip's doubles again" {
+  with_server(() => {
+    for (person, request) in [
+      ("cook", "WANT 2 each lime"),
+      ("ann", "GOT a 2 each lime"),
+      ("bob", "GOT b 2 each lime"),
+    ] {
+      _ = sign_in(person)
+      expect send(person, "{request}\n").starts_with("OK\n")
+    }
+
+    expect send("bob", "DONE d\n") == "OK\nLIST 0\n"
+    close("bob")
+    expect send_on_new_connection("bob", "DONE d\n") == "OK bob\nOK repeat\nLIST 0\n"
   })
 }
 
@@ -349,6 +381,42 @@ test "a dead phone is still out after a restart, until someone forces the trip t
     expect send("bob", "START s1\n") == "OK repeat\n"
     expect send("cook", "WANT 1 each lime\n") == "OK\nLIST 1\nBUY 1 each lime, loose, no aisle\n"
     expect send("cook", "DONE\n") == "OK\n"
+  })
+}
+
+test "being out belongs to a person, on any connection, and even once their token is gone" {
+  with_server(() => {
+    for person in ["ann", "bob"] {
+      _ = sign_in(person)
+      expect send(person, "START s\n") == "OK\n"
+    }
+
+    expect send_on_new_connection("ann", "BACK k\n") == "OK ann\nOK\nLIST 0\n"
+
+    restart(changed_settings: [tokens_for(["ann", "cook"])])
+    expect send("eve", "HELLO {token_of("bob")}\n") == "BYE bad_token\n"
+    _ = sign_in("cook")
+    expect send("cook", "DONE d\n") == "ERR still_out bob\n"
+    expect send("cook", "FORCE DONE d\n") == "OK\n"
+  })
+}
+
+test "someone whose name in TOKENS has changed is another person" {
+  with_server(() => {
+    _ = sign_in("ann")
+    list = "LIST 2\nBUY 2 each lime, loose, no aisle\nEXTRA 2 each lime\n"
+    expect send("ann", "WANT 3 each lime\nGOT a 1 each lime\n") == "OK\nOK\n{list}"
+
+    restart(changed_settings: [tokens_for(["ann", "bob", "cook"]).replace("ann:", "Ann:")])
+    expect send_on_new_connection("ann", "UNWANT lime\nUNDO a\nGOT a 1 each lime\n").lines() == [
+      "OK Ann",
+      "ERR missing",
+      "ERR missing",
+      "OK",
+      "LIST 2",
+      "BUY 1 each lime, loose, no aisle",
+      "EXTRA 1 each lime",
+    ]
   })
 }
 

@@ -249,6 +249,14 @@ test "a meal is taken from the pantry by the present conversion, and by no other
   expect home.send("PANTRY") == "OK 1\nHAVE 640 g flour"
 }
 
+test "what cooking leaves stays in its line's measure once the conversion is gone" {
+  var home = after(["HAVE 6 each apple", "CONVERT 1 each = 150 g apple"])
+  home.tell(["SAVE 1 pie: 2 each apple", "PLAN mon: 1 pie", "COOKED c mon"])
+  expect home.send("PANTRY") == "OK 1\nHAVE 600 g apple"
+  home.tell(["CONVERT none apple", "PLAN tue: 1 pie"])
+  expect home.list() == ["BUY 2 each apple, loose"]
+}
+
 test "what's left after cooking still covers the rest of its package" {
   var home = after(["HAVE 1 kg apple", "CONVERT 7 each = 1 kg apple", "SAVE 1 snack: 1 each apple"])
   for day in 0..7 { home.tell(["PLAN day {day}: 1 snack"]) }

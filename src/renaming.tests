@@ -197,6 +197,13 @@ test "once another item has taken an old name, its check-offs are its own" {
   expect home.list() == ["BUY 2 each oat milk, loose", "SPARE 1 each milk, ann"]
 }
 
+test "a check-off from someone who is out takes an old name, even if it's then undone" {
+  var home = after(["WANT 1 l milk", "RENAME milk: oat milk"])
+  expect home.send("UNWANT milk") == "ERR missing"
+  home.tell(["ann> START s", "ann> GOT a 1 l milk", "ann> UNDO a", "bob> GOT b 1 l milk"])
+  expect home.list() == ["BUY 1000 ml oat milk, loose", "SPARE 1000 ml milk, bob"]
+}
+
 test "an item that was never listed under an old name doesn't take its check-offs" {
   var home = after(["WANT 1 l milk", "START s1", "BACK b1", "RENAME milk: oat milk"])
   home.tell(["SAVE 1 cocoa: 1 cup milk", "RENAME milk: cream", "ann> GOT a1 1 l milk"])
