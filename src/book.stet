@@ -1,8 +1,8 @@
 // Saved recipes, and how they're scaled for a meal. They only reach the list by being planned.
+import ./ingredient { Ingredient }
 import ./names { Name }
 import ./quantity { max_ticks, Positive, Quantity }
 import ./rejection { Rejection }
-import ./state { Ingredient }
 
 pub type Servings = Int where 1 <= it <= 100
 

@@ -1,9 +1,10 @@
 // Carries out the requests that change something. Nothing here waits, so its tests need no server.
+import ./ingredient { amounts_of }
 import ./item { Item, Purchase, Source }
 import ./names { Name, RequestId }
 import ./protocol { Command }
 import ./quantity { Measure }
-import ./state { Action, amounts_of, Ingredient, State }
+import ./state { Action, State }
 import ./unpacking
 
 // Returns the reply. Every change to the saved data is made here, so these claims also hold a

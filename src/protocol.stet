@@ -1,10 +1,10 @@
 // Parses a line into a request. README.md lists the commands.
 import ./book { Meal, SavedRecipe, Servings }
+import ./ingredient { Ingredient }
 import ./item { Aisle, Conversion }
 import ./names { Name, RequestId }
 import ./quantity { Positive, Quantity }
 import ./rejection { Rejection }
-import ./state { Ingredient }
 
 const max_ingredients = 100
 

@@ -4,6 +4,7 @@ import server/saved_state
 import server/store
 import ./book { Meal, SavedRecipe }
 import ./cooking
+import ./ingredient { amounts_of, Ingredient }
 import ./item { Item, Purchase, Source }
 import ./names { Name, RequestId }
 import ./quantity { Measure, Positive }
@@ -14,8 +15,6 @@ const max_items = 2_000
 const max_receipts = 1_000_000
 const max_saved_recipes = 1_000
 const max_meals = 200
-
-pub data Ingredient { item: Name, quantity: Positive }
 
 // What a request with an id asks for.
 pub type Action =
@@ -175,10 +174,6 @@ fn State.items_needed_by(self, source: Source) -> List<Name> {
   claim every j in 0..result.size { not result[..j].has(result[j]) }
 
   @items.all().to_list().filter(((_, item)) => item.has_share(source)).map(((name, _)) => name)
-}
-
-pub spec fn amounts_of(ingredients: [Ingredient], name: Name) -> [Positive] {
-  ingredients.filter(each => each.item == name).map(each => each.quantity)
 }
 
 // Whether there's room for its shares, and for every ingredient to be a new item.
