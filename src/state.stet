@@ -101,7 +101,7 @@ pub fn State.edit_item(edit self, name: Name, make_edit: fn(edit Item) fails Rej
   if item == Item {} { return @items.remove(name) }
   if not @items.has(name) {
     if @items.size() >= max_items { fail Rejection.full }
-    @old_names.remove(name)  // From now on, a check-off of this name is for this item.
+    @update_old_names_for_new_item(name)
   }
 
   @items.put(name, item)

@@ -35,7 +35,7 @@ pub fn State.rename(edit self, from: Name, to: Name) {
   if not @out.is_empty() { fail Rejection.still_out(@out.keys().sorted()) }
   @move_item(from, to)
   @rename_in_book(from, to)
-  @remember_old_name(from, to)
+  @update_old_names_for_rename(from, to)
 }
 
 fn State.is_in_use(self, name: Name) -> Bool {

@@ -91,9 +91,7 @@ pub fn State.finish_trip(edit self, person: Name, id: RequestId?, is_forced: Boo
   if id is some(given) { @add_receipt(person, given, action) }
   if not @is_shopping { return true }
   @end_trip()
-
-  // Anyone else who was out may yet report what they saw.
-  if others.is_empty() { @old_names.clear() }
+  @update_old_names_for_trip_end(others)
   true
 }
 
