@@ -360,7 +360,7 @@ pub fn run(edit state: State, person: Name, command: Command) -> Text {
   }
 
   match command {
-    :set_recipe(recipe, ingredients) => state.set_ingredients(:recipe(recipe), ingredients)
+    :set_recipe(recipe, ingredients) => state.set_recipe(recipe, ingredients)
     :drop_recipe(recipe) => state.drop_recipe(recipe)
     :request(wanted) => state.request(person, wanted)
     :cancel_request(name) => state.cancel_request(person, name)

@@ -33,7 +33,7 @@ pub fn State.plan(edit self, name: Name, meal: Meal) {
   ingredients = recipe.scaled_for(meal.servings)
   if @meals.size() >= max_meals and not @meals.has(name) { fail Rejection.full }
   @meals.put(name, meal)
-  @set_ingredients(:meal(name), ingredients)
+  _ = @set_ingredients(:meal(name), ingredients)
 }
 
 pub fn State.unplan(edit self, name: Name) {

@@ -16,8 +16,8 @@ pub spec fn State.has_room_for_all(self, source: Source, ingredients: [Ingredien
   }
 }
 
-// Replaces whatever this source needed.
-pub fn State.set_ingredients(edit self, source: Source, ingredients: [Ingredient]) {
+// Replaces whatever this source needed, and returns false if that was nothing.
+fn State.set_ingredients(edit self, source: Source, ingredients: [Ingredient]) -> Bool {
   // **Exactly its share.** The source's shares are now its ingredients, and no others have changed.
   claim if succeeds {
     every name: Name {
@@ -25,10 +25,16 @@ pub fn State.set_ingredients(edit self, source: Source, ingredients: [Ingredient
     }
   }
 
-  claim if (old self).has_room_for_all(source, ingredients) { succeeds }
+  claim if succeeds {
+    result == any name: Name { (old self).row(name).has_share(source) }
+  }
+
+  claim if ingredients.is_empty() or (old self).has_room_for_all(source, ingredients) { succeeds }
   claim @keeps_old_names(old self)
 
-  names = @items_touched_by(source, ingredients)
+  needed_before = @items_needed_by(source)
+  had_shares = not needed_before.is_empty()
+  names = items_to_edit(needed_before, ingredients)
   prove every name: Name {
     names.has(name) or @row(name).has_new_shares(@row(name), source, amounts_of(ingredients, name))
   }
@@ -50,18 +56,19 @@ pub fn State.set_ingredients(edit self, source: Source, ingredients: [Ingredient
     quantities = ingredients.filter(each => each.item == name).map(each => each.quantity)
     @set_shares(name, source, quantities)
   }
+
+  had_shares
 }
 
-// Those that it needed before come first, so that the ones it gives up make room for new ones.
-fn State.items_touched_by(self, source: Source, ingredients: [Ingredient]) -> List<Name> {
+// Those that were needed before come first, so that the ones given up make room for new ones.
+fn items_to_edit(needed_before: [Name], ingredients: [Ingredient]) -> List<Name> {
   claim every name: Name {
-    result.has(name)
-      or (amounts_of(ingredients, name).size == 0 and not @row(name).has_share(source))
+    result.has(name) or (amounts_of(ingredients, name).size == 0 and not needed_before.has(name))
   }
 
   claim every j in 0..result.size { not result[..j].has(result[j]) }
 
-  var names = Set.of(@items_needed_by(source))
+  var names = Set.of(needed_before)
   for ingredient in ingredients { names.add(ingredient.item) }
   names.keys()
 }
@@ -77,10 +84,6 @@ proof fn counts_one_more(ingredients: [Ingredient], names: [Name], name: Name) {
     == count_among(ingredients, names) + amounts_of(ingredients, name).size
 }
 
-pub fn State.drop_recipe(edit self, recipe: Name) {
-  if not @remove_ingredients(:recipe(recipe)) { fail Rejection.missing }
-}
-
 // Returns false if there were none.
 fn State.remove_ingredients(edit self, source: Source) -> Bool {
   // **Exactly its share.** Every item loses this source's shares, and is otherwise as it was.
@@ -88,20 +91,7 @@ fn State.remove_ingredients(edit self, source: Source) -> Bool {
   claim succeeds and result == any name: Name { (old self).row(name).has_share(source) }
   claim @keeps_old_names(old self)
 
-  names = @items_needed_by(source)
-  for done, name in names {
-    invariant every other: Name {
-      if names[..done].has(other) {
-        @row(other) == (old self).row(other).without(source)
-      } else {
-        @items.row(other) == (old self).items.row(other)
-      }
-    }
-
-    @remove_shares(name, source)
-  }
-
-  not names.is_empty()
+  @set_ingredients(source, [])
 }
 
 fn State.set_shares(edit self, name: Name, source: Source, quantities: [Positive]) {
@@ -116,11 +106,14 @@ fn State.set_shares(edit self, name: Name, source: Source, quantities: [Positive
   @edit_item(name, item => item.set_shares(source, quantities))
 }
 
-fn State.remove_shares(edit self, name: Name, source: Source) {
-  claim succeeds and @row(name) == (old self).row(name).without(source)
-  claim @differs_only_in(old self, name) and @keeps_old_names(old self)
+// ## RECIPEs
 
-  @edit_item(name, item => item.set_shares(source, []))
+pub fn State.set_recipe(edit self, recipe: Name, ingredients: [Ingredient]) {
+  _ = @set_ingredients(:recipe(recipe), ingredients)
+}
+
+pub fn State.drop_recipe(edit self, recipe: Name) {
+  if not @remove_ingredients(:recipe(recipe)) { fail Rejection.missing }
 }
 
 // ## Requests
@@ -146,5 +139,5 @@ pub fn State.cancel_request(edit self, person: Name, name: Name) {
   claim succeeds == (old self).row(name).has_share(:request(person))
 
   if not @item(name).has_share(:request(person)) { fail Rejection.missing }
-  @remove_shares(name, :request(person))
+  @set_shares(name, :request(person), [])
 }
