@@ -342,8 +342,7 @@ pub fn run(edit state: State, person: Name, command: Command) -> Text {
 
   // **Old names.** The names that led to an item follow it, and lead to no other. Each does so
   // until another item takes it, or a trip ends with nobody else out.
-  spec has_all_reports = ends_trip
-    and every other: Name { other == person or not (old state).out.has(other) }
+  spec has_all_reports = ends_trip and (old state).nobody_else_is_out(person)
   claim if succeeds and command is :rename(from, to) {
     state.has_moved_old_names(old state, from, to)
   }

@@ -66,12 +66,11 @@ pub spec fn State.is_ready(self, meal: Name) -> Bool {
 // Whether none of the meal's ingredients waits for DONE or for someone else who is out, and the
 // pantry can hold what's left.
 pub spec fn State.can_cook(self, person: Name, meal: Name) -> Bool {
-  (@is_ready(meal) or every other: Name { other == person or not @out.has(other) })
-    and every name: Name {
-      if @row(name).has_share(:meal(meal)) {
-        not cooking.waits_for_cart(@row(name), meal) and cooking.fits_in_pantry(@row(name), meal)
-      }
+  (@is_ready(meal) or @nobody_else_is_out(person)) and every name: Name {
+    if @row(name).has_share(:meal(meal)) {
+      not cooking.waits_for_cart(@row(name), meal) and cooking.fits_in_pantry(@row(name), meal)
     }
+  }
 }
 
 // **Just its own.** The meal's shares have been taken from their items, and no other has changed.

@@ -24,9 +24,13 @@ pub fn State.come_back(edit self, person: Name, id: RequestId) -> Bool {
   true
 }
 
+pub spec fn State.nobody_else_is_out(self, person: Name) -> Bool {
+  every other: Name { other == person or not @out.has(other) }
+}
+
 // They're in the order of their names.
 fn State.others_out(self, person: Name) -> List<Name> {
-  claim result.is_empty() == every other: Name { other == person or not @out.has(other) }
+  claim result.is_empty() == @nobody_else_is_out(person)
 
   @out.keys().filter(other => other != person).sorted()
 }
@@ -61,7 +65,7 @@ fn State.begin_trip(edit self) {
 // Whether DONE has nobody to wait for, and the pantry can hold whatever it would unpack.
 pub spec fn State.can_finish_trip(self, person: Name, is_forced: Bool) -> Bool {
   opaque
-  (is_forced or every other: Name { other == person or not @out.has(other) })
+  (is_forced or @nobody_else_is_out(person))
     and (not @is_shopping or every name: Name { unpacking.fits_in_pantry(@row(name)) })
 }
 
@@ -69,7 +73,7 @@ pub spec fn State.can_finish_trip(self, person: Name, is_forced: Bool) -> Bool {
 // another phone has ended it already, that only uses up its id.
 pub fn State.finish_trip(edit self, person: Name, id: RequestId?, is_forced: Bool) -> Bool {
   claim if succeeds and result and old @is_shopping {
-    if every other: Name { other == person or not (old self).out.has(other) } {
+    if (old self).nobody_else_is_out(person) {
       every name: Name { @old_names.row(name) is none }
     } else {
       @keeps_old_names(old self)
