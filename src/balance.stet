@@ -44,6 +44,7 @@ spec fn would_have_done(item: Item, step: Quantity, count: Int) -> Bool {
       and covers_start(item, item.conversion_at_start, step, count))
 }
 
+// It's `conversion` that gives the rates here, which may not be the item's present one.
 spec fn covers_start(item: Item, conversion: Conversion?, step: Quantity, count: Int) -> Bool {
   rates = Item { conversion }
   line = rates.line_for(step.unit.measure)
@@ -129,6 +130,8 @@ fn steps_at_start(item: Item, conversion: Conversion?, step: Positive) -> i128 {
     count < 0 or covers_start(item, conversion, step, count) == (count >= result)
   }
 
+  // Lines and rates are worked out by an Item, and `item` may have another conversion by now. So a
+  // blank one stands in. It needs no package, which would only choose what its line is called.
   rates = Item { conversion }
   line = rates.line_for(step.unit.measure)
   steps_to_cover(rates.tally_worth(line, item.lacking_at_start), rates.worth(line, step))

@@ -2,8 +2,8 @@
 import ./balance { at_home, needed, shortfall }
 import ./item { Item }
 import ./names { Name }
+import ./pantry { can_hold, holds }
 import ./quantity { Measure }
-import ./unpacking { can_hold, holds }
 
 // What the pantry has on a line beyond this meal's shares. It's negative if it has too little.
 pub spec fn left_after(item: Item, meal: Name, line: Measure) -> Int {
@@ -94,6 +94,6 @@ pub fn cook(edit item: Item, meal: Name) {
   claim if succeeds { is_cooked(old item, item, meal) }
   claim succeeds == fits_in_pantry(old item, meal)
 
-  item.pantry = unpacking.leftovers(for_meal(item, meal))
+  item.pantry = pantry.leftovers(for_meal(item, meal))
   item.set_shares(:meal(meal), [])
 }

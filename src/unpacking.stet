@@ -2,9 +2,9 @@
 import ./balance { at_home, needed, shortfall }
 import ./item { Item, Share }
 import ./names { Name }
+import ./pantry { can_hold, holds }
 import ./quantity { max_ticks, Measure }
-import ./rejection { Rejection }
-import ./tally { Stock, Tally, Total }
+import ./tally { Tally }
 
 // Whether `after` is `before` with its trip ended.
 pub spec fn is_unpacked(before: Item, after: Item) -> Bool {
@@ -43,11 +43,6 @@ spec fn for_meals(item: Item, line: Measure) -> Int {
 // The meals' food, and all that no share needed.
 spec fn to_keep(item: Item, line: Measure) -> Int { for_meals(item, line) - shortfall(item, line) }
 
-// Whether a pantry has this much on one of the item's lines, and less than a tick more.
-pub spec fn holds(item: Item, pantry: Stock, line: Measure, worth: Int) -> Bool {
-  0 <= at_home(Item { ..item, pantry }, line) - worth < item.rate(line, line)
-}
-
 // Just the meals' shares stay, and the pantry has what's to be kept.
 spec fn has_only_leftovers(before: Item, after: Item) -> Bool {
   after.shares == before.meal_shares() and every line: Measure {
@@ -72,10 +67,6 @@ spec fn fits(item: Item, measure: Measure) -> Bool {
   } else {
     item.pantry.get(measure) + item.ticks_bought(measure) <= 200 * max_ticks
   }
-}
-
-pub spec fn can_hold(item: Item, line: Measure, worth: Int) -> Bool {
-  worth <= 200 * max_ticks * item.rate(line, line)
 }
 
 // **DONE.** Ending a trip never changes what's left to buy, and leaves nothing to put back.
@@ -149,6 +140,8 @@ pub fn unpack(edit item: Item) {
   claim succeeds == fits_in_pantry(old item)
 
   if is_covered(item) and item.shares.any(share => share.source is not :meal(_)) {
+    // The meals' food has to stay in the pantry, and `leftovers` subtracts every share that it
+    // sees. So their shares are taken off while it runs, which saves copying the item.
     meal_shares = item.shares.filter(share => share.source is :meal(_))
     item.shares.retain(share => share.source is not :meal(_))
     proof meals_are_left_over(old item, item)
@@ -156,12 +149,12 @@ pub fn unpack(edit item: Item) {
     prove every line: Measure { to_keep(old item, line) >= 0 }
     prove fits_in_pantry(old item)
       == every line: Measure { can_hold(item, line, -shortfall(item, line)) }
-    item.pantry = leftovers(item)
+    item.pantry = pantry.leftovers(item)
     item.shares = meal_shares
   } else {
     prove not is_used_up(old item)
     bought = item.bought()
-    item.pantry = stock_of(measure => item.pantry.get(measure) + bought.get(measure))
+    item.pantry = pantry.stock_of(measure => item.pantry.get(measure) + bought.get(measure))
   }
 
   item.purchases = []
@@ -175,45 +168,3 @@ fn is_covered(item: Item) -> Bool {
   prove every line: Measure { item.line_for(line) == line or shortfall(item, line) == 0 }
   item.lines().all(line => balance.of_line(item, line).to_buy == 0)
 }
-
-// What's at home and in the carts beyond the item's shares. A line that's short has nothing.
-pub fn leftovers(item: Item) -> Stock {
-  claim if succeeds {
-    every line: Measure {
-      if item.line_for(line) == line { holds(item, result, line, max(-shortfall(item, line), 0)) }
-    }
-  }
-
-  claim succeeds == every line: Measure { can_hold(item, line, -shortfall(item, line)) }
-
-  stock_of(line => leftover(item, line))
-}
-
-// In ticks. A conversion may leave part of a tick, which counts as a whole one. If it were dropped,
-// the 4 apples that are left of a bag of 7 wouldn't cover 4 apples, and another bag would be
-// bought.
-fn leftover(item: Item, line: Measure) -> i128 {
-  spec rate = item.rate(line, line)
-  claim result >= 0
-  claim if item.line_for(line) == line {
-    0 <= result * rate - max(-shortfall(item, line), 0) < rate
-  } else {
-    result == 0
-  }
-
-  claim (result <= 200 * max_ticks) == (-shortfall(item, line) <= 200 * max_ticks * rate)
-
-  if item.line_for(line) != line { return 0 }
-  worth = item.tally_worth(line, item.bought()) - item.tally_worth(line, item.lacking())
-  balance.steps_to_cover(worth, item.rate(line, line))
-}
-
-fn stock_of(ticks: fn(Measure) -> i128) -> Stock {
-  Tally {
-    weight: total(ticks(:weight)),
-    volume: total(ticks(:volume)),
-    count: total(ticks(:count)),
-  }
-}
-
-fn total(ticks: i128) -> Total { Total.of(ticks) else fail Rejection.too_large }
