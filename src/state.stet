@@ -16,6 +16,8 @@ import ./unpacking
 part state/ids, state/shares, state/meals, state/check_offs, state/trips
 part state/renaming, state/old_names
 
+// The spec functions write these limits out as numbers, from NOTES.md. If they used the constants,
+// a slip here would change the claims along with the code, and the proofs wouldn't notice.
 const max_items = 2_000
 const max_receipts = 1_000_000
 const max_saved_recipes = 1_000

@@ -1,7 +1,8 @@
 // An amount of each measure, in ticks, kept side by side.
 import ./quantity { max_ticks, Measure, Quantity }
 
-// The most quantities of one kind that an item has to add up.
+// The most quantities of one kind that an item has to add up. That limits its shares, its
+// check-offs and its pantry. Their spec functions write 200, so that a slip here fails a proof.
 pub const max_terms = 200
 
 pub type Total = i128 where -max_total <= it <= max_total
