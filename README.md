@@ -92,7 +92,7 @@ A request is one line of UTF-8, and the first has to be `HELLO token`. Each gets
 | `PLAN monday: 6 chili` | Plans a meal for 6 from the book as it is now, in place of any meal with that name |
 | `UNPLAN monday` | Removes the meal, and leaves the pantry alone |
 | `COOKED c1 monday` | Removes the meal, and takes its food out of the pantry. It has an id, as a check-off does |
-| `WANT 2 l milk`, `UNWANT milk` | Sets or removes your own request for an item |
+| `WANT 2 l milk`, `UNWANT milk` | Sets or removes how much of an item you want yourself |
 | `HAVE 300 g flour` | Says all that the pantry has of an item, which may be 0. **That includes the meals' food** |
 | `PACK 1 kg flour` | Says what size it's sold in |
 | `CONVERT 1 cup = 120 g flour` | Joins two measures of this item, in place of any earlier conversion |
@@ -134,7 +134,7 @@ A DOUBLE or a SPARE counts whole packages, or whole g, ml or things. If there's 
 
 If an UNDO gets `ERR trip_over`, the trip has ended, and the pantry may have what you put back. To put that right:
 1. Don't check off the part that you kept, since it would count again in the next trip. If that GOT has already been sent, UNDO it. If that gets `ERR trip_over` too, carry on.
-2. Send `HAVE` with all that's really at home, less what's for the RECIPEs and requests that DONE used up. Count it, and don't subtract from PANTRY, since an UNDO that worked also gets `ERR trip_over` if it's resent after DONE.
+2. Send `HAVE` with all that's really at home, less what's for the RECIPEs and WANTs that DONE used up. Count it, and don't subtract from PANTRY, since an UNDO that worked also gets `ERR trip_over` if it's resent after DONE.
 3. Send `BACK`. A START or a GOT that came after DONE has begun a new trip, so end that with `DONE` before more is planned.
 
 ### Out of signal
@@ -147,7 +147,7 @@ Each person has one stock of ids for GOT, START, BACK, DONE and COOKED. Using on
 With no trip under way, a DONE or a FORCE DONE gets `OK` and changes nothing, except that its id is used. So a second phone's DONE leaves new recipes alone. But **a late DONE can still end the next trip,** if it first arrives once that has begun, and is forced or finds nobody else out.
 
 ### After a trip
-`DONE` puts what was bought in the pantry. Where an item has nothing left to buy, even for its meals, its RECIPEs' and requests' shares count as used up, and only the leftovers and the meals' food stay in the pantry. Any other item keeps its shares, and stays on the list. DONE never uses up a meal's shares. In a week when nobody needs to shop, send START and then DONE.
+`DONE` puts what was bought in the pantry. Where an item has nothing left to buy, even for its meals, its RECIPEs' and WANTs' shares count as used up, and only the leftovers and the meals' food stay in the pantry. Any other item keeps its shares, and stays on the list. DONE never uses up a meal's shares. In a week when nobody needs to shop, send START and then DONE.
 
 ### Meals
 A meal's shares are its recipe's ingredients, each scaled in its own unit and rounded down to a whole 1/6000, but never to 0. They count toward the list as a RECIPE's do, and SHOW gives one as `MEAL monday: 4.5 each egg`. A meal is `ready` if the pantry alone covers it, whatever else needs the same food.

@@ -70,19 +70,19 @@ pub fn run(edit state: State, person: Name, command: Command) -> Text {
     }
   }
 
-  claim if command is :request(wanted) {
+  claim if command is :want(wanted) {
     if succeeds {
       state.row(wanted.item)
-        .has_new_shares((old state).row(wanted.item), :request(person), [wanted.quantity])
+        .has_new_shares((old state).row(wanted.item), :want(person), [wanted.quantity])
     } else {
-      not ((old state).row(wanted.item).has_room(:request(person), 1)
+      not ((old state).row(wanted.item).has_room(:want(person), 1)
         and (old state).has_room_for(wanted.item))
     }
   }
 
-  claim if command is :cancel_request(name) {
-    state.row(name) == (old state).row(name).without(:request(person))
-      and succeeds == (old state).row(name).has_share(:request(person))
+  claim if command is :cancel_want(name) {
+    state.row(name) == (old state).row(name).without(:want(person))
+      and succeeds == (old state).row(name).has_share(:want(person))
   }
 
   claim if command is :check_off(_, bought)
@@ -361,8 +361,8 @@ pub fn run(edit state: State, person: Name, command: Command) -> Text {
   match command {
     :set_recipe(recipe, ingredients) => state.set_recipe(recipe, ingredients)
     :drop_recipe(recipe) => state.drop_recipe(recipe)
-    :request(wanted) => state.request(person, wanted)
-    :cancel_request(name) => state.cancel_request(person, name)
+    :want(wanted) => state.want(person, wanted)
+    :cancel_want(name) => state.cancel_want(person, name)
     :set_pantry(name, quantity) => state.edit_item(name, item => item.set_pantry(quantity))
     :set_package(name, package) => state.edit_item(name, item => { item.package = package })
     :set_conversion(name, conversion) =>
@@ -407,8 +407,8 @@ spec fn is_unseen(state: State, person: Name, command: Command) -> Bool {
 spec fn is_about(command: Command, person: Name, name: Name, source: Source) -> Bool {
   match command {
     :set_recipe(recipe, _) | :drop_recipe(recipe) => source == :recipe(recipe)
-    :request(wanted) => source == :request(person) and name == wanted.item
-    :cancel_request(item) => source == :request(person) and name == item
+    :want(wanted) => source == :want(person) and name == wanted.item
+    :cancel_want(item) => source == :want(person) and name == item
     :plan(meal, _) | :unplan(meal) | :cook(_, meal) => source == :meal(meal)
     else => false
   }

@@ -44,9 +44,9 @@ test "dropping a recipe removes exactly its share" {
   expect home.state.items.size() == 0
 }
 
-// ## Requests
+// ## WANTs
 
-test "each person has one request for an item, which adds to the recipes" {
+test "each person has one WANT for an item, which adds to the recipes" {
   var home = after([
     "RECIPE ann: 1 l milk",
     "ann> WANT 500 ml milk",

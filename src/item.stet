@@ -1,11 +1,15 @@
 // One thing that can be bought, and everything that the household has said about it.
+import server/store
 import ./names { Name, RequestId }
 import ./quantity { max_ticks, Measure, Positive, Quantity, Ticks }
 import ./rejection { Rejection }
 import ./tally { max_terms, Stock, Tally }
 
 // What an item is needed for.
-pub type Source = recipe(Name) | request(person: Name) | meal(Name)
+pub type Source = recipe(Name) | want(person: Name) | meal(Name)
+
+// Earlier builds saved a WANT's share under this name.
+pub Source is store.Row { want as "request" }
 
 // Each need is kept as it was given, and never merged into a total, so it can be removed exactly.
 pub data Share { source: Source, quantity: Positive }

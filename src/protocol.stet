@@ -15,8 +15,8 @@ pub type Query = ping | recipes | pantry | show(item: Name) | book | saved_recip
 pub type Command =
   | set_recipe(recipe: Name, ingredients: List<Ingredient>)
   | drop_recipe(recipe: Name)
-  | request(Ingredient)
-  | cancel_request(item: Name)
+  | want(Ingredient)
+  | cancel_want(item: Name)
   | set_pantry(item: Name, quantity: Quantity)
   | set_package(item: Name, package: Positive?)
   | set_conversion(item: Name, conversion: Conversion?)
@@ -39,8 +39,8 @@ pub fn parse(line: [u8]) -> Request {
   match word.upper_ascii() {
     "RECIPE" => :command(parse_recipe(rest))
     "DROP" => :command(:drop_recipe(names.parse(rest)))
-    "WANT" => :command(:request(parse_ingredient(rest)))
-    "UNWANT" => :command(:cancel_request(names.parse(rest)))
+    "WANT" => :command(:want(parse_ingredient(rest)))
+    "UNWANT" => :command(:cancel_want(names.parse(rest)))
     "HAVE" => :command(parse_pantry(rest))
     "PACK" => :command(parse_package(rest))
     "CONVERT" => :command(parse_conversion(rest))

@@ -94,7 +94,7 @@ fn pantry_lines(name: Name, item: Item) -> List<Text> {
 fn details(name: Name, item: Item) -> List<Text> {
   var lines = item.shares.map(share => match share.source {
     :recipe(recipe) => "RECIPE {recipe}: {share.quantity.text()} {name}"
-    :request(person) => "WANT {share.quantity.text()} {name}, {person}"
+    :want(person) => "WANT {share.quantity.text()} {name}, {person}"
     :meal(meal) => "MEAL {meal}: {share.quantity.text()} {name}"
   })
 

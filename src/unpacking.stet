@@ -132,7 +132,7 @@ proof fn meals_are_left_over(item: Item, rest: Item) {
   }
 }
 
-// What was bought goes into the pantry. If that covers every share, those of RECIPEs and requests
+// What was bought goes into the pantry. If that covers every share, those of RECIPEs and WANTs
 // count as used up, so that next week's can't rely on the same food. Otherwise they all stay. A
 // meal's always stay, until it's cooked.
 pub fn unpack(edit item: Item) {

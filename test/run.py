@@ -78,6 +78,7 @@ def check_old_data():
     start()
     ann = Phone("ann")
     assert ann.list == ["BUY 1 each lime, loose, no aisle", "EXTRA 1 each lime"]
+    assert ann.ask("SHOW lime") == ["WANT 2 each lime, ann", "GOT a2 1 each lime, ann"]
     assert ann.send("START a1", "UNDO a1", "UNDO a2") == ["ERR id_in_use", "ERR trip_over", "OK"]
     Phone("cook").tell("DONE d1")
 

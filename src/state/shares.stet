@@ -116,28 +116,28 @@ pub fn State.drop_recipe(edit self, recipe: Name) {
   if not @remove_ingredients(:recipe(recipe)) { fail Rejection.missing }
 }
 
-// ## Requests
+// ## WANTs
 
-// Replaces this person's request for the item, so it's safe to send twice.
-pub fn State.request(edit self, person: Name, wanted: Ingredient) {
+// Replaces this person's WANT for the item, so it's safe to send twice.
+pub fn State.want(edit self, person: Name, wanted: Ingredient) {
   // **Nobody else's.** It sets this person's share of this item, whenever there's room for it.
   spec before = (old self).row(wanted.item)
   claim if succeeds {
-    @row(wanted.item).has_new_shares(before, :request(person), [wanted.quantity])
+    @row(wanted.item).has_new_shares(before, :want(person), [wanted.quantity])
   }
 
   claim @differs_only_in(old self, wanted.item) and @keeps_old_names(old self)
-  claim succeeds == (before.has_room(:request(person), 1) and (old self).has_room_for(wanted.item))
+  claim succeeds == (before.has_room(:want(person), 1) and (old self).has_room_for(wanted.item))
 
-  @set_shares(wanted.item, :request(person), [wanted.quantity])
+  @set_shares(wanted.item, :want(person), [wanted.quantity])
 }
 
-pub fn State.cancel_request(edit self, person: Name, name: Name) {
+pub fn State.cancel_want(edit self, person: Name, name: Name) {
   // **Nobody else's.** It removes this person's share of this item, whenever they have one.
-  claim @row(name) == (old self).row(name).without(:request(person))
+  claim @row(name) == (old self).row(name).without(:want(person))
   claim @differs_only_in(old self, name) and @keeps_old_names(old self)
-  claim succeeds == (old self).row(name).has_share(:request(person))
+  claim succeeds == (old self).row(name).has_share(:want(person))
 
-  if not @item(name).has_share(:request(person)) { fail Rejection.missing }
-  @set_shares(name, :request(person), [])
+  if not @item(name).has_share(:want(person)) { fail Rejection.missing }
+  @set_shares(name, :want(person), [])
 }
