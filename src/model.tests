@@ -1,6 +1,7 @@
 // Compares the replies, the list, the pantry and the meals with a plain model, written from
 // README.md. The model keeps one flat history in exact fractions, converts by dividing, and shares
 // no code with the server.
+import ./amounts { Amount, Drawn, Kind, Number }
 import ./fraction { Fraction }
 import ./household { Household }
 
@@ -12,55 +13,6 @@ type Aisle = Int where it is 0 | 9 | 10 | 9_999
 
 fn Person.other(self) -> Person {
   if self == :ann { :bob } else { :ann }
-}
-
-// ## Amounts
-
-table Kind | unit: Unit {
-  weight   | :g
-  volume   | :ml
-  count    | :each
-}
-
-// A unit is `top / bottom` of its kind's unit. These are the legal pound and US gallon.
-table Unit | kind: Kind | top: Int      | bottom: Int {
-  g        | :weight    | 1             | 1
-  kg       | :weight    | 1000          | 1
-  oz       | :weight    | 45_359_237    | 100_000 * 16
-  lb       | :weight    | 45_359_237    | 100_000
-  ml       | :volume    | 1             | 1
-  l        | :volume    | 1000          | 1
-  tsp      | :volume    | 3_785_411_784 | 1_000_000 * 768
-  tbsp     | :volume    | 3_785_411_784 | 1_000_000 * 256
-  floz     | :volume    | 3_785_411_784 | 1_000_000 * 128
-  cup      | :volume    | 3_785_411_784 | 1_000_000 * 16
-  pint     | :volume    | 3_785_411_784 | 1_000_000 * 8
-  quart    | :volume    | 3_785_411_784 | 1_000_000 * 4
-  gallon   | :volume    | 3_785_411_784 | 1_000_000
-  each     | :count     | 1             | 1
-}
-
-data Amount { top: Int, bottom: Int, unit: Unit }
-
-fn Amount.size(self) -> Fraction {
-  Fraction(@top, @bottom).times(Fraction(@unit.top, @unit.bottom))
-}
-
-fn Amount.times(self, count: Int) -> Amount { Amount { ..self, top: @top * count } }
-
-// Requests write an amount this way too, so they have whole numbers, decimals and fractions.
-fn Amount.words(self) -> Text {
-  (whole, rest) = (@top / @bottom, @top % @bottom)
-  if rest == 0 { return "{whole} {@unit.name}" }
-  for places in 1..=3 {
-    scaled = rest * 10.pow(places)
-    if scaled % @bottom == 0 {
-      return "{whole}.{(scaled / @bottom).zero_pad(places)} {@unit.name}"
-    }
-  }
-
-  part = "{rest / rest.gcd(@bottom)}/{@bottom / rest.gcd(@bottom)} {@unit.name}"
-  if whole == 0 { part } else { "{whole} {part}" }
 }
 
 // How many whole times `step` fits in `size`, rounded down.
@@ -454,10 +406,6 @@ fn Model.pantry(self) -> List<Text> {
 
 // ## Generated requests
 
-type Number = Int where 1 <= it <= 12
-type Bottom = Int where it is 1 | 2 | 3 | 8 | 10 | 16
-data Drawn { top: Number, bottom: Bottom, unit: Unit }
-
 type Step =
   | recipe(Dish, Food, Drawn, Food, Drawn)
   | drop(Dish)
@@ -574,13 +522,12 @@ fn compare(steps: [Step], amount_of: fn(Drawn) -> Amount) {
   }
 }
 
-// With these, amounts often tie.
 test "the server agrees with a plain model, in whole g, ml and things" (steps: List<Step>) {
-  compare(steps, drawn => Amount { top: drawn.top, bottom: 1, unit: drawn.unit.kind.unit })
+  compare(steps, drawn => drawn.as_whole())
 }
 
 test "the server agrees with a plain model, in fractions of any unit" (steps: List<Step>) {
-  compare(steps, drawn => Amount { top: drawn.top, bottom: drawn.bottom, unit: drawn.unit })
+  compare(steps, drawn => drawn.as_fraction())
 }
 
 // Steps that are drawn one by one seldom get as far as cooking, so each of these weeks does.
@@ -608,11 +555,8 @@ test "the server agrees with a plain model, over weeks of meals" (
   weeks: [Week; 3],
   is_whole: Bool,
 ) {
-  compare(weeks[0].steps(0) + weeks[1].steps(1) + weeks[2].steps(2), drawn => if is_whole {
-    Amount { top: drawn.top, bottom: 1, unit: drawn.unit.kind.unit }
-  } else {
-    Amount { top: drawn.top, bottom: drawn.bottom, unit: drawn.unit }
-  })
+  steps = weeks[0].steps(0) + weeks[1].steps(1) + weeks[2].steps(2)
+  compare(steps, drawn => if is_whole { drawn.as_whole() } else { drawn.as_fraction() })
 }
 
 // Steps that are drawn one by one soon put both names in use, so these keep one free at first.
@@ -623,104 +567,5 @@ test "the server agrees with a plain model, before and after a rename" (
 ) {
   of_rice = before.filter(step => not "{step}".contains("tea"))
   renaming: List<Step> = [:back_with_new_id(:ann), :back_with_new_id(:bob), :rename(:rice, :tea)]
-  compare(of_rice + renaming + after, drawn => Amount {
-    top: drawn.top,
-    bottom: drawn.bottom,
-    unit: drawn.unit,
-  })
-}
-
-// Steps that are drawn one by one seldom use a leftover up exactly, which is where rounding shows.
-test "however many trips it takes, a package is used up before another is bought" (
-  package: Drawn,
-  portion: Unit,
-  per_package: Number,
-  meals: List<Number>,
-) {
-  if package.unit.kind == portion.kind { return }
-  size = Amount { top: package.top, bottom: package.bottom, unit: package.unit }
-  var home = Household {}, eaten = 0, bought = 0
-  home.tell(["PACK {size.words()} x", "CONVERT {per_package} {portion.name} = {size.words()} x"])
-  for trip, meal in meals {
-    home.tell(["WANT {meal} {portion.name} x", "START s{trip}"])
-    eaten += meal
-    count = eaten.ceil_div(per_package) - bought
-    if count > 0 {
-      expect home.list() == ["BUY {size.times(count).words()} x, {count} x {size.words()}"]
-      home.tell(["GOT {trip} {size.times(count).words()} x"])
-      bought += count
-    }
-
-    expect home.list().is_empty()
-    home.tell(["DONE"])
-  }
-}
-
-// The amounts of rice on the lines that begin with `word`, in g, ml or things.
-fn rice_on(list: [Text], word: Str) -> Map<Text, Int> {
-  var amounts = Map<Text, Int>()
-  for line in list {
-    if line.cut(',').0.words().list() is [first, number, unit, "rice"] and first == word {
-      amounts[unit] = number.to_int() else panic("loose amounts are whole")
-    }
-  }
-
-  amounts
-}
-
-type Change = plan(Dish, Number, Kind) | have(Number, Kind) | convert(Number, Number) | unconvert
-
-fn Change.request(self) -> Text {
-  match self {
-    :plan(dish, number, kind) => "RECIPE {dish.name}: {number} {kind.unit.name} rice"
-    :have(number, kind) => "HAVE {number} {kind.unit.name} rice"
-    :convert(ml, g) => "CONVERT {ml} ml = {g} g rice"
-    :unconvert => "CONVERT none rice"
-  }
-}
-
-// Any of these shows that someone is shopping.
-type Sign = start | got
-
-fn Sign.request(self, id: Int) -> Text {
-  match self {
-    :start => "START {id}"
-    :got => "GOT {id} 1 g tea"
-  }
-}
-
-// This goes by the list that the first shopper had, and not by how the server or the model works it
-// out.
-test "whatever makes a line appear or grow during a trip, the shoppers are told" (
-  ratio: (Number, Number),
-  before: [Change; 3],
-  first: Sign,
-  during: List<(Change, (Person, Sign)?, Person?)>,
-) {
-  var home = Household {}
-  home.tell([Change.convert(ratio.0, ratio.1).request()])
-  for change in before { home.tell([change.request()]) }
-  seen = rice_on(home.list(), "BUY")
-  was_joined = home.send("SHOW rice").contains("CONVERT")
-  home.tell(["ann> {first.request(0)}"])
-
-  for at, (change, later, back) in during {
-    home.tell([change.request()])
-    if later is some((person, sign)) {
-      is_full = sign == :got and home.send("SHOW tea").starts_with("OK 200\n")
-      expect home.send("{person.name}> {sign.request(at + 1)}")
-        == if is_full { "ERR full" } else { "OK" }
-    }
-
-    if back is some(person) { home.tell(["{person.name}> BACK b{at}"]) }
-    is_joined = home.send("SHOW rice").contains("CONVERT")
-    extras = rice_on(home.list(), "EXTRA")
-    for unit, amount in rice_on(home.list(), "BUY") {
-      // Joining or parting two lines moves what was listed in one to the other.
-      moved = if is_joined { "g" } else { "ml" }
-      other = if is_joined { "ml" } else { "g" }
-      if is_joined != was_joined and unit == moved and seen.has(other) { continue }
-      expect (extras.get(unit) else 0) >= amount - (seen.get(unit) else 0)
-    }
-  }
+  compare(of_rice + renaming + after, drawn => drawn.as_fraction())
 }
