@@ -8,7 +8,7 @@ type Number = Int where 1 <= it <= 6
 // ## Lost replies
 
 type Request =
-  | plan(Number)
+  | recipe(Number)
   | have(Number)
   | undo(id: Number)
   | got(Number)
@@ -16,14 +16,14 @@ type Request =
   | back
   | done
   | force_done
-  | meal(servings: Number)
+  | plan(servings: Number)
   | cooked
 
-fn Request.has_id(self) -> Bool { self is not :plan(_) | :have(_) | :undo(_) | :meal(_) }
+fn Request.has_id(self) -> Bool { self is not :recipe(_) | :have(_) | :undo(_) | :plan(_) }
 
 fn Request.line(self, id: Int) -> Text {
   match self {
-    :plan(number) => "RECIPE omelet: {number} each egg"
+    :recipe(number) => "RECIPE omelet: {number} each egg"
     :have(number) => "HAVE {number} each egg"
     :undo(earlier) => "UNDO {earlier}"
     :got(number) => "GOT {id} {number} each egg"
@@ -31,7 +31,7 @@ fn Request.line(self, id: Int) -> Text {
     :back => "BACK {id}"
     :done => "DONE {id}"
     :force_done => "FORCE DONE {id}"
-    :meal(servings) => "PLAN lunch: {servings} omelet"
+    :plan(servings) => "PLAN lunch: {servings} omelet"
     :cooked => "COOKED {id} lunch"
   }
 }

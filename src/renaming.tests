@@ -146,9 +146,9 @@ test "nothing is renamed until everyone is back, even by the one who is out" {
   expect home.send("SHOW oat milk") == "OK 2\nPACK 1 l oat milk\nAISLE 4 oat milk"
 }
 
-test "a late check-off covers what its shopper saw, whatever was sent about its name meanwhile" {
+test "a shopper's late check-off covers what she saw, since RENAME is refused while she's out" {
   var home = after(["WANT 1 kg tomatos", "ann> START s"])
-  _ = home.send("RENAME tomatos: tomatoes")
+  expect home.send("RENAME tomatos: tomatoes") == "ERR still_out ann"
   home.tell([each("ann> AISLE 4 tomatos", "WANT 1 kg tomatos"), "ann> GOT a1 1 kg tomatos"])
   expect home.list().is_empty()
 }

@@ -47,11 +47,11 @@ fn rice_on(list: [Text], word: Str) -> Map<Text, Int> {
   amounts
 }
 
-type Change = plan(Dish, Number, Kind) | have(Number, Kind) | convert(Number, Number) | unconvert
+type Change = recipe(Dish, Number, Kind) | have(Number, Kind) | convert(Number, Number) | unconvert
 
 fn Change.request(self) -> Text {
   match self {
-    :plan(dish, number, kind) => "RECIPE {dish.name}: {number} {kind.unit.name} rice"
+    :recipe(dish, number, kind) => "RECIPE {dish.name}: {number} {kind.unit.name} rice"
     :have(number, kind) => "HAVE {number} {kind.unit.name} rice"
     :convert(ml, g) => "CONVERT {ml} ml = {g} g rice"
     :unconvert => "CONVERT none rice"

@@ -71,10 +71,10 @@ class Phone:
             self.receive()
 
 
-# A build in which only check-offs had ids saved this, after Ann had sent it GOT a1 6 each egg,
-# DONE, WANT 2 each lime and GOT a2 1 each lime.
-def check_old_data():
-    shutil.unpack_archive(os.path.join(os.path.dirname(__file__), "old_data.tar.xz"))
+# A build without START, in which only check-offs had ids, saved this after Ann had sent it
+# GOT a1 6 each egg, DONE, WANT 2 each lime and GOT a2 1 each lime.
+def check_data_before_start():
+    shutil.unpack_archive(os.path.join(os.path.dirname(__file__), "data_before_start.tar.xz"))
     start()
     ann = Phone("ann")
     assert ann.list == ["BUY 1 each lime, loose, no aisle", "EXTRA 1 each lime"]
@@ -161,7 +161,7 @@ def check_largest_household():
     cook = Phone("cook")
     amounts = ["1000 kg", "1000 l", "1000000 each"]
 
-    def plan():
+    def send_recipes():
         for group, recipes in enumerate(recipes_by_group):
             items = [long_name(100 * group + i) for i in range(100)]
             cook.tell(*(
@@ -170,7 +170,7 @@ def check_largest_household():
                 for i in range(recipes)
             ))
 
-    timed(f"{sum(recipes_by_group)} recipes", plan)
+    timed(f"{sum(recipes_by_group)} recipes", send_recipes)
     assert cook.send("WANT 1 g salt", f"WANT 1 g {long_name(0)}") == ["ERR full"] * 2
     assert len(cook.ask("RECIPES")) == sum(recipes_by_group)
     assert len(cook.ask(f"SHOW {long_name(0)}")) == 200
@@ -300,7 +300,7 @@ try:
     for tokens in [{}, {"TOKENS": '{"0123456789abcdef": "ann, bob"}'}]:
         assert subprocess.run(COMMAND, env=tokens, timeout=30).returncode == 2
 
-    check_old_data()
+    check_data_before_start()
     stop_and_erase()
 
     check_data_before_meals()
