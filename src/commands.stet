@@ -228,7 +228,8 @@ pub fn run(edit state: State, person: Name, command: Command) -> Text {
   // ## Setting out and coming back
 
   // **Extras (rule 10).** The first START or check-off begins a trip, and notes what each item
-  // lacks. Nothing else does, and only DONE ends one or forgets how it began.
+  // lacks. Nothing else does, and only DONE ends one or forgets how it began. RENAME moves what was
+  // noted with its item.
   claim if succeeds {
     state.is_shopping == (begins_trip or (old state.is_shopping and not ends_trip))
   }

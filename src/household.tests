@@ -1,4 +1,5 @@
-// A household for tests, which handles requests as talk.stet does, but without a server.
+// A household for tests, which parses and answers requests without a server. Unlike talk.stet, it
+// doesn't make a trip's closing list, so tests of that belong in main.tests.
 import ./commands
 import ./listing
 import ./names

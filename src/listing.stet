@@ -1,7 +1,8 @@
 // Writes the list that phones are sent.
 //
-// Notices are worked out from the state, as the rest is. So a phone that was out of signal misses
-// none, and each goes away once it no longer applies.
+// Notices are worked out from the state, as the rest is. So a phone that's back in signal gets
+// those that still apply, and no others. A trip's notices go when it ends, so a phone that's away
+// until after DONE never sees them.
 import ./balance { Balance }
 import ./item { Aisle, Item, Purchase }
 import ./names { Name }

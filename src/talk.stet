@@ -18,10 +18,9 @@ import ./state { database, State }
 const max_hello_size = 512
 const max_line_size = 16 << 10
 
-// A connection keeps the last list that it sent.
 pub const options: listener.Options = listener.Options {
   read_timeout: 60s,
-  memory_per_connection: 1 << 20,
+  memory_per_connection: 1 << 20,  // Each one keeps the last list that it sent, in its Screen.
   shutdown_timeout: 4s,
 }
 
@@ -79,7 +78,10 @@ data Outcome { reply: Text, closing_list: Text? = none }
 
 // What a phone was last sent. One that's slow to read skips to the latest list, so it needs no
 // outbox, and holds up nobody else.
-type Screen { revision: Int? = none, list: Text = "" }
+type Screen {
+  revision: Int? = none,  // The revision of the state that `list` was made from, if that's known.
+  list: Text = "",
+}
 
 fn Screen.refresh(edit self, edit connection: listener.Connection) {
   (revision, list) = {
@@ -92,11 +94,14 @@ fn Screen.refresh(edit self, edit connection: listener.Connection) {
   self = Screen { revision, list }
 }
 
-// It doesn't wait for the rest of a backlog, since it can't be worked out again if it's lost.
+// Sends a trip's last list. It doesn't wait for the rest of a backlog, since it can't be worked out
+// again if it's lost.
 fn Screen.show_closing(edit self, edit connection: listener.Connection, take list: Text) {
   if list == @list { return }
   connection.send(list)
   connection.flush()
+
+  // This list is already out of date. With no revision, the next refresh works out the current one.
   self = Screen { revision: none, list }
 }
 
