@@ -1,47 +1,122 @@
 # Household shopping list
-A TCP server that combines one household's recipes and requests into a live shopping list. It converts units, subtracts the pantry and rounds up to whole packages. Shoppers check off the amounts that they saw, however late, and every phone is sent what's left in aisle order, with notices of double purchases and extras. It also keeps a recipe book, and sets aside the food for each planned meal until that's cooked.
+This server keeps one household's shopping list, for a cook who plans at home and shoppers whose phones lose their signal in the store. It adds up the recipes and what each person wants, converts units, subtracts the pantry and rounds up to whole packages. Shoppers check off the amounts that they saw, however late, and every phone is sent what's left in aisle order, with notices of double purchases and extras. It also keeps a recipe book, and sets aside the food for each planned meal until that's cooked.
 
-## Running it
+A phone talks to it in lines of text over TCP. No phone app comes with it, but you can type those lines yourself.
+
+## A first shopping trip
+Build the server, and start it with a token for each person. It keeps the list in the folder after `--data`, so remove that to begin again.
+
     stet build
-    export COOK=$(openssl rand -hex 16) ANN=$(openssl rand -hex 16) BOB=$(openssl rand -hex 16)
-    TOKENS=cook:$COOK,ann:$ANN,bob:$BOB tmp/main --listen 127.0.0.1:7000 --data data
+    export TOKENS=cook:example-token-cook,ann:example-token-ann,bob:example-token-bob
+    tmp/main --listen 127.0.0.1:7000 --data tmp/example
 
-Each person needs a token of their own. Connections aren't encrypted, so have phones come in through a VPN or a TLS tunnel.
+Open three more terminals, for the cook, Ann and Bob, and connect each with netcat or any other TCP client.
 
-Data from an earlier build opens as it is. That build can't open it afterwards, so take a backup before you upgrade.
+    nc 127.0.0.1 7000
 
-Here the cook asks for more milk, and Ann checks off the one carton that she had seen. Lines that are sent begin with the sender, which isn't part of the line, and the rest is what the sender receives.
+Below, `cook>` marks a line to type in the cook's terminal, without that mark, and the lines under it are the answer. The other terminals that are connected get each new list too, which isn't shown again.
 
-    cook> HELLO $COOK
+The cook signs in, says how things are sold and what's at home, and plans pancakes.
+
+    cook> HELLO example-token-cook
     OK cook
     LIST 0
     cook> PACK 1 l milk
     OK
+    cook> AISLE 1 milk
+    OK
+    cook> PACK 6 each egg
+    OK
+    cook> HAVE 1 each egg
+    OK
     cook> RECIPE pancakes: 2 cup milk, 3 each egg
     OK
     LIST 2
-    BUY 3 each egg, loose, no aisle
-    BUY 1 l milk, 1 x 1 l, no aisle
-    cook> WANT 1 l milk
-    OK
-    LIST 2
-    BUY 3 each egg, loose, no aisle
-    BUY 2 l milk, 2 x 1 l, no aisle
-    ann> HELLO $ANN
+    BUY 1 l milk, 1 x 1 l, aisle 1
+    BUY 6 each egg, 1 x 6 each, no aisle
+
+Ann and Bob sign in, and each sends START to say that they're out shopping. Words such as `s1` are ids that the phone makes up, so that a request counts once even if it's sent twice.
+
+    ann> HELLO example-token-ann
     OK ann
     LIST 2
-    BUY 3 each egg, loose, no aisle
-    BUY 2 l milk, 2 x 1 l, no aisle
-    ann> GOT a1 1 l milk
+    BUY 1 l milk, 1 x 1 l, aisle 1
+    BUY 6 each egg, 1 x 6 each, no aisle
+    ann> START s1
+    OK
+    bob> HELLO example-token-bob
+    OK bob
+    LIST 2
+    BUY 1 l milk, 1 x 1 l, aisle 1
+    BUY 6 each egg, 1 x 6 each, no aisle
+    bob> START s1
+    OK
+
+Both lose their signal, so press Ctrl-C in their terminals. Ann takes the milk and the eggs, and Bob takes eggs too. Meanwhile, the cook asks for more milk.
+
+    cook> WANT 1 l milk
     OK
     LIST 3
-    BUY 3 each egg, loose, no aisle
-    BUY 1 l milk, 1 x 1 l, no aisle
+    BUY 2 l milk, 2 x 1 l, aisle 1
+    BUY 6 each egg, 1 x 6 each, no aisle
     EXTRA 1 l milk
 
-### A week of meals
-Here the cook saves a recipe for 4, and plans it for 6 on Monday and for 2 on Friday. Each meal's eggs stay in the pantry until it's cooked. They're set aside for it, so a cake in midweek needs another box.
+Ann gets her signal back, so run `nc` again in her terminal. She checks off the one carton that she saw, and the second stays on the list until she has fetched that too. BACK says that she has reported everything.
 
+    ann> HELLO example-token-ann
+    OK ann
+    LIST 3
+    BUY 2 l milk, 2 x 1 l, aisle 1
+    BUY 6 each egg, 1 x 6 each, no aisle
+    EXTRA 1 l milk
+    ann> GOT a1 6 each egg
+    OK
+    LIST 2
+    BUY 2 l milk, 2 x 1 l, aisle 1
+    EXTRA 1 l milk
+    ann> GOT a2 1 l milk
+    OK
+    LIST 2
+    BUY 1 l milk, 1 x 1 l, aisle 1
+    EXTRA 1 l milk
+    ann> GOT a3 1 l milk
+    OK
+    LIST 0
+    ann> BACK k1
+    OK
+
+The list is empty, but the cook can't end the trip until Bob has reported.
+
+    cook> DONE d1
+    ERR still_out bob
+
+Run `nc` again for Bob. His late check-off shows everyone that the eggs were bought twice.
+
+    bob> HELLO example-token-bob
+    OK bob
+    LIST 0
+    bob> GOT b1 6 each egg
+    OK
+    LIST 1
+    DOUBLE 6 each egg, ann, bob
+    bob> BACK k1
+    OK
+
+He could have put his eggs back with `UNDO b1`, but he keeps them. Now DONE ends the trip. The pancakes and the cook's milk count as used up, and the pantry has the rest for next week.
+
+    cook> DONE d1
+    OK
+    LIST 0
+    cook> PANTRY
+    OK 2
+    HAVE 10 each egg
+    HAVE 526.82 ml milk
+
+## A week of meals
+This carries on in the cook's terminal, once those eggs have been eaten. The cook saves a recipe for 4, and plans it for 6 on Monday and for 2 on Friday. Each meal's eggs stay in the pantry until it's cooked. They're set aside for it, so a cake in midweek needs another box.
+
+    cook> HAVE 0 each egg
+    OK
     cook> PACK 12 each egg
     OK
     cook> SAVE 4 omelet: 6 each egg
@@ -61,7 +136,7 @@ Here the cook saves a recipe for 4, and plans it for 6 on Monday and for 2 on Fr
     LIST 0
     cook> COOKED c1 monday
     ERR in_cart egg
-    cook> DONE d1
+    cook> DONE d2
     OK
     cook> COOKED c1 monday
     OK
@@ -79,6 +154,11 @@ Here the cook saves a recipe for 4, and plans it for 6 on Monday and for 2 on Fr
     PLAN friday: 2 omelet, ready
     cook> COOKED c2 friday
     OK
+
+## Running it for a household
+Give each person a random token of their own, such as one from `openssl rand -hex 16`, and keep the data in a folder that you back up. Connections aren't encrypted, so have phones come in through a VPN or a TLS tunnel.
+
+Data from an earlier build opens as it is. That build may not open it afterwards, so take a backup before you upgrade. **It's best to upgrade between trips.** An earlier build may have renamed an item while someone was out, and their check-off of the old name would no longer follow it.
 
 ## The protocol
 A request is one line of UTF-8, and the first has to be `HELLO token`. Each gets one reply, in order: `OK` once it's on disk, or `ERR reason` if nothing changed (src/rejection.stet has the reasons). `BYE reason` ends the connection.
@@ -99,7 +179,7 @@ A request is one line of UTF-8, and the first has to be `HELLO token`. Each gets
 | `AISLE 4 flour` | Says where it is. `AISLE none flour` clears that, and so it is for PACK and CONVERT |
 | `RENAME tomatos: canned tomatoes` | Gives an item a new name, on the list, in the pantry and in the book. It's refused while anyone is out |
 | `GOT a1 2 kg flour` | Checks off an amount, under an id that the phone makes up |
-| `UNDO a1` | Takes back one of your check-offs. To return only part, undo it and check off the rest |
+| `UNDO a1` | Takes back one of your check-offs from this trip. To return only part, undo it and check off the rest |
 | `START s1` | Says that you're out shopping, and begins a trip if none is under way. So does a check-off, but that doesn't make you out |
 | `BACK b1` | Says that you've reported everything, and are no longer out. It never begins or ends a trip |
 | `DONE d1`, `DONE` | Ends the trip. While anyone else is out, it gets their names, as in `ERR still_out ann, bob` |
@@ -162,17 +242,17 @@ A renamed item keeps its shares, pantry, check-offs and settings, and its place 
 The old name is free for another item at once. But the phone of someone who isn't out may still show it, so their check-off of the old name counts for the renamed item, until another item takes that name or a trip ends with nobody else out. Any request that gives the old name a line in SHOW takes it, even a late WANT or AISLE from that same phone. A SAVE doesn't. So **an old name from someone who isn't out is a guess,** and they may have meant the other item. A phone resends a check-off just as it first sent it, with the old name.
 
 ## What's proved
-The compiler proves these for every request and any saved data, from the parsed request to the text of the list. It takes the store and the token check on trust, and the proofs are about calls that don't crash. NOTES.md has the rules behind them, and `stet prove --list-claims` prints the exact claims.
+The compiler proves these for every request, from when it has been parsed to the text of the list. It takes the store and the token check on trust, and the proofs are about calls that don't crash. NOTES.md has the rules behind them, and `stet prove --list-claims` prints the exact claims.
 
 - **The list has enough, and no more.** Each line covers what's needed after the pantry and the carts, and one package fewer wouldn't do. Weights, volumes and counts are only added together by the item's own conversion.
-- **The list is whole and in order.** It has each line and notice that's due, once, and no others, in aisle order.
+- **The list is whole and in order.** It has each line and notice that's due, once, and no others. The BUY lines and the notices are each in aisle order.
 - **A check-off covers only its own amount,** so a later increase stays on the list, less what the last package has to spare. It stays in the cart until its shopper undoes it or the trip ends.
 - **A request with an id counts once.** Sent again, it changes nothing.
 - **Doubles and extras are listed.** If two people bought the same thing, and a check-off or a whole package could go back, a DOUBLE names them both. Returning its amount leaves enough. During a trip, what's left of a checked-off line is an EXTRA, and so are any packages beyond those that would have done at the start.
 - **Adding or removing a recipe, a meal or a WANT changes just its own shares.** Changing the book changes nothing that's planned.
 - **DONE never changes what's left to buy,** or takes food that the meals need. With no trip under way, it only uses up its id. While you're out, nobody else can end the trip without FORCE.
 - **COOKED takes just its meal's food from the pantry,** and never leaves more to buy. While you're out, nobody else can cook a meal that the pantry doesn't cover.
-- **RENAME moves all that an item has,** changes no other, and never takes a name that has shares, check-offs or a place in the book. It's refused while anyone is out, and their check-offs count for the names that they give.
+- **RENAME moves all that an item has,** changes no other, and never takes a name that has shares, check-offs or a place in the book. While you're out, it's refused, and your check-offs count for the names that you give.
 - **Nothing is read or changed without a token,** and each change is made as that token's owner.
 
 What's proved of a check-off holds for the trip in which it arrives, and for the item that its name then leads to. If it's very late, those may not be the ones that its shopper meant, as "Out of signal" and "Renaming" warn.
@@ -180,11 +260,11 @@ What's proved of a check-off holds for the trip in which it arrives, and for the
 ## What's only tested
 - Reading a request, and each unit's size and measure.
 - Which reason an `ERR` gives, and that a refused request changes nothing and leaves its id free.
-- That a request is accepted or refused right at a limit. That's proved for most limits, but not for all.
+- That the limits in NOTES.md are kept exactly, such as that a 201st meal is refused, or that a recipe is accepted close to the limit of items.
 - Multiplying packages out, as from 2 x 400 g to 800 g, how numbers and the rest of each line are written, and the order of names within an aisle.
 - The replies to RECIPES, PANTRY, SHOW, BOOK and MEALS.
 - That RENAME doesn't take a name that has only a pantry or settings, and that "in use" matches what SHOW gives.
 - That every phone is sent the latest list, and that the phone that ends a trip is sent that trip's last one.
 - That a confirmed change survives a crash, and that an earlier build's data opens.
 
-src/model.tests compares the replies, the list, the pantry and MEALS with a plain model in exact fractions, with every unit, uneven conversions and aisles. src/dead_spots.tests draws lost replies, late reports and renames, src/main.tests simulates strangers, races and failures, and test/run.py and slow/largest.sh run the built server up to its limits.
+src/model.tests compares the replies, the list, the pantry and MEALS with a plain model in exact fractions. src/dead_spots.tests draws lost replies, late reports and renames, and src/main.tests simulates strangers, races and failures. test/run.py and slow/largest.sh run the built server up to its limits, and test/readme.py types this page's examples into it. To run the proofs and the tests, apart from the one in slow/, use `stet prove` and `stet test --scripts`.
