@@ -4,7 +4,7 @@ This server keeps one household's shopping list, for a cook who plans at home an
 A phone talks to it in lines of text over TCP. No phone app comes with it, but you can type those lines yourself.
 
 ## A first shopping trip
-Build the server, and start it with a token for each person. It keeps the list in the folder after `--data`, so remove that to begin again.
+Build the server, and start it with a token for each person. It keeps the list in the folder after `--data`, so remove that to begin again. It warns that it has no data and no backup, which is fine here.
 
     stet build
     export TOKENS=cook:example-token-cook,ann:example-token-ann,bob:example-token-bob
