@@ -34,6 +34,7 @@ fn State.set_ingredients(edit self, source: Source, ingredients: [Ingredient]) -
 
   needed_before = @items_needed_by(source)
   had_shares = not needed_before.is_empty()
+  prove if had_shares { @row(needed_before[0]).has_share(source) }
   names = items_to_edit(needed_before, ingredients)
   prove every name: Name {
     names.has(name) or @row(name).has_new_shares(@row(name), source, amounts_of(ingredients, name))

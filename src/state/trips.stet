@@ -8,6 +8,12 @@ pub spec fn State.is_on_same_trip(self, before: State) -> Bool {
 
 // Returns false if this request has been carried out before.
 pub fn State.set_out(edit self, person: Name, id: RequestId) -> Bool {
+  claim if succeeds {
+    every other: Name {
+      @out.has(other) == ((old self).out.has(other) or (result and other == person))
+    }
+  }
+
   if @is_repeat(person, id, :set_out) { return false }
   @add_receipt(person, id, :set_out)
   if not @is_shopping { @begin_trip() }
@@ -18,6 +24,12 @@ pub fn State.set_out(edit self, person: Name, id: RequestId) -> Bool {
 // Returns false if this request has been carried out before. The trip goes on even if nobody is
 // left out, so that its notices can still be read.
 pub fn State.come_back(edit self, person: Name, id: RequestId) -> Bool {
+  claim if succeeds {
+    every other: Name {
+      @out.has(other) == ((old self).out.has(other) and not (result and other == person))
+    }
+  }
+
   if @is_repeat(person, id, :come_back) { return false }
   @add_receipt(person, id, :come_back)
   @out.swap_remove(person)
@@ -80,6 +92,7 @@ pub fn State.finish_trip(edit self, person: Name, id: RequestId?, is_forced: Boo
     }
   }
 
+  claim if succeeds and result and old @is_shopping { @out.is_empty() }
   claim if succeeds and not (result and old @is_shopping) { @differs_only_in_ids(old self) }
   claim if id is none { succeeds == (old self).can_finish_trip(person, is_forced) }
   claim if id is some(given) and (old self).action_of(person, given) is none {
