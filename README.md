@@ -194,7 +194,7 @@ A number is written as `2`, `0.75`, `1/3` or `1 1/2`. The weights are `g kg oz l
 ### The list
 `LIST n` and n lines arrive after HELLO, and whenever the list changes. They replace the previous list, and never come in the middle of a reply. The BUY lines come first and then the notices, each in aisle order.
 
-A trip's notices go when it ends. So the phone that ends it is sent the list as it stood just before that DONE, ahead of the `OK`, unless that's the last list it was sent. The current list follows as usual, so a phone should keep those notices in view. **A phone that's off until after DONE doesn't see that trip's notices.** Another phone can also miss one that came just before the DONE, and `OK repeat` doesn't bring them again.
+A trip's notices go when it ends. So the phone that ends it is sent the list as it stood just before that DONE, ahead of the `OK`, unless that's the last list it was sent. The current list follows as usual, so a phone should keep those notices in view. **A phone that's off until after DONE doesn't see that trip's notices.** Another phone can also miss one that came just before the DONE. If a lost signal or a crash takes both that last list and the `OK`, **the resent DONE gets only `OK repeat`,** and isn't sent the trip's doubles again.
 
 | Line | What it means |
 |-|-|
@@ -247,8 +247,8 @@ The compiler proves these for every request, from when it has been parsed to the
 - **The list has enough, and no more.** Each line covers what's needed after the pantry and the carts, and one package fewer wouldn't do. Weights, volumes and counts are only added together by the item's own conversion.
 - **The list is whole and in order.** It has each line and notice that's due, once, and no others. The BUY lines and the notices are each in aisle order.
 - **A check-off covers only its own amount,** so a later increase stays on the list, less what the last package has to spare. It stays in the cart until its shopper undoes it or the trip ends.
-- **A request with an id counts once.** Sent again, it changes nothing.
-- **Doubles and extras are listed.** If two people bought the same thing, and a check-off or a whole package could go back, a DOUBLE names them both. Returning its amount leaves enough. During a trip, what's left of a checked-off line is an EXTRA, and so are any packages beyond those that would have done at the start.
+- **A GOT, START, BACK, DONE or COOKED counts once for its id.** Sent again, it changes nothing.
+- **Doubles and extras are listed.** If two people have check-offs on the same line, and a check-off or a whole package could go back, a DOUBLE names them both. Returning its amount leaves enough. During a trip, what's left of a checked-off line is an EXTRA, and so are any packages beyond those that would have done at the start.
 - **Adding or removing a recipe, a meal or a WANT changes just its own shares.** Changing the book changes nothing that's planned.
 - **DONE never changes what's left to buy,** or takes food that the meals need. With no trip under way, it only uses up its id. While you're out, nobody else can end the trip without FORCE.
 - **COOKED takes just its meal's food from the pantry,** and never leaves more to buy. While you're out, nobody else can cook a meal that the pantry doesn't cover.
